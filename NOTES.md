@@ -1,0 +1,18 @@
+# Notes
+
+## Open questions about the spec
+- **When are two held-out errors a tie?** On a table without noise, every count from the right one
+  up has an error of about zero, and the last bits of the floats would pick among them. So an error
+  is taken relative to the table's size and rounded to five decimal places, and it's that number
+  which is reported and compared.
+- **In what form are the random numbers passed?** As a `random.Rng` that the caller seeds, since the
+  caller can't know how many numbers a search will need.
+
+## Rules that must always hold
+1. No weight in a pattern and no amount in a recipe is ever negative.
+2. Every pattern that I supply as known comes back, exactly as I gave it.
+3. A missing cell has no influence on any fit, and a hidden cell has none on the trial fit that it
+   judges.
+4. The number of parts that I get has the lowest held-out error, and a tie goes to the fewer.
+5. The parts come largest first, and each recipe lists its amounts in that same order.
+6. A table that can't be factored is refused with the reason, and never answered with a NaN.

@@ -1,0 +1,3 @@
+# nonneg
+
+Factors a nonnegative table into a few additive parts and their amounts.
