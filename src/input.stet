@@ -1,0 +1,55 @@
+// What a caller passes in, and the reasons that it can be refused.
+
+// A row has a cell for each column. A cell is none if it's missing.
+pub data Row { label: Text, cells: List<F64?> }
+
+pub data Table { columns: List<Text>, rows: List<Row> }
+
+// A pattern that's already known, with a weight for each column, on any scale.
+pub data Pattern { name: Text, weights: List<F64> }
+
+// Rows, columns and patterns are given by their positions, counting from 0.
+pub type Problem =
+  | nothing_measured
+  | row_size(Int)
+  | bad_cell(Int, Int)
+  | pattern_size(Int)
+  | bad_weight(Int, Int)
+
+Problem is Shown {
+  fn text(self) -> Text {
+    match self {
+      :nothing_measured => "the table has no measured cell"
+      :row_size(row) => "row {row} doesn't have one cell for each column"
+      :bad_cell(row, column) => "row {row}, column {column} is negative, infinite or NaN"
+      :pattern_size(pattern) => "known pattern {pattern} doesn't have one weight for each column"
+      :bad_weight(pattern, column) => {
+        "known pattern {pattern}, column {column} is negative, infinite or NaN"
+      }
+    }
+  }
+}
+
+// A NaN is refused, and not read as a missing cell, since it's often the trace of an earlier bug.
+fn is_quantity(number: F64) -> Bool { number >= 0.0 and number.is_finite() }
+
+pub fn Table.check(self) fails Problem {
+  for at, row in @rows {
+    if row.cells.size != @columns.size { fail :row_size(at) }
+    if row.cells.find_where(cell => cell is some(value) and not is_quantity(value))
+        is some(column) {
+      fail :bad_cell(at, column)
+    }
+  }
+
+  if @rows.all(row => row.cells.all(cell => cell is none)) { fail :nothing_measured }
+}
+
+pub fn check_patterns(known: [Pattern], width: Size) fails Problem {
+  for at, pattern in known {
+    if pattern.weights.size != width { fail :pattern_size(at) }
+    if pattern.weights.find_where(weight => not is_quantity(weight)) is some(column) {
+      fail :bad_weight(at, column)
+    }
+  }
+}
