@@ -1,0 +1,68 @@
+// One half of a round of refinement. With one factor held still, each row of the other is a small
+// problem of its own. The two halves are alike, so a "line" is either a row or a column.
+import math
+import ./least_squares { Equations }
+import ./matrix { Matrix }
+
+// Each weight costs this share of the squared length of what it adds to its line. That's too little
+// to bend a fit, but it settles the weights that a line's measured cells leave open.
+const ridge = 1e-12
+
+pub type Line {
+  // A missing cell is 0 here, so that it adds nothing to a dot product.
+  pub readonly values: List<F64>,
+  pub readonly squared_length: F64,
+  // The positions of the missing cells, or of the measured ones if there are fewer of those.
+  listed: List<Size>,
+  lists_missing: Bool,
+}
+
+// The values are divided by `unit`.
+pub fn Line.new(cells: [F64?], unit: F64) -> Line {
+  values = cells.map(cell => (cell else 0.0) / unit)
+  lists_missing = 2 * cells.count(cell => cell is none) < cells.size
+  var listed = List<Size>()
+  for at, cell in cells {
+    if (cell is none) == lists_missing { listed.push(at) }
+  }
+
+  Line { squared_length: math.dot(values, values), values, listed, lists_missing }
+}
+
+// Gives each line its best weights, apart from the first `fixed`, and returns each line's squared
+// error. `weights` has a row for each line, `other` a row for each cell of a line, and both have a
+// column for each part.
+pub simd fn refit(lines: [Line], other: Matrix, fixed: Size, edit weights: Matrix) -> List<F64> {
+  count = other.width
+  vectors = other.transposed()
+  whole =
+    List.filled_by(count, p => List.filled_by(count, q => math.dot(vectors.row(p), vectors.row(q))))
+
+  var equations = Equations.new(count), errors = List<F64>()
+  var picked = List.filled(count, List.filled(other.height, 0.0))
+  for at, line in lines {
+    size = line.listed.size
+    for p in 0..count {
+      vector = vectors.row(p)
+      edit picks = picked[p]
+      for i, position in line.listed { picks[i] = vector[position] }
+      equations.targets[p] = math.dot(line.values, vector)
+    }
+
+    for p in 0..count {
+      for q in 0..=p {
+        listed = math.dot(picked[p][..size], picked[q][..size])
+        measured = if line.lists_missing { whole[p][q] - listed } else { listed }
+        equations.gram[p][q] = measured
+        equations.gram[q][p] = measured
+      }
+
+      equations.gram[p][p] += ridge * whole[p][p]
+    }
+
+    equations.solve(fixed, edit weights.row(at))
+    errors.push(line.squared_length - equations.explained(weights.row(at)))
+  }
+
+  errors
+}

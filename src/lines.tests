@@ -1,0 +1,52 @@
+import math
+import random
+import ./least_squares { positive_part }
+
+fn ones(height: Size, width: Size) -> Matrix { Matrix.filled_by(height, width, (_, _) => 1.0) }
+
+test "a missing cell isn't taken for a zero" {
+  lines = [
+    Line.new([6.0, none, 6.0], 2.0),
+    Line.new([none, 6.0, none], 2.0),
+    Line.new([6.0, 0.0, 6.0], 2.0),
+  ]
+  var weights = ones(3, 1)
+  errors = refit(lines, ones(3, 1), 0, edit weights)
+  for at, expected in [3.0, 3.0, 2.0] { expect (weights.row(at)[0] - expected).abs() < 1e-9 }
+  for at, expected in [0.0, 0.0, 6.0] { expect (errors[at] - expected).abs() < 1e-9 }
+}
+
+test "a line with no measured cell gets no weight" {
+  var weights = ones(1, 2)
+  _ = refit([Line.new([none, none], 1.0)], ones(2, 2), 0, edit weights)
+  expect weights.row(0).all(weight => weight == 0.0)
+}
+
+test "two parts that are alike share a line evenly" {
+  var weights = ones(1, 2)
+  _ = refit([Line.new([4.0, 4.0], 1.0)], ones(2, 2), 0, edit weights)
+  expect weights.row(0).all(weight => (weight - 2.0).abs() < 1e-2)
+}
+
+test "the weights are the best for the measured cells, however many are missing" (seed: u32) {
+  var rng = random.new(seed)
+  missing = rng.float()
+  cells: List<F64?> =
+    List.filled_by(15, _ => if rng.chance(missing) { none } else { some(rng.float()) })
+  other = Matrix.filled_by(15, 4, (_, _) => positive_part(rng.normal()))
+  var weights = ones(1, 4)
+  errors = refit([Line.new(cells, 1.0)], other, 0, edit weights)
+
+  var error = 0.0, slopes = [0.0; 4]
+  for at, cell in cells {
+    value = cell else continue
+    left = value - math.dot(weights.row(0), other.row(at))
+    error += left * left
+    for p in 0..4 { slopes[p] += left * other.row(at)[p] }
+  }
+
+  expect (errors[0] - error).abs() < 1e-4
+  for p, slope in slopes {
+    expect slope < 1e-7 and (weights.row(0)[p] == 0.0 or slope > -1e-7)
+  }
+}

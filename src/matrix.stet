@@ -1,0 +1,21 @@
+// A rectangle of numbers that can't be negative, which is what each factor is.
+import ./least_squares { Weight }
+
+pub type Matrix { pub readonly height: Size, pub readonly width: Size, cells: List<Weight> }
+  where cells.size == height * width
+
+pub fn Matrix.filled_by(height: Size, width: Size, cell: fn(Size, Size) -> Weight) -> Matrix {
+  var cells = List<Weight>()
+  cells.reserve(height * width)
+  for row in 0..height {
+    for column in 0..width { cells.push(cell(row, column)) }
+  }
+
+  Matrix { height, width, cells }
+}
+
+pub fn Matrix.row(self, row: Size) -> edit [Weight] { @cells.chunk(row, @width) }
+
+pub fn Matrix.transposed(self) -> Matrix {
+  Matrix.filled_by(@width, @height, (row, column) => @row(column)[row])
+}
