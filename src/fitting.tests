@@ -1,0 +1,52 @@
+import ./samples { Planted }
+
+fn worst_miss(fit: Fit, planted: Planted, scale: F64 = 1.0) -> F64 {
+  var worst = 0.0
+  for row in 0..fit.amounts.height {
+    for column in 0..fit.patterns.height {
+      estimate = fit.estimate(row, column) * (fit.unit / scale)
+      worst = max(worst, (estimate - planted.value(row, column)).abs())
+    }
+  }
+
+  worst
+}
+
+test "a sum of three parts is rebuilt, even where its cells are missing" {
+  var rng = random.new(each(0..5))
+  planted = Planted.new(20, 16, 3, edit rng)
+  fit = Target.new(planted.cells(0.15, 0.0, edit rng), 16, []).best_fit(3, 1, 2, 500)
+  expect fit.is_settled and worst_miss(fit, planted) < 1e-5
+}
+
+test "a table is fitted as well on any scale" {
+  var rng = random.new(1)
+  scale = each(1e-300, 1e300)
+  planted = Planted.new(10, 8, 2, edit rng)
+  cells = planted.cells(0.0, 0.0, edit rng).map(row => row.map(cell => cell.map(v => v * scale)))
+  expect worst_miss(Target.new(cells, 8, []).best_fit(2, 1, 2, 500), planted, scale) < 1e-5
+}
+
+test "a known pattern is held still, even if it fits badly" {
+  var rng = random.new(2)
+  cells = Planted.new(10, 4, 2, edit rng).cells(0.1, 0.05, edit rng)
+  known = [Pattern { name: "ramp", weights: [0.0, 2.0, 4.0, 8.0] }]
+  fit = Target.new(cells, 4, known).best_fit(each(1, 3), 1, 2, 500)
+  expect List.filled_by(4, column => F64(fit.patterns.row(column)[0])) == [0.0, 0.25, 0.5, 1.0]
+}
+
+test "more rounds never make a fit worse, and one that's cut short says so" {
+  var rng = random.new(3), last = F64.infinity()
+  target = Target.new(Planted.new(15, 12, 4, edit rng).cells(0.2, 0.1, edit rng), 12, [])
+  for rounds in 1..30 {
+    fit = target.best_fit(4, 1, 1, rounds)
+    expect fit.squared_error <= last
+    if rounds <= 3 { expect not fit.is_settled }
+    last = fit.squared_error
+  }
+}
+
+test "a table of zeros is fitted by zeros" {
+  fit = Target.new([[0.0, none], [0.0, 0.0]], 2, []).best_fit(2, 1, 1, 500)
+  expect fit.is_settled and fit.squared_error == 0.0 and fit.estimate(0, 1) == 0.0
+}
