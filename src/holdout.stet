@@ -1,0 +1,124 @@
+// Judges each number of parts by cross-validation. The measured cells are dealt into folds, and
+// each fold in turn is hidden, and then estimated by a trial fit to the rest.
+import math
+import parallel
+import random
+import ./fitting { Cells, Fit, Positive, Target, unit_of_cells }
+import ./input { Pattern }
+import ./least_squares { Weight }
+
+// Refinement stops before it's exact, so the digits past these would break ties by accident.
+const error_places = 5
+
+// `error` is the length of the misses on the hidden cells, as a share of the length of their
+// values. So 0 is perfect, and 1 is as bad as guessing 0 for every cell.
+pub data Trial { part_count: Size, error: Weight }
+
+// Each cell's fold, by row and column. A missing cell has none.
+pub type Folds = List<List<Size?>>
+
+// All that a trial fit is given, apart from the cells.
+pub data Plan {
+  width: Size,
+  known: List<Pattern>,
+  part_counts: List<Size>,
+  seed: u64,
+  starts: Positive,
+  max_rounds: Positive,
+}
+
+// A cell goes to the fold that has the fewest from its row and column, so that no fold hides much
+// more of a line than it has to. The cells' values play no part.
+pub fn deal(cells: Cells, width: Size, fold_count: Positive, edit rng: random.Rng) -> Folds {
+  var folds = List.filled(cells.size, List<Size?>.filled(width, none))
+  var in_column = List.filled(width, List.filled(fold_count, 0))
+  var columns = List.filled_by(width, column => column)
+  var order = List.filled_by(fold_count, fold => fold)
+  for row, line in cells {
+    var in_row = List.filled(fold_count, 0)
+    rng.shuffle(edit columns)
+    for column in columns {
+      if line[column] is none { continue }
+      rng.shuffle(edit order)
+      fold =
+        order.min_by(fold => in_row[fold] + in_column[column][fold]) else panic("there's a fold")
+      folds[row][column] = fold
+      in_row[fold] += 1
+      in_column[column][fold] += 1
+    }
+  }
+
+  folds
+}
+
+// A hidden cell becomes a missing one.
+fn hide(cells: Cells, folds: Folds, fold: Size) -> Cells {
+  List.filled_by(cells.size, row => {
+    List.filled_by(cells[row].size, column => {
+      if folds[row][column] == fold { none } else { cells[row][column] }
+    })
+  })
+}
+
+// Fits each of the plan's numbers of parts to the cells outside one fold.
+fn trial_fits(cells: Cells, folds: Folds, fold: Size, plan: Plan) -> List<Fit> {
+  target = Target.new(hide(cells, folds, fold), plan.width, plan.known)
+  parallel.map(
+    plan.part_counts,
+    count => target.best_fit(count, plan.seed, plan.starts, plan.max_rounds),
+  )
+}
+
+// The sum of the squares of a fit's misses on one fold, with the cells divided by `unit`.
+fn squared_misses(fit: Fit, cells: Cells, folds: Folds, fold: Size, unit: F64) -> F64 {
+  var total = 0.0
+  for row, line in cells {
+    for column, cell in line {
+      if folds[row][column] == fold and cell is some(value) {
+        total += (fit.estimate(row, column) * (fit.unit / unit) - value / unit).powi(2)
+      }
+    }
+  }
+
+  total
+}
+
+// Returns a trial for each of the plan's numbers of parts.
+pub fn judge(cells: Cells, folds: Folds, fold_count: Positive, plan: Plan) -> List<Trial> {
+  unit = unit_of_cells(cells)
+  misses = parallel.filled_by(fold_count, fold => {
+    trial_fits(cells, folds, fold, plan).map(fit => squared_misses(fit, cells, folds, fold, unit))
+  })
+
+  squares = math.sum_of(cells, row => math.sum_of(row, cell => ((cell else 0.0) / unit).powi(2)))
+  List.filled_by(plan.part_counts.size, at => {
+    Trial {
+      part_count: plan.part_counts[at],
+      error: relative_error(math.sum_of(misses, by_count => by_count[at]), squares),
+    }
+  })
+}
+
+fn relative_error(squared_misses: F64, squares: F64) -> Weight {
+  // A table of zeros has no length to divide by, and is always fitted exactly.
+  if squared_misses == 0.0 { return 0.0 }
+  error = (squared_misses / squares).sqrt().round_to(error_places)
+
+  // A fit that overflowed gives a NaN, and must never win.
+  if error >= 0.0 { error } else { F64.infinity() }
+}
+
+// The trial with the lowest error. Of those that tie, it's the one with the fewest parts.
+pub fn best_trial(trials: [Trial]) -> Trial {
+  require not trials.is_empty()
+
+  var best = trials[0]
+  for trial in trials {
+    if trial.error < best.error
+        or (trial.error == best.error and trial.part_count < best.part_count) {
+      best = trial
+    }
+  }
+
+  best
+}

@@ -1,0 +1,71 @@
+import ./samples { Planted }
+
+fn plan_for(width: Size, part_counts: List<Size>) -> Plan {
+  Plan { width, known: [], part_counts, seed: 7, starts: 2, max_rounds: 500 }
+}
+
+test "every measured cell is in one fold, and no missing cell is in any" (seed: u32) {
+  var rng = random.new(seed)
+  cells = Planted.new(6, 7, 2, edit rng).cells(rng.float(), 0.0, edit rng)
+  for row, line in deal(cells, 7, 3, edit rng) {
+    for column, fold in line {
+      expect (fold is none) == (cells[row][column] is none) and (fold else 0) < 3
+    }
+  }
+}
+
+test "the folds are spread over each row and each column" (seed: u32) {
+  var rng = random.new(seed)
+  folds = deal(List.filled(20, List.filled(20, some(1.0))), 20, 5, edit rng)
+  for fold in 0..5 {
+    for at in 0..20 {
+      expect 2 <= folds[at].count(each => each == fold) <= 6
+      expect 2 <= folds.count(row => row[at] == fold) <= 6
+    }
+  }
+}
+
+test "a trial fit is the same, bit for bit, whatever its hidden cells hold" (seed: u32) {
+  var rng = random.new(seed)
+  cells = Planted.new(6, 5, 2, edit rng).cells(0.1, 0.1, edit rng)
+  folds = deal(cells, 5, 3, edit rng)
+  var changed = copy cells
+  for row, line in folds {
+    for column, fold in line {
+      if fold == 1 { changed[row][column] = 1e200 * rng.float() }
+    }
+  }
+
+  plan = plan_for(5, [1, 2])
+  expect trial_fits(cells, folds, 1, plan) == trial_fits(changed, folds, 1, plan)
+  expect trial_fits(cells, folds, 0, plan) != trial_fits(changed, folds, 0, plan)
+}
+
+// One part estimates a hidden corner of [[a, b], [c, d]] from the other three, as a = b * c / d.
+test "the error is that of the estimates of the hidden cells" {
+  folds: Folds = [[0, 1], [2, 3]]
+  misses = [6.0 / 4.0 - 1.0, 4.0 / 3.0 - 2.0, 4.0 / 2.0 - 3.0, 6.0 / 1.0 - 4.0]
+  expected = (math.dot(misses, misses) / 30.0).sqrt().round_to(5)
+  trials = judge([[1.0, 2.0], [3.0, 4.0]], folds, 4, plan_for(2, [1]))
+  expect trials == [Trial { part_count: 1, error: expected }]
+}
+
+test "the planted number of parts is judged best" {
+  count = each(1, 2, 3)
+  var rng = random.new(count)
+  cells = Planted.new(24, 20, count, edit rng).cells(0.1, each(0.0, 0.02), edit rng)
+  trials = judge(cells, deal(cells, 20, 5, edit rng), 5, plan_for(20, [1, 2, 3, 4]))
+  expect best_trial(trials).part_count == count
+}
+
+test "a tie goes to the fewer parts, in any order" {
+  var trials = [(1, 0.5), (2, 0.25), (3, 0.25), (4, 0.3)].map(((part_count, error)) => Trial {
+    part_count,
+    error,
+  })
+
+  if each(false, true) { trials.reverse() }
+  expect best_trial(trials).part_count == 2
+}
+
+expect relative_error(F64.nan(), 1.0) == F64.infinity()
