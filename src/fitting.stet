@@ -1,4 +1,9 @@
 // Fits a given number of parts to a table, by refining the amounts and the patterns in turn.
+//
+// Plain least squares can spend a part on a few measured cells, and give it enormous weights where
+// cells are missing. Sparse counts invite that. So a fit's cost is the logarithm of its squared
+// error, plus a small price for the new parts' sums of squares. That acts as a ridge that fades as
+// the table gets larger or the fit gets closer.
 import math
 import random
 import ./input { Pattern }
@@ -6,11 +11,13 @@ import ./least_squares { Weight, positive_part }
 import ./lines { Line, refit }
 import ./matrix { Matrix }
 
-// A fit has settled when a round lowers its squared error by less than this share.
+// A fit has settled when a round lowers its cost by less than this, which is about that share of
+// its squared error.
 const tolerance = 1e-5
 
-// A change in the squared error is only rounding below this share of the table's sum of squares.
-const rounding = 1e-15
+// This share of the table's sum of squares is added to each squared error, so that an exact fit has
+// a logarithm, and rounding doesn't pass for a gain.
+const negligible = 1e-10
 
 // A table's rows, without their labels.
 pub type Cells = List<List<F64?>>
@@ -21,7 +28,15 @@ pub type Positive = Int where it >= 1
 pub type Unit = F64 where it > 0.0
 
 // A table and the known patterns, ready to be fitted.
-pub type Target { unit: Unit, rows: List<Line>, columns: List<Line>, known: List<List<Weight>> }
+pub type Target {
+  unit: Unit,
+  rows: List<Line>,
+  columns: List<Line>,
+  known: List<List<Weight>>,
+  sum_of_squares: F64,
+  // This doesn't count lines that are all zero or missing.
+  longer_side: Size,
+}
 
 // `amounts` has a row for each of the table's rows, and `patterns` one for each of its columns.
 // Both have a column for each part, and the known parts come first, each divided by its `unit_of`.
@@ -30,7 +45,8 @@ pub data Fit {
   patterns: Matrix,
   // The product of the factors is the table divided by this.
   unit: Unit,
-  squared_error: F64,
+  cost: F64,
+  next_ridge: F64,
   is_settled: Bool = false,
 }
 
@@ -45,13 +61,17 @@ pub fn unit_of_cells(cells: Cells) -> Unit {
 
 pub fn Target.new(cells: Cells, width: Size, known: [Pattern]) -> Target {
   unit = unit_of_cells(cells)
-  Target {
-    unit,
-    rows: cells.map(row => Line.new(row, unit)),
-    columns: List.filled_by(width, column => Line.new(cells.map(row => row[column]), unit)),
-    known: known.map(pattern => in_own_unit(pattern.weights)),
-  }
+  rows = cells.map(row => Line.new(row, unit))
+  columns = List.filled_by(width, column => Line.new(cells.map(row => row[column]), unit))
+
+  // The largest cell is now 1, so these two are only raised to 1 for a table of zeros.
+  sum_of_squares = max(math.sum_of(rows, row => row.squared_length), 1.0)
+  longer_side = max(max(rows.count(has_length), columns.count(has_length)), 1)
+  scaled = known.map(pattern => in_own_unit(pattern.weights))
+  Target { unit, rows, columns, known: scaled, sum_of_squares, longer_side }
 }
+
+fn has_length(line: Line) -> Bool { line.squared_length > 0.0 }
 
 fn in_own_unit(numbers: [F64]) -> List<Weight> {
   unit = unit_of(numbers)
@@ -67,10 +87,10 @@ pub fn Target.best_fit(
   starts: Positive,
   max_rounds: Positive,
 ) -> Fit {
-  var best = @refined(@start(count, random.stream(seed, 0)), max_rounds)
+  var best = @refined(@start(count, seed, 0), max_rounds)
   for index in 1..starts {
-    fit = @refined(@start(count, random.stream(seed, index)), max_rounds)
-    if fit.squared_error < best.squared_error { best = fit }
+    fit = @refined(@start(count, seed, index), max_rounds)
+    if fit.cost < best.cost { best = fit }
   }
 
   best
@@ -78,32 +98,45 @@ pub fn Target.best_fit(
 
 // Each new pattern starts as one of the table's rows. The worse the earlier patterns fit a row, the
 // likelier it is to be picked, as in k-means++. If they fit every row, the pattern stays all zeros.
-fn Target.start(self, count: Size, take rng: random.Rng) -> Fit {
+fn Target.start(self, count: Size, seed: u64, index: Int) -> Fit {
+  var rng = random.stream(seed, index)
   var patterns = Matrix.filled_by(@columns.size, count, (column, part) => {
     if part < @known.size { @known[part][column] } else { 0.0 }
   })
 
   var amounts = Matrix.filled_by(@rows.size, count, (_, _) => 0.0)
   for part in @known.size..count {
-    errors = refit(@rows, patterns, 0, edit amounts)
+    errors = refit(@rows, patterns, List.filled(count, 0.0), 0, edit amounts)
     row = rng.weighted(errors.map(positive_part)) else break
     for column, weight in in_own_unit(@rows[row].values) { patterns.row(column)[part] = weight }
   }
 
-  @round(amounts, patterns)
+  @round(amounts, patterns, 0.0)
 }
 
-// Finds the best amounts for these patterns, and then the best patterns for those amounts.
-fn Target.round(self, take amounts: Matrix, take patterns: Matrix) -> Fit {
-  _ = refit(@rows, patterns, 0, edit amounts)
-  squared_error = math.sum(refit(@columns, amounts, @known.size, edit patterns))
-  Fit { amounts, patterns, unit: @unit, squared_error }
+// Finds the best amounts for these patterns, and then the best patterns for those amounts. The
+// ridge is only for new parts, so known ones get plain least-squares amounts.
+fn Target.round(self, take amounts: Matrix, take patterns: Matrix, ridge: F64) -> Fit {
+  count = patterns.width
+  ridges = List.filled_by(count, part => if part < @known.size { 0.0 } else { ridge })
+  _ = refit(@rows, patterns, ridges, 0, edit amounts)
+  errors = refit(@columns, amounts, ridges, @known.size, edit patterns)
+  squared_error = math.sum(errors) + negligible * @sum_of_squares
+
+  var bulk = 0.0
+  for part in @known.size..count {
+    bulk += amounts.squared_length(part) * patterns.squared_length(part)
+  }
+
+  // The next round lowers this cost if its ridge is the ratio of the cost's two slopes.
+  price = F64(count) / F64(@longer_side) / @sum_of_squares
+  cost = squared_error.ln() + price * bulk
+  Fit { amounts, patterns, unit: @unit, cost, next_ridge: price * squared_error }
 }
 
 // Plain rounds creep along narrow valleys, so each one starts a little past where the last ended,
 // in the direction that it moved (Ang and Gillis, 2019). One that overshoots is thrown away.
 fn Target.refined(self, take fit: Fit, max_rounds: Positive) -> Fit {
-  noise = rounding * math.sum_of(@rows, row => row.squared_length)
   var earlier: Matrix? = none, momentum = 0.5
   for _ in 1..max_rounds {
     patterns = if earlier is some(from) {
@@ -112,19 +145,20 @@ fn Target.refined(self, take fit: Fit, max_rounds: Positive) -> Fit {
       fit.patterns
     }
 
-    next = @round(fit.amounts, patterns)
-    gain = fit.squared_error - next.squared_error
-    if gain > tolerance * fit.squared_error + noise {
+    next = @round(fit.amounts, patterns, fit.next_ridge)
+    gain = fit.cost - next.cost
+    if gain > tolerance {
       earlier = replace(edit fit, next).patterns
       momentum = min(momentum * 1.1, 1.0)
-    } else if earlier is none {
-      // Only a plain round can show that there's nothing left to gain.
-      return Fit { ..if gain > 0.0 { next } else { fit }, is_settled: true }
-    } else {
-      if gain > 0.0 { fit = next }
-      earlier = none
-      momentum /= 1.5
+      continue
     }
+
+    if gain > 0.0 { fit = next }
+
+    // Only a plain round can show that there's nothing left to gain.
+    if earlier is none { return Fit { ..fit, is_settled: true } }
+    earlier = none
+    momentum /= 1.5
   }
 
   fit

@@ -40,13 +40,29 @@ test "more rounds never make a fit worse, and one that's cut short says so" {
   target = Target.new(Planted.new(15, 12, 4, edit rng).cells(0.2, 0.1, edit rng), 12, [])
   for rounds in 1..30 {
     fit = target.best_fit(4, 1, 1, rounds)
-    expect fit.squared_error <= last
+    expect fit.cost <= last
     if rounds <= 3 { expect not fit.is_settled }
-    last = fit.squared_error
+    last = fit.cost
   }
 }
 
 test "a table of zeros is fitted by zeros" {
   fit = Target.new([[0.0, none], [0.0, 0.0]], 2, []).best_fit(2, 1, 1, 500)
-  expect fit.is_settled and fit.squared_error == 0.0 and fit.estimate(0, 1) == 0.0
+  expect fit.is_settled and fit.estimate(0, 0) == 0.0 and fit.estimate(0, 1) == 0.0
+}
+
+test "spare parts don't put enormous counts in the missing cells of a sparse table" {
+  var rng = random.new(each(0..4))
+  cells: Cells = List.filled_by(20, _ => {
+    List.filled_by(15, _ => if rng.chance(0.2) {
+      none
+    } else {
+      some((6.0 * rng.float().powi(8)).floor())
+    })
+  })
+
+  fit = Target.new(cells, 15, []).best_fit(4, 1, 1, 500)
+  for row in 0..20 {
+    for column in 0..15 { expect fit.estimate(row, column) < 5.0 }
+  }
 }

@@ -4,9 +4,9 @@ import math
 import ./least_squares { Equations }
 import ./matrix { Matrix }
 
-// Each weight costs this share of the squared length of what it adds to its line. That's too little
-// to bend a fit, but it settles the weights that a line's measured cells leave open.
-const ridge = 1e-12
+// Every part has at least this ridge. It's too little to bend a fit, but it settles the weights
+// that a line's measured cells leave open.
+const least_ridge = 1e-12
 
 pub type Line {
   // A missing cell is 0 here, so that it adds nothing to a dot product.
@@ -31,13 +31,21 @@ pub fn Line.new(cells: [F64?], unit: F64) -> Line {
 
 // Gives each line its best weights, apart from the first `fixed`, and returns each line's squared
 // error. `weights` has a row for each line, `other` a row for each cell of a line, and both have a
-// column for each part.
-pub simd fn refit(lines: [Line], other: Matrix, fixed: Size, edit weights: Matrix) -> List<F64> {
+// column for each part. A weight costs its part's ridge times the squared length of what it adds to
+// the line.
+pub simd fn refit(
+  lines: [Line],
+  other: Matrix,
+  ridges: [F64],
+  fixed: Size,
+  edit weights: Matrix,
+) -> List<F64> {
   count = other.width
   vectors = other.transposed()
   whole =
     List.filled_by(count, p => List.filled_by(count, q => math.dot(vectors.row(p), vectors.row(q))))
 
+  costs = List.filled_by(count, p => (ridges[p] + least_ridge) * whole[p][p])
   var equations = Equations.new(count), errors = List<F64>()
   var picked = List.filled(count, List.filled(other.height, 0.0))
   for at, line in lines {
@@ -57,11 +65,12 @@ pub simd fn refit(lines: [Line], other: Matrix, fixed: Size, edit weights: Matri
         equations.gram[q][p] = measured
       }
 
-      equations.gram[p][p] += ridge * whole[p][p]
+      equations.gram[p][p] += costs[p]
     }
 
     equations.solve(fixed, edit weights.row(at))
-    errors.push(line.squared_length - equations.explained(weights.row(at)))
+    cost = math.sum_of_pairs(costs, weights.row(at), (each, weight) => each * weight * weight)
+    errors.push(line.squared_length - equations.explained(weights.row(at)) - cost)
   }
 
   errors

@@ -11,21 +11,27 @@ test "a missing cell isn't taken for a zero" {
     Line.new([6.0, 0.0, 6.0], 2.0),
   ]
   var weights = ones(3, 1)
-  errors = refit(lines, ones(3, 1), 0, edit weights)
+  errors = refit(lines, ones(3, 1), [0.0], 0, edit weights)
   for at, expected in [3.0, 3.0, 2.0] { expect (weights.row(at)[0] - expected).abs() < 1e-9 }
   for at, expected in [0.0, 0.0, 6.0] { expect (errors[at] - expected).abs() < 1e-9 }
 }
 
 test "a line with no measured cell gets no weight" {
   var weights = ones(1, 2)
-  _ = refit([Line.new([none, none], 1.0)], ones(2, 2), 0, edit weights)
+  _ = refit([Line.new([none, none], 1.0)], ones(2, 2), [0.0, 0.0], 0, edit weights)
   expect weights.row(0).all(weight => weight == 0.0)
 }
 
 test "two parts that are alike share a line evenly" {
   var weights = ones(1, 2)
-  _ = refit([Line.new([4.0, 4.0], 1.0)], ones(2, 2), 0, edit weights)
+  _ = refit([Line.new([4.0, 4.0], 1.0)], ones(2, 2), [0.0, 0.0], 0, edit weights)
   expect weights.row(0).all(weight => (weight - 2.0).abs() < 1e-2)
+}
+
+test "a ridge shrinks a weight, and its cost isn't counted in the error" {
+  var weights = ones(1, 1)
+  errors = refit([Line.new([6.0, 6.0], 1.0)], ones(2, 1), [0.5], 0, edit weights)
+  expect (weights.row(0)[0] - 4.0).abs() < 1e-9 and (errors[0] - 8.0).abs() < 1e-9
 }
 
 test "the weights are the best for the measured cells, however many are missing" (seed: u32) {
@@ -35,7 +41,7 @@ test "the weights are the best for the measured cells, however many are missing"
     List.filled_by(15, _ => if rng.chance(missing) { none } else { some(rng.float()) })
   other = Matrix.filled_by(15, 4, (_, _) => positive_part(rng.normal()))
   var weights = ones(1, 4)
-  errors = refit([Line.new(cells, 1.0)], other, 0, edit weights)
+  errors = refit([Line.new(cells, 1.0)], other, [0.0; 4], 0, edit weights)
 
   var error = 0.0, slopes = [0.0; 4]
   for at, cell in cells {

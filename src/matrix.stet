@@ -19,3 +19,9 @@ pub fn Matrix.row(self, row: Size) -> edit [Weight] { @cells.chunk(row, @width) 
 pub fn Matrix.transposed(self) -> Matrix {
   Matrix.filled_by(@width, @height, (row, column) => @row(column)[row])
 }
+
+pub fn Matrix.squared_length(self, column: Size) -> F64 {
+  var total = 0.0
+  for row in 0..@height { total += @row(row)[column] * @row(row)[column] }
+  total
+}
