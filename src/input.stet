@@ -15,11 +15,13 @@ pub type Problem =
   | bad_cell(Int, Int)
   | pattern_size(Int)
   | bad_weight(Int, Int)
+  | too_large
 
 Problem is Shown {
   fn text(self) -> Text {
     match self {
       :nothing_measured => "the table has no measured cell"
+      :too_large => "a part's size or amount is too large for a float"
       :row_size(row) => "row {row} doesn't have one cell for each column"
       :bad_cell(row, column) => "row {row}, column {column} is negative, infinite or NaN"
       :pattern_size(pattern) => "known pattern {pattern} doesn't have one weight for each column"

@@ -25,3 +25,7 @@ pub fn Matrix.squared_length(self, column: Size) -> F64 {
   for row in 0..@height { total += @row(row)[column] * @row(row)[column] }
   total
 }
+
+pub fn Matrix.column(self, column: Size) -> List<Weight> {
+  List.filled_by(@height, row => @row(row)[column])
+}

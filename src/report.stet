@@ -1,0 +1,85 @@
+// Turns a fit into labeled parts and recipes, in the table's own units.
+import ./fitting { Fit, unit_of }
+import ./input { Pattern, Problem, Table }
+
+// `share` is the column's share of its pattern's total.
+pub data Leader { column: Size, label: Text, share: F64 }
+
+pub data Part {
+  // This is none for a new part.
+  known_name: Text?,
+  // A weight for each column. A known pattern is as it was given. A new one adds up to 1, or is all
+  // zeros if the fit had no use for it.
+  pattern: List<F64>,
+  // What the part adds to the whole table: the sum of its pattern times the sum of its amounts.
+  size: F64,
+  // The columns with the most weight, heaviest first. One with no weight is never listed.
+  leading_columns: List<Leader>,
+}
+
+// A row is approximated by the sum of amounts[p] * parts[p].pattern.
+pub data Recipe {
+  label: Text,
+  amounts: List<F64>,
+  // Each part's share of that sum's total. They add up to 1, or are all 0.
+  shares: List<F64>,
+}
+
+// A part and its numbers for each row, which have to stay together while the parts are sorted.
+// `totals` has what it adds to each row, in the fit's unit.
+pub data Entry { part: Part, amounts: List<F64>, totals: List<F64> }
+
+// Describes each of the fit's parts, largest first. Parts of equal size keep the fit's order.
+pub fn entries(fit: Fit, columns: [Text], known: [Pattern], leaders: Size) -> List<Entry>
+    fails Problem {
+  var all = List<Entry>()
+  for at in 0..fit.patterns.width { all.push(entry(fit, at, columns, known, leaders)) }
+  all.sort_by(each => -each.part.size)
+  all
+}
+
+fn entry(fit: Fit, at: Size, columns: [Text], known: [Pattern], leaders: Size) -> Entry
+    fails Problem {
+  weights = fit.patterns.column(at)
+  fitted = fit.amounts.column(at)
+  weight_sum = weights.sum()
+  totals = fitted.map(amount => amount * weight_sum)
+  size = totals.sum() * fit.unit
+  leading_columns = leaders_of(weights, columns, leaders)
+
+  var part = Part { known_name: none, pattern: shares_of(weights), size, leading_columns }
+  var amounts = totals.map(total => total * fit.unit)
+  if known.get(at) is some(given) {
+    part.known_name = given.name
+    part.pattern = given.weights
+    pattern_unit = unit_of(given.weights)
+    amounts = fitted.map(amount => amount * fit.unit / pattern_unit)
+  }
+
+  if not (size.is_finite() and are_finite(amounts) and are_finite(part.pattern)) { fail :too_large }
+  Entry { part, amounts, totals }
+}
+
+fn are_finite(numbers: [F64]) -> Bool { numbers.all(number => number.is_finite()) }
+
+fn shares_of(numbers: [F64]) -> List<F64> {
+  total = numbers.sum()
+  numbers.map(number => if total > 0.0 { number / total } else { 0.0 })
+}
+
+// Columns of equal weight keep the table's order.
+fn leaders_of(weights: [F64], columns: [Text], count: Size) -> List<Leader> {
+  shares = shares_of(weights)
+  var order = List.filled_by(shares.size, column => column).filter(column => shares[column] > 0.0)
+  order.sort_by(column => -shares[column])
+  order.first_items(count)
+    .map(column => Leader { column, label: columns[column], share: shares[column] })
+}
+
+pub fn recipes(table: Table, parts: [Entry]) -> List<Recipe> {
+  List.filled_by(table.rows.size, row => Recipe {
+    label: table.rows[row].label,
+    amounts: parts.map(part => part.amounts[row]),
+    shares: shares_of(parts.map(part => part.totals[row])),
+  })
+}
