@@ -5,14 +5,13 @@ import parallel
 import random
 import ./fitting { Cells, Fit, Positive, Target, unit_of_cells }
 import ./input { Pattern }
-import ./least_squares { Weight }
 
 // Refinement stops before it's exact, so the digits past these would break ties by accident.
 const error_places = 5
 
 // `error` is the length of the misses on the hidden cells, as a share of the length of their
 // values. So 0 is perfect, and 1 is as bad as guessing 0 for every cell.
-pub data Trial { part_count: Size, error: Weight }
+pub data Trial { part_count: Size, error: F64 }
 
 // Each cell's fold, by row and column. A missing cell has none.
 pub type Folds = List<List<Size?>>
@@ -99,7 +98,7 @@ pub fn judge(cells: Cells, folds: Folds, fold_count: Positive, plan: Plan) -> Li
   })
 }
 
-fn relative_error(squared_misses: F64, squares: F64) -> Weight {
+fn relative_error(squared_misses: F64, squares: F64) -> F64 {
   // A table of zeros has no length to divide by, and is always fitted exactly.
   if squared_misses == 0.0 { return 0.0 }
   error = (squared_misses / squares).sqrt().round_to(error_places)

@@ -15,12 +15,14 @@ pub type Problem =
   | bad_cell(Int, Int)
   | pattern_size(Int)
   | bad_weight(Int, Int)
+  | no_part_count
   | too_large
 
 Problem is Shown {
   fn text(self) -> Text {
     match self {
       :nothing_measured => "the table has no measured cell"
+      :no_part_count => "min_new_parts and max_new_parts allow no number of parts for this table"
       :too_large => "a part's size or amount is too large for a float"
       :row_size(row) => "row {row} doesn't have one cell for each column"
       :bad_cell(row, column) => "row {row}, column {column} is negative, infinite or NaN"

@@ -1,0 +1,171 @@
+import math
+import ./src/fitting { Cells }
+import ./src/samples { Planted }
+
+fn labeled(cells: Cells) -> Table {
+  Table {
+    columns: List.filled_by(cells[0].size, column => "c{column}"),
+    rows: List.filled_by(cells.size, row => Row { label: "r{row}", cells: cells[row] }),
+  }
+}
+
+fn factored(
+  cells: Cells,
+  known: [Pattern] = [],
+  options: Options = Options { max_new_parts: 3 },
+) -> Factors {
+  var rng = random.new(1)
+  find_parts(labeled(cells), known, edit rng, options)
+}
+
+fn rebuilt(factors: Factors, row: Size, column: Size) -> F64 {
+  math.dot(factors.recipes[row].amounts, factors.parts.map(part => part.pattern[column]))
+}
+
+// The largest difference between two patterns, once each adds up to 1.
+fn distance(a: [F64], b: [F64]) -> F64 {
+  gaps = List.filled_by(a.size, at => (a[at] / a.sum() - b[at] / b.sum()).abs())
+  gaps.max() else 0.0
+}
+
+test "the planted parts are found, and the recipes rebuild even the missing cells" {
+  var rng = random.new(each(0..3))
+  planted = Planted.new(24, 18, 3, edit rng)
+  var cells = planted.cells(0.0, 0.0, edit rng)
+  for row in 3..24 { cells[row][3 + rng.below(15)] = none }
+
+  factors = factored(cells, options: Options { max_new_parts: 4 })
+  expect factors.parts.size == 3 and factors.is_settled
+  expect factors.trials.map(trial => trial.part_count) == [1, 2, 3, 4]
+  expect factors.trials[2].error == 0.0
+  for pattern in planted.patterns {
+    expect factors.parts.any(part => distance(part.pattern, pattern) < 1e-5)
+  }
+
+  for row in 0..24 {
+    for column in 0..18 {
+      expect (rebuilt(factors, row, column) - planted.value(row, column)).abs() < 1e-5
+    }
+  }
+}
+
+test "a known pattern is credited with its amounts, and only the other is sought" {
+  var rng = random.new(4)
+  planted = Planted.new(20, 14, 2, edit rng)
+  lamp = Pattern { name: "lamp", weights: planted.patterns[0].map(weight => weight * 50.0) }
+  factors = factored(planted.cells(0.05, 0.005, edit rng), [lamp])
+  expect factors.parts.size == 2
+  expect factors.parts.any(part => distance(part.pattern, planted.patterns[1]) < 0.01)
+
+  at = factors.parts.find_where(part => part.known_name == "lamp") else panic("it's a part")
+  expect factors.parts[at].pattern == lamp.weights
+  for row, recipe in factors.recipes {
+    expect (recipe.amounts[at] * 50.0 - planted.amounts[row][0]).abs() < 0.03
+  }
+}
+
+test "one row can be unmixed into known patterns, and an unused one still comes back" {
+  known = [
+    Pattern { name: "absent", weights: [9.0, 0.0, 0.0, 0.0, 0.0, 0.0] },
+    Pattern { name: "flat", weights: [1.0, 1.0, 1.0, 1.0, 1.0, 1.0] },
+    Pattern { name: "ramp", weights: [0.0, 1.0, 2.0, 3.0, 4.0, 5.0] },
+  ]
+
+  factors = factored([[2.0, 5.0, 8.0, none, 14.0, 17.0]], known)
+  expect factors.parts.map(part => part.known_name else "new") == ["ramp", "flat", "absent"]
+  expect factors.recipes[0].amounts.map(amount => amount.round_to(6)) == [3.0, 2.0, 0.0]
+}
+
+test "a table of zeros ties everywhere, and gets the fewest parts" {
+  factors = factored(List.filled(3, List.filled(3, some(0.0))))
+  expect factors.trials.map(trial => trial.error) == [0.0, 0.0, 0.0]
+  expect factors.parts.map(part => part.size) == [0.0]
+}
+
+test "a single cell is its own part" {
+  factors = factored([[7.0]])
+  expect factors.parts.size == 1 and (rebuilt(factors, 0, 0) - 7.0).abs() < 1e-6
+}
+
+test "a blank row and a blank column get zeros, and change nothing else" {
+  var rng = random.new(5)
+  cells = Planted.new(10, 8, 2, edit rng).cells(0.1, 0.05, edit rng)
+  var padded = cells.map(row => row + [none])
+  padded.push(List.filled(9, none))
+
+  two = Options { min_new_parts: 2, max_new_parts: 2 }
+  (plain, blank) = (factored(cells, options: two), factored(padded, options: two))
+  expect blank.recipes[10].amounts == [0.0, 0.0] and blank.parts.all(part => part.pattern[8] == 0.0)
+  for row in 0..10 {
+    for column in 0..8 {
+      expect (rebuilt(blank, row, column) - rebuilt(plain, row, column)).abs() < 1e-9
+    }
+  }
+}
+
+test "the same random numbers give the same answer" {
+  var rng = random.new(6)
+  cells = Planted.new(8, 6, 2, edit rng).cells(0.1, 0.05, edit rng)
+  expect factored(cells) == factored(cells)
+}
+
+test "huge limits are cut to what the table can use" {
+  options = Options { max_new_parts: 1 << 56, folds: Int.max_value(), leading_columns: 1 << 56 }
+  expect factored([[1.0, 2.0], [2.0, 4.0]], options: options).trials.size == 2
+}
+
+test "what can't be factored is refused" {
+  expect factored([[1.0, -1.0]]) fails :bad_cell(0, 1)
+  expect factored([[1.0, 1.0]], [Pattern { name: "p", weights: [1.0] }]) fails :pattern_size(0)
+  expect factored([[1e308, 1e308], [1e308, 1e308]]) fails :too_large
+
+  options = each(
+    Options { max_new_parts: 0 },
+    Options { min_new_parts: 2, max_new_parts: 1 },
+    Options { min_new_parts: 3 },
+  )
+  expect factored([[1.0, 2.0], [3.0, 4.0]], options: options) fails :no_part_count
+}
+
+const awkward = [0.0, 0.0, 1.0, 1.0, 2.0, 0.3, 5e-324, 1e-160, 1e-20, 1e20, 1e140]
+
+test "the rules hold on awkward little tables" (seed: u32) {
+  var rng = random.new(seed)
+  (height, width) = (rng.between(1, 5), rng.between(1, 5))
+  kinds = rng.between(1, awkward.size)
+  var cells: Cells = List.filled_by(height, _ => {
+    List.filled_by(width, _ => if rng.chance(0.25) {
+      none
+    } else {
+      some(awkward[rng.below(kinds)])
+    })
+  })
+
+  cells[0][0] = awkward[rng.below(kinds)]
+  known = List.filled_by(rng.below(3), at => {
+    Pattern { name: "k{at}", weights: List.filled_by(width, _ => awkward[rng.below(6)]) }
+  })
+
+  factors = factored(cells, known, Options { max_new_parts: 3, starts: 1, max_rounds: 30 })
+  parts = factors.parts
+  expect parts.all(part => part.pattern.all(weight => weight >= 0.0 and weight.is_finite()))
+  expect parts.map(part => -part.size).is_sorted()
+  expect parts.count(part => part.known_name is not none) == known.size
+  for given in known {
+    expect parts.any(part => part.known_name == given.name and part.pattern == given.weights)
+  }
+
+  lowest = factors.trials.map(trial => trial.error).min()
+  expect factors.trials.first_where(trial => trial.error == lowest)?.part_count == parts.size
+
+  expect factors.recipes.map(recipe => recipe.label) == labeled(cells).rows.map(row => row.label)
+  for recipe in factors.recipes {
+    expect recipe.amounts.all(amount => amount >= 0.0 and amount.is_finite())
+    expect recipe.shares.sum() == 0.0 or (recipe.shares.sum() - 1.0).abs() < 1e-12
+  }
+
+  for at, part in parts {
+    size = part.pattern.sum() * math.sum_of(factors.recipes, recipe => recipe.amounts[at])
+    expect (part.size - size).abs() <= 1e-12 * size + 1e-300
+  }
+}
