@@ -6,7 +6,7 @@ pub module
 import random
 import ./src/fitting { Target }
 import ./src/holdout { Plan }
-import ./src/input
+import ./src/input { are_quantities }
 import ./src/report
 
 pub type Table = input.Table
@@ -54,6 +54,66 @@ pub fn find_parts(
   edit rng: random.Rng,
   options: Options = Options {},
 ) -> Factors fails Problem {
+  // No entry of either factor is negative, infinite or NaN.
+  claim if succeeds {
+    every part in result.parts { are_quantities(part.pattern) }
+  }
+
+  claim if succeeds {
+    every recipe in result.recipes { are_quantities(recipe.amounts) }
+  }
+
+  // Each known pattern comes back under its name, bit for bit.
+  claim if succeeds {
+    every given in known {
+      any part in result.parts {
+        part.known_name == given.name and identical(part.pattern, given.weights)
+      }
+    }
+  }
+
+  // The number of parts is that of a trial, and every other trial has a higher error, or the same
+  // error and no fewer parts.
+  claim if succeeds {
+    any chosen in result.trials {
+      chosen.part_count == result.parts.size and every other in result.trials {
+        chosen.error < other.error
+          or (chosen.error == other.error and chosen.part_count <= other.part_count)
+      }
+    }
+  }
+
+  // Every number of parts that the options allow has a trial.
+  spec most = min(options.max_new_parts, min(table.rows.size, table.columns.size))
+  claim if succeeds {
+    every count in known.size + options.min_new_parts..=known.size + most {
+      count == 0 or any trial in result.trials { trial.part_count == count }
+    }
+  }
+
+  // The parts come largest first.
+  claim if succeeds {
+    every at in 1..result.parts.size { result.parts[at - 1].size >= result.parts[at].size }
+  }
+
+  // Each row has a recipe with an amount for each part, and each part a weight for each column.
+  claim if succeeds {
+    result.recipes.size == table.rows.size and every row, recipe in result.recipes {
+      recipe.label == table.rows[row].label and recipe.amounts.size == result.parts.size
+    }
+  }
+
+  claim if succeeds {
+    every part in result.parts { part.pattern.size == table.columns.size }
+  }
+
+  // Bad input is always refused, and good input only if the answer would overflow.
+  spec is_valid = table.is_valid()
+    and (every given in known { given.is_valid(table.columns.size) })
+    and options.min_new_parts <= most
+    and known.size + most > 0
+  claim if is_valid { succeeds or fails Problem.too_large } else { fails }
+
   width = table.columns.size
   table.check()
   input.check_patterns(known, width)
@@ -87,6 +147,15 @@ pub fn find_parts(
 }
 
 fn counts_to_try(known_count: Size, shorter_side: Size, options: Options) -> List<Size> {
+  claim every count in result {
+    count > 0
+      and options.min_new_parts <= count - known_count <= min(options.max_new_parts, shorter_side)
+  }
+
+  claim every new in options.min_new_parts..=min(options.max_new_parts, shorter_side) {
+    known_count + new == 0 or result.has(known_count + new)
+  }
+
   var counts = List<Size>()
   for new in options.min_new_parts..=min(options.max_new_parts, shorter_side) {
     if known_count + new > 0 { counts.push(known_count + new) }

@@ -60,6 +60,8 @@ pub fn unit_of_cells(cells: Cells) -> Unit {
 }
 
 pub fn Target.new(cells: Cells, width: Size, known: [Pattern]) -> Target {
+  claim result.rows.size == cells.size and result.columns.size == width
+
   unit = unit_of_cells(cells)
   rows = cells.map(row => Line.new(row, unit))
   columns = List.filled_by(width, column => Line.new(cells.map(row => row[column]), unit))
@@ -69,6 +71,13 @@ pub fn Target.new(cells: Cells, width: Size, known: [Pattern]) -> Target {
   longer_side = max(max(rows.count(has_length), columns.count(has_length)), 1)
   scaled = known.map(pattern => in_own_unit(pattern.weights))
   Target { unit, rows, columns, known: scaled, sum_of_squares, longer_side }
+}
+
+spec fn Target.is_fitted_by(self, fit: Fit, count: Int) -> Bool {
+  fit.amounts.height == @rows.size
+    and fit.patterns.height == @columns.size
+    and fit.amounts.width == count
+    and fit.patterns.width == count
 }
 
 fn has_length(line: Line) -> Bool { line.squared_length > 0.0 }
@@ -87,6 +96,8 @@ pub fn Target.best_fit(
   starts: Positive,
   max_rounds: Positive,
 ) -> Fit {
+  claim @is_fitted_by(result, count)
+
   var best = @refined(@start(count, seed, 0), max_rounds)
   for index in 1..starts {
     fit = @refined(@start(count, seed, index), max_rounds)
@@ -99,6 +110,8 @@ pub fn Target.best_fit(
 // Each new pattern starts as one of the table's rows. The worse the earlier patterns fit a row, the
 // likelier it is to be picked, as in k-means++. If they fit every row, the pattern stays all zeros.
 fn Target.start(self, count: Size, seed: u64, index: Int) -> Fit {
+  claim @is_fitted_by(result, count)
+
   var rng = random.stream(seed, index)
   var patterns = Matrix.filled_by(@columns.size, count, (column, part) => {
     if part < @known.size { @known[part][column] } else { 0.0 }
@@ -117,6 +130,8 @@ fn Target.start(self, count: Size, seed: u64, index: Int) -> Fit {
 // Finds the best amounts for these patterns, and then the best patterns for those amounts. The
 // ridge is only for new parts, so known ones get plain least-squares amounts.
 fn Target.round(self, take amounts: Matrix, take patterns: Matrix, ridge: F64) -> Fit {
+  claim result.patterns.has_shape_of(old patterns) and result.amounts.has_shape_of(old amounts)
+
   count = patterns.width
   ridges = List.filled_by(count, part => if part < @known.size { 0.0 } else { ridge })
   _ = refit(@rows, patterns, ridges, 0, edit amounts)
@@ -137,6 +152,9 @@ fn Target.round(self, take amounts: Matrix, take patterns: Matrix, ridge: F64) -
 // Plain rounds creep along narrow valleys, so each one starts a little past where the last ended,
 // in the direction that it moved (Ang and Gillis, 2019). One that overshoots is thrown away.
 fn Target.refined(self, take fit: Fit, max_rounds: Positive) -> Fit {
+  claim result.patterns.has_shape_of(old fit.patterns)
+    and result.amounts.has_shape_of(old fit.amounts)
+
   var earlier: Matrix? = none, momentum = 0.5
   for _ in 1..max_rounds {
     patterns = if earlier is some(from) {

@@ -52,6 +52,13 @@ pub fn deal(cells: Cells, width: Size, fold_count: Positive, edit rng: random.Rn
 
 // A hidden cell becomes a missing one.
 fn hide(cells: Cells, folds: Folds, fold: Size) -> Cells {
+  claim result.size == cells.size
+  claim every row, line in result {
+    line.size == cells[row].size and every column, cell in line {
+      if folds[row][column] == fold { cell is none } else { identical(cell, cells[row][column]) }
+    }
+  }
+
   List.filled_by(cells.size, row => {
     List.filled_by(cells[row].size, column => {
       if folds[row][column] == fold { none } else { cells[row][column] }
@@ -61,11 +68,42 @@ fn hide(cells: Cells, folds: Folds, fold: Size) -> Cells {
 
 // Fits each of the plan's numbers of parts to the cells outside one fold.
 fn trial_fits(cells: Cells, folds: Folds, fold: Size, plan: Plan) -> List<Fit> {
-  target = Target.new(hide(cells, folds, fold), plan.width, plan.known)
+  fits_of(hide(cells, folds, fold), plan)
+}
+
+fn fits_of(cells: Cells, plan: Plan) -> List<Fit> {
+  target = Target.new(cells, plan.width, plan.known)
   parallel.map(
     plan.part_counts,
     count => target.best_fit(count, plan.seed, plan.starts, plan.max_rounds),
   )
+}
+
+// Two tables that differ only in one fold's cells get the same trial fits for that fold.
+pub proof fn hidden_cells_have_no_influence(
+  a: Cells,
+  b: Cells,
+  folds: Folds,
+  fold: Size,
+  plan: Plan,
+) {
+  require a.size == folds.size, b.size == folds.size
+  require every row, line in folds {
+    a[row].size == line.size
+      and b[row].size == line.size
+      and every column, own in line { own == fold or identical(a[row][column], b[row][column]) }
+  }
+
+  claim if trial_fits(a, folds, fold, plan) returns x
+      and trial_fits(b, folds, fold, plan) returns y {
+    identical(x, y)
+  }
+
+  if hide(a, folds, fold) returns left and hide(b, folds, fold) returns right {
+    prove every row in 0..folds.size { identical(left[row], right[row]) }
+    prove identical(left, right)
+    prove if fits_of(left, plan) returns x and fits_of(right, plan) returns y { identical(x, y) }
+  }
 }
 
 // The sum of the squares of a fit's misses on one fold, with the cells divided by `unit`.
@@ -84,6 +122,11 @@ fn squared_misses(fit: Fit, cells: Cells, folds: Folds, fold: Size, unit: F64) -
 
 // Returns a trial for each of the plan's numbers of parts.
 pub fn judge(cells: Cells, folds: Folds, fold_count: Positive, plan: Plan) -> List<Trial> {
+  claim result.size == plan.part_counts.size
+  claim every at, trial in result {
+    trial.part_count == plan.part_counts[at] and trial.error >= 0.0
+  }
+
   unit = unit_of_cells(cells)
   misses = parallel.filled_by(fold_count, fold => {
     trial_fits(cells, folds, fold, plan).map(fit => squared_misses(fit, cells, folds, fold, unit))
@@ -99,6 +142,8 @@ pub fn judge(cells: Cells, folds: Folds, fold_count: Positive, plan: Plan) -> Li
 }
 
 fn relative_error(squared_misses: F64, squares: F64) -> F64 {
+  claim result >= 0.0
+
   // A table of zeros has no length to divide by, and is always fitted exactly.
   if squared_misses == 0.0 { return 0.0 }
   error = (squared_misses / squares).sqrt().round_to(error_places)
@@ -110,6 +155,13 @@ fn relative_error(squared_misses: F64, squares: F64) -> F64 {
 // The trial with the lowest error. Of those that tie, it's the one with the fewest parts.
 pub fn best_trial(trials: [Trial]) -> Trial {
   require not trials.is_empty()
+  proved require every trial in trials { trial.error >= 0.0 }
+
+  claim any trial in trials { identical(trial, result) }
+  claim every other in trials {
+    result.error < other.error
+      or (result.error == other.error and result.part_count <= other.part_count)
+  }
 
   var best = trials[0]
   for trial in trials {

@@ -34,10 +34,28 @@ Problem is Shown {
   }
 }
 
+pub spec fn are_quantities(numbers: [F64]) -> Bool {
+  every number in numbers { 0.0 <= number < F64.infinity() }
+}
+
 // A NaN is refused, and not read as a missing cell, since it's often the trace of an earlier bug.
 fn is_quantity(number: F64) -> Bool { number >= 0.0 and number.is_finite() }
 
+pub spec fn Table.is_valid(self) -> Bool {
+  @rows.any(row => row.cells.any(cell => cell is not none)) and every row in @rows {
+    row.cells.size == @columns.size and every cell in row.cells {
+      if cell is some(value) { 0.0 <= value < F64.infinity() }
+    }
+  }
+}
+
+pub spec fn Pattern.is_valid(self, width: Int) -> Bool {
+  @weights.size == width and are_quantities(@weights)
+}
+
 pub fn Table.check(self) fails Problem {
+  claim succeeds == @is_valid()
+
   for at, row in @rows {
     if row.cells.size != @columns.size { fail :row_size(at) }
     if row.cells.find_where(cell => cell is some(value) and not is_quantity(value))
@@ -50,6 +68,8 @@ pub fn Table.check(self) fails Problem {
 }
 
 pub fn check_patterns(known: [Pattern], width: Size) fails Problem {
+  claim succeeds == every pattern in known { pattern.is_valid(width) }
+
   for at, pattern in known {
     if pattern.weights.size != width { fail :pattern_size(at) }
     if pattern.weights.find_where(weight => not is_quantity(weight)) is some(column) {

@@ -40,6 +40,8 @@ pub simd fn refit(
   fixed: Size,
   edit weights: Matrix,
 ) -> List<F64> {
+  claim weights.has_shape_of(old weights)
+
   count = other.width
   vectors = other.transposed()
   whole =

@@ -29,3 +29,7 @@ pub fn Matrix.squared_length(self, column: Size) -> F64 {
 pub fn Matrix.column(self, column: Size) -> List<Weight> {
   List.filled_by(@height, row => @row(row)[column])
 }
+
+pub spec fn Matrix.has_shape_of(self, other: Matrix) -> Bool {
+  @height == other.height and @width == other.width
+}

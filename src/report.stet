@@ -1,6 +1,6 @@
 // Turns a fit into labeled parts and recipes, in the table's own units.
 import ./fitting { Fit, unit_of }
-import ./input { Pattern, Problem, Table }
+import ./input { Pattern, Problem, Table, are_quantities }
 
 // `share` is the column's share of its pattern's total.
 pub data Leader { column: Size, label: Text, share: F64 }
@@ -29,9 +29,39 @@ pub data Recipe {
 // `totals` has what it adds to each row, in the fit's unit.
 pub data Entry { part: Part, amounts: List<F64>, totals: List<F64> }
 
+spec fn Entry.is_sound(self, fit: Fit) -> Bool {
+  @part.size >= 0.0
+    and are_quantities(@part.pattern)
+    and are_quantities(@amounts)
+    and @part.pattern.size == fit.patterns.height
+    and @amounts.size == fit.amounts.height
+}
+
+spec fn Part.is_as_given(self, given: Pattern) -> Bool {
+  @known_name == given.name and identical(@pattern, given.weights)
+}
+
 // Describes each of the fit's parts, largest first. Parts of equal size keep the fit's order.
 pub fn entries(fit: Fit, columns: [Text], known: [Pattern], leaders: Size) -> List<Entry>
     fails Problem {
+  proved require every given in known { given.is_valid(fit.patterns.height) }
+
+  claim succeeds or fails Problem.too_large
+  claim if succeeds { result.size == fit.patterns.width }
+  claim if succeeds {
+    every each in result { each.is_sound(fit) }
+  }
+
+  claim if succeeds {
+    every at in 1..result.size { result[at - 1].part.size >= result[at].part.size }
+  }
+
+  claim if succeeds and known.size <= fit.patterns.width {
+    every given in known {
+      any each in result { each.part.is_as_given(given) }
+    }
+  }
+
   var all = List<Entry>()
   for at in 0..fit.patterns.width { all.push(entry(fit, at, columns, known, leaders)) }
   all.sort_by(each => -each.part.size)
@@ -40,11 +70,18 @@ pub fn entries(fit: Fit, columns: [Text], known: [Pattern], leaders: Size) -> Li
 
 fn entry(fit: Fit, at: Size, columns: [Text], known: [Pattern], leaders: Size) -> Entry
     fails Problem {
+  proved require every given in known { given.is_valid(fit.patterns.height) }
+
+  claim succeeds or fails Problem.too_large
+  claim if succeeds { result.is_sound(fit) }
+  claim if succeeds and at < known.size { result.part.is_as_given(known[at]) }
+
   weights = fit.patterns.column(at)
   fitted = fit.amounts.column(at)
-  weight_sum = weights.sum()
+  weight_sum = sum_of(weights)
   totals = fitted.map(amount => amount * weight_sum)
-  size = totals.sum() * fit.unit
+  prove every total in totals { not (total < 0.0) }
+  size = sum_of(totals) * fit.unit
   leading_columns = leaders_of(weights, columns, leaders)
 
   var part = Part { known_name: none, pattern: shares_of(weights), size, leading_columns }
@@ -62,8 +99,24 @@ fn entry(fit: Fit, at: Size, columns: [Text], known: [Pattern], leaders: Size) -
 
 fn are_finite(numbers: [F64]) -> Bool { numbers.all(number => number.is_finite()) }
 
+// An overflow can leave a NaN here, which `entry` refuses.
+spec fn has_no_negative(numbers: [F64]) -> Bool {
+  every number in numbers { not (number < 0.0) }
+}
+
+fn sum_of(numbers: [F64]) -> F64 {
+  claim if has_no_negative(numbers) { not (result < 0.0) }
+
+  var total = 0.0
+  for number in numbers { total += number }
+  total
+}
+
 fn shares_of(numbers: [F64]) -> List<F64> {
-  total = numbers.sum()
+  claim result.size == numbers.size
+  claim if has_no_negative(numbers) { has_no_negative(result) }
+
+  total = sum_of(numbers)
   numbers.map(number => if total > 0.0 { number / total } else { 0.0 })
 }
 
