@@ -3,7 +3,7 @@
 ## Open questions about the spec
 - **When are two held-out errors a tie?** On a table without noise, every count from the right one
   up has an error of about zero, and the last bits of the floats would pick among them. So an error
-  is taken relative to the table's size and rounded to five decimal places, and it's that number
+  is taken relative to the table's total and rounded to five decimal places, and it's that number
   which is reported and compared.
 - **In what form are the random numbers passed?** As a `random.Rng` that the caller seeds, since the
   caller can't know how many numbers a search will need.

@@ -9,8 +9,8 @@ import ./input { Pattern }
 // Refinement stops before it's exact, so the digits past these would break ties by accident.
 const error_places = 5
 
-// `error` is the length of the misses on the hidden cells, as a share of the length of their
-// values. So 0 is perfect, and 1 is as bad as guessing 0 for every cell.
+// `error` is the total by which the hidden cells were missed, as a share of their own total. So 0
+// is perfect, and 1 is as bad as guessing 0 for every cell.
 pub data Trial { part_count: Size, error: F64 }
 
 // Each cell's fold, by row and column. A missing cell has none.
@@ -104,13 +104,15 @@ pub proof fn hidden_cells_have_no_influence(
   }
 }
 
-// The sum of the squares of a fit's misses on one fold, with the cells divided by `unit`.
-fn squared_misses(fit: Fit, cells: Cells, folds: Folds, fold: Size, unit: F64) -> F64 {
+// The total by which a fit misses one fold's cells, divided by `unit`. The misses aren't squared,
+// since a hidden peak can't be estimated by any number of parts, and a few of those would then
+// decide the choice.
+fn total_miss(fit: Fit, cells: Cells, folds: Folds, fold: Size, unit: F64) -> F64 {
   var total = 0.0
   for row, line in cells {
     for column, cell in line {
       if folds[row][column] == fold and cell is some(value) {
-        total += (fit.estimate(row, column) * (fit.unit / unit) - value / unit).powi(2)
+        total += (fit.estimate(row, column) * (fit.unit / unit) - value / unit).abs()
       }
     }
   }
@@ -127,24 +129,24 @@ pub fn judge(cells: Cells, folds: Folds, fold_count: Positive, plan: Plan) -> Li
 
   unit = unit_of_cells(cells)
   misses = parallel.filled_by(fold_count, fold => {
-    trial_fits(cells, folds, fold, plan).map(fit => squared_misses(fit, cells, folds, fold, unit))
+    trial_fits(cells, folds, fold, plan).map(fit => total_miss(fit, cells, folds, fold, unit))
   })
 
-  squares = math.sum_of(cells, row => math.sum_of(row, cell => ((cell else 0.0) / unit).powi(2)))
+  total = math.sum_of(cells, row => math.sum_of(row, cell => (cell else 0.0) / unit))
   List.filled_by(plan.part_counts.size, at => {
     Trial {
       part_count: plan.part_counts[at],
-      error: relative_error(math.sum_of(misses, by_count => by_count[at]), squares),
+      error: relative_error(math.sum_of(misses, by_count => by_count[at]), total),
     }
   })
 }
 
-fn relative_error(squared_misses: F64, squares: F64) -> F64 {
+fn relative_error(miss: F64, total: F64) -> F64 {
   claim result >= 0.0
 
-  // A table of zeros has no length to divide by, and is always fitted exactly.
-  if squared_misses == 0.0 { return 0.0 }
-  error = (squared_misses / squares).sqrt().round_to(error_places)
+  // A table of zeros has no total to divide by, and is always fitted exactly.
+  if miss == 0.0 { return 0.0 }
+  error = (miss / total).round_to(error_places)
 
   // A fit that overflowed gives a NaN, and must never win.
   if error >= 0.0 { error } else { F64.infinity() }

@@ -14,6 +14,14 @@ test "every measured cell is in one fold, and no missing cell is in any" (seed: 
   }
 }
 
+test "the folds don't depend on the cells' values" (seed: u32) {
+  var rng = random.new(seed)
+  cells = Planted.new(6, 7, 2, edit rng).cells(0.2, 0.1, edit rng)
+  var again = copy rng
+  ones = cells.map(row => row.map(cell => cell.map(_ => 1.0)))
+  expect deal(cells, 7, 3, edit rng) == deal(ones, 7, 3, edit again)
+}
+
 test "the folds are spread over each row and each column" (seed: u32) {
   var rng = random.new(seed)
   folds = deal(List.filled(20, List.filled(20, some(1.0))), 20, 5, edit rng)
@@ -45,7 +53,7 @@ test "a trial fit is the same, bit for bit, whatever its hidden cells hold" (see
 test "the error is that of the estimates of the hidden cells" {
   folds: Folds = [[0, 1], [2, 3]]
   misses = [6.0 / 4.0 - 1.0, 4.0 / 3.0 - 2.0, 4.0 / 2.0 - 3.0, 6.0 / 1.0 - 4.0]
-  expected = (math.dot(misses, misses) / 30.0).sqrt().round_to(5)
+  expected = (math.sum_of(misses, miss => miss.abs()) / 10.0).round_to(5)
   trials = judge([[1.0, 2.0], [3.0, 4.0]], folds, 4, plan_for(2, [1]))
   expect trials == [Trial { part_count: 1, error: expected }]
 }
