@@ -16,3 +16,12 @@
 4. The number of parts that I get has the lowest held-out error, and a tie goes to the fewer.
 5. The parts come largest first, and each recipe lists its amounts in that same order.
 6. A table that can't be factored is refused with the reason, and never answered with a NaN.
+
+## Other rules that a user would notice
+- Parts of equal size come in this order: the known ones as they were given, and then the new ones.
+- Leading columns of equal weight come in the table's order.
+- Labels and names are only passed through. They needn't be unique.
+- A known pattern may be all zeros, and then its amounts are zero.
+- A part's size covers every cell of the table, including what it estimates for the missing ones.
+- With more folds than measured cells, each cell is hidden on its own.
+- An amount that's too small for a float becomes zero.

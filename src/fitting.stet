@@ -104,7 +104,36 @@ pub fn Target.best_fit(
     if fit.cost < best.cost { best = fit }
   }
 
+  for new in @known.size..count {
+    for known in 0..@known.size { @credit(known, new, edit best) }
+  }
+
   best
+}
+
+// A new pattern can hold some of a known one and fit just as well, which would hide part of the
+// known one's amounts. This moves all of that to the known part. The estimates of measured cells
+// stay the same.
+fn Target.credit(self, known: Size, new: Size, edit fit: Fit) {
+  claim fit.patterns.has_shape_of(old fit.patterns) and fit.amounts.has_shape_of(old fit.amounts)
+
+  var held = F64.infinity()
+  for column, weight in @known[known] {
+    if weight > 0.0 and not @columns[column].is_blank() {
+      held = min(held, fit.patterns.row(column)[new] / weight)
+    }
+  }
+
+  if not held.is_finite() { return }
+  for column, weight in @known[known] {
+    edit weights = fit.patterns.row(column)
+    weights[new] = positive_part(weights[new] - held * weight)
+  }
+
+  for row in 0..@rows.size {
+    edit amounts = fit.amounts.row(row)
+    amounts[known] = positive_part(amounts[known] + held * amounts[new])
+  }
 }
 
 // Each new pattern starts as one of the table's rows. The worse the earlier patterns fit a row, the

@@ -66,3 +66,25 @@ test "spare parts don't put enormous counts in the missing cells of a sparse tab
     for column in 0..15 { expect fit.estimate(row, column) < 5.0 }
   }
 }
+
+test "a known pattern gets all the credit that it can, and the fit stays exact" {
+  var rng = random.new(each(0..4))
+  peak = [0.0, 0.0, 3.0, 6.0, 2.0, 0.0]
+  mixes = List.filled_by(10, _ => (1.0 + rng.float(), rng.float()))
+
+  // The last column is blank, so it can't show how much of the floor is in the peak.
+  cells: Cells = mixes.map(
+    ((floor, height)) => List.filled_by(
+      7,
+      at => peak.get(at).map(weight => floor + height * weight),
+    )
+  )
+  fit = Target.new(cells, 7, [Pattern { name: "floor", weights: List.filled(7, 1.0) }])
+    .best_fit(2, 1, 1, 500)
+  for row, (floor, height) in mixes {
+    expect (fit.amounts.row(row)[0] * fit.unit - floor).abs() < 1e-5
+    for at, weight in peak {
+      expect (fit.estimate(row, at) * fit.unit - floor - height * weight).abs() < 1e-5
+    }
+  }
+}

@@ -29,6 +29,8 @@ pub fn Line.new(cells: [F64?], unit: F64) -> Line {
   Line { squared_length: math.dot(values, values), values, listed, lists_missing }
 }
 
+pub fn Line.is_blank(self) -> Bool { not @lists_missing and @listed.is_empty() }
+
 // Gives each line its best weights, apart from the first `fixed`, and returns each line's squared
 // error. `weights` has a row for each line, `other` a row for each cell of a line, and both have a
 // column for each part. A weight costs its part's ridge times the squared length of what it adds to
