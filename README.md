@@ -1,3 +1,121 @@
 # nonneg
 
-Factors a nonnegative table into a few additive parts and their amounts.
+Factors a nonnegative table into a few additive parts and their amounts. Spectra, word counts and
+usage tables are often sums of a few patterns that can't be negative. This Stet package finds those
+patterns and each row's recipe. It ignores missing cells, keeps the patterns that you already know,
+and chooses the number of parts by how well each number estimates cells that were hidden from it.
+
+## Using it
+
+Add it to your project with `stet add PATH/TO/THIS/FOLDER local/nonneg`, and then:
+
+```stet
+import local/nonneg { Pattern, Row, Table }
+import random
+
+fn main() {
+  table = Table {
+    columns: ["red", "orange", "yellow", "green", "blue", "violet"],
+    rows: [
+      Row { label: "hall", cells: [5.0, 4.0, 3.0, 2.0, 1.0, 1.0] },
+      Row { label: "desk", cells: [10.0, 8.0, none, 4.0, 2.0, 2.0] },
+      Row { label: "sofa", cells: [13.0, 10.0, 7.0, 4.0, 1.0, 1.0] },
+      Row { label: "sill", cells: [6.0, 6.0, 6.0, 6.0, 6.0, none] },
+      Row { label: "door", cells: [8.0, 7.0, 6.0, 5.0, 4.0, 4.0] },
+      Row { label: "loft", cells: [19.0, 15.0, 11.0, 7.0, 3.0, 3.0] },
+    ],
+  }
+
+  daylight = Pattern { name: "daylight", weights: [1.0, 1.0, 1.0, 1.0, 1.0, 1.0] }
+  var rng = random.new(1)
+  factors = nonneg.find_parts(table, [daylight], edit rng)
+
+  for part in factors.parts {
+    leaders = part.leading_columns.first_items(2).map(leader => leader.label)
+    Console.print("{part.known_name else "new"}: size {part.size.round()}, {leaders.join(", ")}")
+  }
+
+  desk = factors.recipes[1]
+  Console.print("{desk.label}: {desk.amounts.map(amount => amount.round())}")
+}
+```
+
+```text
+new: size 110, red, orange
+daylight: size 102, red, orange
+desk: [20, 2]
+```
+
+demo/main.stet is a longer example, with noise. Build it with `stet build demo/main.stet`.
+
+A cell is a finite number that isn't negative, or `none` if it's missing. Pass `[]` if no pattern is
+known. The same table, options and random numbers always give the same answer.
+
+| In the result | What it holds |
+|-|-|
+| `parts` | Largest first. Each has its `pattern`, `size` and `leading_columns`, and a `known_name` if you supplied it. A new pattern adds up to 1, or is all zeros if the fit had no use for it. The size is what the part adds to the whole table. |
+| `recipes` | For each row, its `label`, and its `amounts` and `shares` in the order of `parts`. The row is about the sum of each amount times its pattern. |
+| `trials` | Each `part_count` that was tried, and its held-out `error`: the total by which the hidden cells were missed, as a share of their own total, to five decimal places. |
+| `is_settled` | False if the final fit was still improving after `max_rounds`. |
+
+A fourth argument, such as `nonneg.Options { max_new_parts: 12 }`, changes the search.
+
+| Option | Default | What it sets |
+|-|-|-|
+| `min_new_parts`, `max_new_parts` | 0, 8 | How many parts to try beyond the known ones. There's at least one part in all, and there are never more new ones than rows or columns. If the last trial wins, try a higher maximum. |
+| `folds` | 5 | The measured cells are dealt into this many groups, and each is hidden in turn. |
+| `starts` | 3 | Each fit keeps the best of this many random starts. |
+| `max_rounds` | 500 | The most rounds of refinement for one start. |
+| `leading_columns` | 5 | The most leading columns to list for a part. |
+
+`find_parts` fails with a `Problem`, which prints as a sentence:
+
+| Problem | When |
+|-|-|
+| `:nothing_measured` | The table has no measured cell. |
+| `:row_size(row)`, `:pattern_size(pattern)` | It doesn't have one number for each column. |
+| `:bad_cell(row, column)`, `:bad_weight(pattern, column)` | The number is negative, infinite or NaN. |
+| `:no_part_count` | The options leave no number of parts to try. |
+| `:too_large` | A size or an amount would overflow a float. |
+
+## How it works, and its limits
+
+Each round solves for the amounts and then for the patterns, by nonnegative least squares on the
+measured cells. New parts pay a small ridge, which fades as the fit gets closer, so that they can't
+grow without bound where cells are missing. The winning number of parts is then fitted again, with
+nothing hidden.
+
+- A table can often be factored in several ways that fit equally well. If a part never appears
+  without another, their patterns may come back mixed. Known patterns get all the credit they can.
+- The number of parts is a statistical estimate. It can be off on a very small table, on counts that
+  are mostly 0 and 1, or when a part covers only two or three columns. Look at `trials`.
+- Columns with large numbers count for more, so scale columns that are in different units.
+- A row with no measured cell gets amounts of zero, and such a column gets no weight in a new pattern.
+- The trials run on all cores. With the defaults on four, 100 by 100 cells took 0.3 s, 1,000 by 1,000
+  took 10 s and 190 MB, and 20,000 by 50 took 33 s.
+
+## What's proved
+
+For every call of `find_parts` that returns:
+
+- No weight in a pattern and no amount in a recipe is negative. None is infinite or NaN either,
+  which is checked on every call.
+- Each known pattern comes back under its name, bit for bit.
+- Every number of parts that the options allow has a trial. The number returned has the lowest error
+  in `trials`, and is the fewest of those that tie.
+- The parts are in order of their `size`. Every row has a recipe under its label, with an amount for
+  each part.
+- Bad input is always refused, and good input is refused only as `:too_large`.
+
+It's also proved that the trial fits for a fold are the same, bit for bit, whatever its hidden cells
+hold, even if they're missing instead. A missing cell has no value that could reach a fit.
+
+## What's only tested
+
+- That a missing cell isn't taken for a zero, and that the folds don't depend on the cells' values.
+- That the fits are good: planted parts and their number are found, with noise and missing cells,
+  and each least-squares step is optimal. A fit may still be a local minimum.
+- That the held-out errors, sizes, shares and leading columns are worked out as described, and that
+  each amount lines up with its part.
+- That `:too_large` is only reported for a real overflow, and that no input causes a panic. Indexes
+  are checked at run time.
