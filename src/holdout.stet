@@ -27,21 +27,24 @@ pub data Plan {
 }
 
 // A cell goes to the fold that has the fewest from its row and column, so that no fold hides much
-// more of a line than it has to. The cells' values play no part.
+// more of a line than it has to. Of those, an empty fold comes first, so that none is left empty
+// while another holds two cells. The cells' values play no part.
 pub fn deal(cells: Cells, width: Size, fold_count: Positive, edit rng: random.Rng) -> Folds {
   var folds = List.filled(cells.size, List<Size?>.filled(width, none))
   var in_column = List.filled(width, List.filled(fold_count, 0))
   var columns = List.filled_by(width, column => column)
   var order = List.filled_by(fold_count, fold => fold)
+  var is_used = List.filled(fold_count, false)
   for row, line in cells {
     var in_row = List.filled(fold_count, 0)
     rng.shuffle(edit columns)
     for column in columns {
       if line[column] is none { continue }
       rng.shuffle(edit order)
-      fold =
-        order.min_by(fold => in_row[fold] + in_column[column][fold]) else panic("there's a fold")
+      fold = order.min_by(fold => (in_row[fold] + in_column[column][fold], is_used[fold]))
+        else panic("there's a fold")
       folds[row][column] = fold
+      is_used[fold] = true
       in_row[fold] += 1
       in_column[column][fold] += 1
     }

@@ -33,6 +33,20 @@ test "the folds are spread over each row and each column" (seed: u32) {
   }
 }
 
+test "with a fold for each cell, cells in different rows and columns don't share one" {
+  var rng = random.new(each(0..10))
+  folds = deal([[1.0, 1.0], [1.0, 1.0]], 2, 4, edit rng)
+  expect folds.flat_map(row => row.filter_map(fold => fold)).sorted() == [0, 1, 2, 3]
+}
+
+test "no fold is empty while another holds two cells" (seed: u32) {
+  var rng = random.new(seed)
+  cells = Planted.new(5, 3, 1, edit rng).cells(rng.float(), 0.0, edit rng)
+  fold_count = rng.between(2, 16)
+  dealt = deal(cells, 3, fold_count, edit rng).flat_map(row => row.filter_map(fold => fold))
+  expect Set.of(dealt).size == min(fold_count, dealt.size)
+}
+
 test "a trial fit is the same, bit for bit, whatever its hidden cells hold" (seed: u32) {
   var rng = random.new(seed)
   cells = Planted.new(6, 5, 2, edit rng).cells(0.1, 0.1, edit rng)
