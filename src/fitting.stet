@@ -27,6 +27,9 @@ pub type Positive = Int where it >= 1
 // The number that a table or a pattern is divided by, so that no square overflows or vanishes.
 pub type Unit = F64 where it > 0.0
 
+// This can't be NaN, since no other start could then be found to cost less.
+pub type Cost = F64 where not it.is_nan()
+
 // A table and the known patterns, ready to be fitted.
 pub type Target {
   unit: Unit,
@@ -45,7 +48,7 @@ pub data Fit {
   patterns: Matrix,
   // The product of the factors is the table divided by this.
   unit: Unit,
-  cost: F64,
+  cost: Cost,
   next_ridge: F64,
   is_settled: Bool = false,
 }
@@ -165,7 +168,10 @@ fn Target.round(self, take amounts: Matrix, take patterns: Matrix, ridge: F64) -
   ridges = List.filled_by(count, part => if part < @known.size { 0.0 } else { ridge })
   _ = refit(@rows, patterns, ridges, 0, edit amounts)
   errors = refit(@columns, amounts, ridges, @known.size, edit patterns)
-  squared_error = math.sum(errors) + negligible * @sum_of_squares
+
+  // Each line's error is a difference, which rounding can take below zero.
+  total = math.sum(errors)
+  squared_error = (if total < 0.0 { 0.0 } else { total }) + negligible * @sum_of_squares
 
   var bulk = 0.0
   for part in @known.size..count {
@@ -174,7 +180,7 @@ fn Target.round(self, take amounts: Matrix, take patterns: Matrix, ridge: F64) -
 
   // The next round lowers this cost if its ridge is the ratio of the cost's two slopes.
   price = F64(count) / F64(@longer_side) / @sum_of_squares
-  cost = squared_error.ln() + price * bulk
+  cost = Cost.of(squared_error.ln() + price * bulk) else F64.infinity()
   Fit { amounts, patterns, unit: @unit, cost, next_ridge: price * squared_error }
 }
 

@@ -88,3 +88,10 @@ test "a known pattern gets all the credit that it can, and the fit stays exact" 
     }
   }
 }
+
+test "rounding that makes a squared error negative doesn't spoil the cost" {
+  cells: Cells = [[1.0, 0.0, 1e5], [0.0, 1e3, 0.0], [1.0, 1e3, 0.3], [1e5, none, none]]
+  known = [Pattern { name: "peak", weights: [0.3, 1e3, 0.0] }]
+  fit = Target.new(cells, 3, known).best_fit(2, 1, 3, 100)
+  expect fit.cost.is_finite() and fit.next_ridge > 0.0
+}
