@@ -101,17 +101,42 @@ pub fn Target.best_fit(
 ) -> Fit {
   claim @is_fitted_by(result, count)
 
-  var best = @refined(@start(count, seed, 0), max_rounds)
+  // It's the fit from one of the starts, and no other start ends at a lower cost.
+  claim any index in 0..starts {
+    identical(result, @credited(@attempt(count, seed, index, max_rounds)))
+  }
+
+  claim every index in 0..starts { result.cost <= @attempt(count, seed, index, max_rounds).cost }
+
+  var best = @attempt(count, seed, 0, max_rounds)
   for index in 1..starts {
-    fit = @refined(@start(count, seed, index), max_rounds)
+    invariant any done in 0..index { identical(best, @attempt(count, seed, done, max_rounds)) }
+    invariant every done in 0..index { best.cost <= @attempt(count, seed, done, max_rounds).cost }
+
+    fit = @attempt(count, seed, index, max_rounds)
     if fit.cost < best.cost { best = fit }
   }
 
-  for new in @known.size..count {
-    for known in 0..@known.size { @credit(known, new, edit best) }
+  @credited(best)
+}
+
+// The fit that one start leads to.
+fn Target.attempt(self, count: Size, seed: u64, index: Int, max_rounds: Positive) -> Fit {
+  claim @is_fitted_by(result, count)
+
+  @refined(@start(count, seed, index), max_rounds)
+}
+
+fn Target.credited(self, take fit: Fit) -> Fit {
+  claim result.patterns.has_shape_of(old fit.patterns)
+    and result.amounts.has_shape_of(old fit.amounts)
+  claim result.cost == old fit.cost and result.is_settled == old fit.is_settled
+
+  for new in @known.size..fit.patterns.width {
+    for known in 0..@known.size { @credit(known, new, edit fit) }
   }
 
-  best
+  fit
 }
 
 // A new pattern can hold some of a known one and fit just as well, which would hide part of the
