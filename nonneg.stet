@@ -124,7 +124,6 @@ pub fn find_parts(
   plan = Plan {
     width,
     known,
-    part_counts,
     seed: rng.next(),
     starts: options.starts,
     max_rounds: options.max_rounds,
@@ -133,7 +132,7 @@ pub fn find_parts(
   // With a fold for each measured cell, any further ones would be empty.
   fold_count = min(options.folds, cells.sum(row => row.count(cell => cell is not none)))
   folds = holdout.deal(cells, width, fold_count, edit rng)
-  trials = holdout.judge(cells, folds, fold_count, plan)
+  trials = holdout.judge(cells, folds, fold_count, plan, part_counts)
   count = holdout.best_trial(trials).part_count
 
   fit = Target.new(cells, width, known).best_fit(count, plan.seed, plan.starts, plan.max_rounds)

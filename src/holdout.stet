@@ -16,14 +16,27 @@ pub data Trial { part_count: Size, error: F64 }
 // Each cell's fold, by row and column. A missing cell has none.
 pub type Folds = List<List<Size?>>
 
-// All that a trial fit is given, apart from the cells.
+// All that a fit is given, apart from the cells and the number of parts.
 pub data Plan {
   width: Size,
   known: List<Pattern>,
-  part_counts: List<Size>,
   seed: u64,
   starts: Positive,
   max_rounds: Positive,
+}
+
+// These three say plainly what a plan's fits and errors are. Only claims and tests call them, so
+// that a slip in the code can't change them too.
+pub fn Plan.fit(self, cells: Cells, count: Size) -> Fit {
+  Target.new(cells, @width, @known).best_fit(count, @seed, @starts, @max_rounds)
+}
+
+fn Plan.miss(self, cells: Cells, folds: Folds, fold: Size, count: Size) -> F64 {
+  total_miss(@fit(hide(cells, folds, fold), count), cells, folds, fold, unit_of_cells(cells))
+}
+
+pub fn Plan.error(self, cells: Cells, folds: Folds, fold_count: Size, count: Size) -> F64 {
+  error_of(List.filled_by(fold_count, fold => @miss(cells, folds, fold, count)), cells)
 }
 
 // A cell goes to the fold that has the fewest from its row and column, so that no fold hides much
@@ -69,17 +82,19 @@ fn hide(cells: Cells, folds: Folds, fold: Size) -> Cells {
   })
 }
 
-// Fits each of the plan's numbers of parts to the cells outside one fold.
-fn trial_fits(cells: Cells, folds: Folds, fold: Size, plan: Plan) -> List<Fit> {
-  fits_of(hide(cells, folds, fold), plan)
+// Fits each number of parts in `counts` to the cells outside one fold.
+fn trial_fits(cells: Cells, folds: Folds, fold: Size, plan: Plan, counts: [Size]) -> List<Fit> {
+  claim result.size == counts.size
+  claim every at, fit in result {
+    identical(fit, plan.fit(hide(cells, folds, fold), counts[at]))
+  }
+
+  fits_of(hide(cells, folds, fold), plan, counts)
 }
 
-fn fits_of(cells: Cells, plan: Plan) -> List<Fit> {
+fn fits_of(cells: Cells, plan: Plan, counts: [Size]) -> List<Fit> {
   target = Target.new(cells, plan.width, plan.known)
-  parallel.map(
-    plan.part_counts,
-    count => target.best_fit(count, plan.seed, plan.starts, plan.max_rounds),
-  )
+  parallel.map(counts, count => target.best_fit(count, plan.seed, plan.starts, plan.max_rounds))
 }
 
 // Two tables that differ only in one fold's cells get the same trial fits for that fold.
@@ -89,6 +104,7 @@ pub proof fn hidden_cells_have_no_influence(
   folds: Folds,
   fold: Size,
   plan: Plan,
+  counts: [Size],
 ) {
   require a.size == folds.size, b.size == folds.size
   require every row, line in folds {
@@ -97,9 +113,17 @@ pub proof fn hidden_cells_have_no_influence(
       and every column, own in line { own == fold or identical(a[row][column], b[row][column]) }
   }
 
-  claim if trial_fits(a, folds, fold, plan) returns x
-      and trial_fits(b, folds, fold, plan) returns y {
+  claim if trial_fits(a, folds, fold, plan, counts) returns x
+      and trial_fits(b, folds, fold, plan, counts) returns y {
     identical(x, y)
+  }
+
+  // So do the fits that `Plan.error` is worked out from.
+  claim every count in counts {
+    if plan.fit(hide(a, folds, fold), count) returns x
+        and plan.fit(hide(b, folds, fold), count) returns y {
+      identical(x, y)
+    }
   }
 
   if hide(a, folds, fold) returns left and hide(b, folds, fold) returns right {
@@ -123,24 +147,47 @@ fn total_miss(fit: Fit, cells: Cells, folds: Folds, fold: Size, unit: F64) -> F6
   total
 }
 
-// Returns a trial for each of the plan's numbers of parts.
-pub fn judge(cells: Cells, folds: Folds, fold_count: Positive, plan: Plan) -> List<Trial> {
-  claim result.size == plan.part_counts.size
-  claim every at, trial in result {
-    trial.part_count == plan.part_counts[at] and trial.error >= 0.0
+// The sum of the folds' misses, as a share of the table's total.
+fn error_of(misses: [F64], cells: Cells) -> F64 {
+  claim result >= 0.0
+
+  unit = unit_of_cells(cells)
+  total = math.sum_of(cells, row => math.sum_of(row, cell => (cell else 0.0) / unit))
+  relative_error(math.sum(misses), total)
+}
+
+// How far one fold is missed by each number of parts.
+fn fold_misses(cells: Cells, folds: Folds, fold: Size, plan: Plan, counts: [Size]) -> List<F64> {
+  claim result.size == counts.size
+  claim every at, count in counts {
+    if plan.miss(cells, folds, fold, count) returns miss { identical(result[at], miss) }
   }
 
   unit = unit_of_cells(cells)
-  misses = parallel.filled_by(fold_count, fold => {
-    trial_fits(cells, folds, fold, plan).map(fit => total_miss(fit, cells, folds, fold, unit))
-  })
+  trial_fits(cells, folds, fold, plan, counts).map(fit => total_miss(fit, cells, folds, fold, unit))
+}
 
-  total = math.sum_of(cells, row => math.sum_of(row, cell => (cell else 0.0) / unit))
-  List.filled_by(plan.part_counts.size, at => {
-    Trial {
-      part_count: plan.part_counts[at],
-      error: relative_error(math.sum_of(misses, by_count => by_count[at]), total),
+// Returns a trial for each number of parts in `counts`.
+pub fn judge(
+  cells: Cells,
+  folds: Folds,
+  fold_count: Positive,
+  plan: Plan,
+  counts: [Size],
+) -> List<Trial> {
+  claim result.size == counts.size
+  claim every at, trial in result { trial.part_count == counts[at] and trial.error >= 0.0 }
+
+  claim every trial in result {
+    if plan.error(cells, folds, fold_count, trial.part_count) returns error {
+      identical(trial.error, error)
     }
+  }
+
+  misses = parallel.filled_by(fold_count, fold => fold_misses(cells, folds, fold, plan, counts))
+  List.filled_by(counts.size, at => {
+    by_fold = misses.map(by_count => by_count[at])
+    Trial { part_count: counts[at], error: error_of(by_fold, cells) }
   })
 }
 

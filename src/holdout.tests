@@ -1,7 +1,7 @@
 import ./samples { Planted }
 
-fn plan_for(width: Size, part_counts: List<Size>) -> Plan {
-  Plan { width, known: [], part_counts, seed: 7, starts: 2, max_rounds: 500 }
+fn plan_for(width: Size, known: List<Pattern> = []) -> Plan {
+  Plan { width, known, seed: 7, starts: 2, max_rounds: 500 }
 }
 
 test "every measured cell is in one fold, and no missing cell is in any" (seed: u32) {
@@ -58,9 +58,9 @@ test "a trial fit is the same, bit for bit, whatever its hidden cells hold" (see
     }
   }
 
-  plan = plan_for(5, [1, 2])
-  expect trial_fits(cells, folds, 1, plan) == trial_fits(changed, folds, 1, plan)
-  expect trial_fits(cells, folds, 0, plan) != trial_fits(changed, folds, 0, plan)
+  plan = plan_for(5)
+  expect trial_fits(cells, folds, 1, plan, [1, 2]) == trial_fits(changed, folds, 1, plan, [1, 2])
+  expect trial_fits(cells, folds, 0, plan, [1, 2]) != trial_fits(changed, folds, 0, plan, [1, 2])
 }
 
 // One part estimates a hidden corner of [[a, b], [c, d]] from the other three, as a = b * c / d.
@@ -68,15 +68,26 @@ test "the error is that of the estimates of the hidden cells" {
   folds: Folds = [[0, 1], [2, 3]]
   misses = [6.0 / 4.0 - 1.0, 4.0 / 3.0 - 2.0, 4.0 / 2.0 - 3.0, 6.0 / 1.0 - 4.0]
   expected = (math.sum_of(misses, miss => miss.abs()) / 10.0).round_to(5)
-  trials = judge([[1.0, 2.0], [3.0, 4.0]], folds, 4, plan_for(2, [1]))
+  trials = judge([[1.0, 2.0], [3.0, 4.0]], folds, 4, plan_for(2), [1])
   expect trials == [Trial { part_count: 1, error: expected }]
+}
+
+// A known pattern of ones estimates a hidden cell as the mean of the rest of its row. A new part
+// would fit this table exactly.
+test "the trial fits use the known patterns" {
+  cells: Cells = [[1.0, 2.0, 3.0], [2.0, 4.0, 6.0], [none, 6.0, 9.0]]
+  folds: Folds = [[0, 1, 2], [1, 2, 0], [none, 0, 1]]
+  plan = plan_for(3, [Pattern { name: "flat", weights: [1.0, 1.0, 1.0] }])
+  expected = ((1.5 + 0.0 + 1.5 + 3.0 + 0.0 + 3.0 + 3.0 + 3.0) / 33.0).round_to(5)
+  expect judge(cells, folds, 3, plan, [1]) == [Trial { part_count: 1, error: expected }]
+  expect plan.error(cells, folds, 3, 1) == expected
 }
 
 test "the planted number of parts is judged best" {
   count = each(1, 2, 3)
   var rng = random.new(count)
   cells = Planted.new(24, 20, count, edit rng).cells(0.1, each(0.0, 0.02), edit rng)
-  trials = judge(cells, deal(cells, 20, 5, edit rng), 5, plan_for(20, [1, 2, 3, 4]))
+  trials = judge(cells, deal(cells, 20, 5, edit rng), 5, plan_for(20), [1, 2, 3, 4])
   expect best_trial(trials).part_count == count
 }
 
