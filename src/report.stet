@@ -26,8 +26,8 @@ pub data Recipe {
 }
 
 // A part and its numbers for each row, which have to stay together while the parts are sorted.
-// `totals` has what it adds to each row, in the fit's unit.
-pub data Entry { part: Part, amounts: List<F64>, totals: List<F64> }
+// `at` is its position in the fit, and `totals` has what it adds to each row, in the fit's unit.
+pub data Entry { at: Size, part: Part, amounts: List<F64>, totals: List<F64> }
 
 spec fn Entry.is_sound(self, fit: Fit) -> Bool {
   @part.size >= 0.0
@@ -39,6 +39,10 @@ spec fn Entry.is_sound(self, fit: Fit) -> Bool {
 
 spec fn Part.is_as_given(self, given: Pattern) -> Bool {
   @known_name == given.name and identical(@pattern, given.weights)
+}
+
+spec fn Entry.comes_before(self, other: Entry) -> Bool {
+  @part.size > other.part.size or (@part.size == other.part.size and @at < other.at)
 }
 
 // Describes each of the fit's parts, largest first. Parts of equal size keep the fit's order.
@@ -53,7 +57,20 @@ pub fn entries(fit: Fit, columns: [Text], known: [Pattern], leaders: Size) -> Li
   }
 
   claim if succeeds {
-    every at in 1..result.size { result[at - 1].part.size >= result[at].part.size }
+    every at in 1..result.size { result[at - 1].comes_before(result[at]) }
+  }
+
+  // Sorting keeps each entry whole, and loses none.
+  claim if succeeds {
+    every each in result {
+      each.at < result.size and identical(each, entry(fit, each.at, columns, known, leaders))
+    }
+  }
+
+  claim if succeeds {
+    every at in 0..result.size {
+      any each in result { each.at == at }
+    }
   }
 
   claim if succeeds and known.size <= fit.patterns.width {
@@ -68,13 +85,32 @@ pub fn entries(fit: Fit, columns: [Text], known: [Pattern], leaders: Size) -> Li
   all
 }
 
-fn entry(fit: Fit, at: Size, columns: [Text], known: [Pattern], leaders: Size) -> Entry
+pub fn entry(fit: Fit, at: Size, columns: [Text], known: [Pattern], leaders: Size) -> Entry
     fails Problem {
   proved require every given in known { given.is_valid(fit.patterns.height) }
 
   claim succeeds or fails Problem.too_large
-  claim if succeeds { result.is_sound(fit) }
+  claim if succeeds { result.is_sound(fit) and result.at == at }
   claim if succeeds and at < known.size { result.part.is_as_given(known[at]) }
+
+  // The pattern and the amounts are those of one part of the fit, scaled.
+  claim if succeeds and at >= known.size {
+    result.part.known_name is none
+      and identical(result.part.pattern, shares_of(fit.patterns.column(at)))
+  }
+
+  claim if succeeds {
+    every row, amount in result.amounts {
+      identical(
+        amount,
+        if at < known.size {
+          fit.amounts.row(row)[at] * fit.unit / unit_of(known[at].weights)
+        } else {
+          fit.amounts.row(row)[at] * sum_of(fit.patterns.column(at)) * fit.unit
+        },
+      )
+    }
+  }
 
   weights = fit.patterns.column(at)
   fitted = fit.amounts.column(at)
@@ -94,7 +130,7 @@ fn entry(fit: Fit, at: Size, columns: [Text], known: [Pattern], leaders: Size) -
   }
 
   if not (size.is_finite() and are_finite(amounts) and are_finite(part.pattern)) { fail :too_large }
-  Entry { part, amounts, totals }
+  Entry { at, part, amounts, totals }
 }
 
 fn are_finite(numbers: [F64]) -> Bool { numbers.all(number => number.is_finite()) }
@@ -129,7 +165,18 @@ fn leaders_of(weights: [F64], columns: [Text], count: Size) -> List<Leader> {
     .map(column => Leader { column, label: columns[column], share: shares[column] })
 }
 
+spec fn Recipe.lists(self, parts: [Entry], row: Int) -> Bool {
+  @amounts.size == parts.size and every place, each in parts {
+    0 <= row < each.amounts.size and identical(@amounts[place], each.amounts[row])
+  }
+}
+
 pub fn recipes(table: Table, parts: [Entry]) -> List<Recipe> {
+  claim result.size == table.rows.size
+  claim every row, recipe in result {
+    recipe.label == table.rows[row].label and recipe.lists(parts, row)
+  }
+
   List.filled_by(table.rows.size, row => Recipe {
     label: table.rows[row].label,
     amounts: parts.map(part => part.amounts[row]),

@@ -43,6 +43,15 @@ test "parts come largest first, and each recipe follows their order" {
   ]
 }
 
+test "parts of equal size come as the known ones were given, and then the new ones" {
+  amounts: List<List<Weight>> = [[1.0, 0.0], [0.0, 1.0], [0.5, 0.5], [2.0, 0.0]]
+  fit = fit_of(amounts, List.filled(4, [1.0, 0.0, 0.0]))
+  known = ["z", "a"].map(name => Pattern { name, weights: [1.0, 0.0, 0.0] })
+  found = entries(fit, columns, known, 5)
+  expect found.map(each => each.part.known_name else "new") == ["new", "z", "a", "new"]
+  expect found.map(each => each.amounts[0]) == [20.0, 10.0, 0.0, 5.0]
+}
+
 test "leading columns stop at the count, and ties keep the table's order" {
   expect leaders_of([1.0, 2.0, 1.0], columns, 2).map(leader => leader.label) == ["b", "a"]
   expect leaders_of([1.0, 2.0, 1.0], columns, 0).is_empty()
