@@ -131,7 +131,7 @@ pub fn find_parts(
 
   // With a fold for each measured cell, any further ones would be empty.
   fold_count = min(options.folds, cells.sum(row => row.count(cell => cell is not none)))
-  folds = holdout.deal(cells, width, fold_count, edit rng)
+  folds = holdout.deal(holdout.measured_in(cells), width, fold_count, edit rng)
   trials = holdout.judge(cells, folds, fold_count, plan, part_counts)
   count = holdout.best_trial(trials).part_count
 

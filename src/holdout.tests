@@ -7,7 +7,7 @@ fn plan_for(width: Size, known: List<Pattern> = []) -> Plan {
 test "every measured cell is in one fold, and no missing cell is in any" (seed: u32) {
   var rng = random.new(seed)
   cells = Planted.new(6, 7, 2, edit rng).cells(rng.float(), 0.0, edit rng)
-  for row, line in deal(cells, 7, 3, edit rng) {
+  for row, line in deal(measured_in(cells), 7, 3, edit rng) {
     for column, fold in line {
       expect (fold is none) == (cells[row][column] is none) and (fold else 0) < 3
     }
@@ -19,12 +19,12 @@ test "the folds don't depend on the cells' values" (seed: u32) {
   cells = Planted.new(6, 7, 2, edit rng).cells(0.2, 0.1, edit rng)
   var again = copy rng
   ones = cells.map(row => row.map(cell => cell.map(_ => 1.0)))
-  expect deal(cells, 7, 3, edit rng) == deal(ones, 7, 3, edit again)
+  expect deal(measured_in(cells), 7, 3, edit rng) == deal(measured_in(ones), 7, 3, edit again)
 }
 
 test "the folds are spread over each row and each column" (seed: u32) {
   var rng = random.new(seed)
-  folds = deal(List.filled(20, List.filled(20, some(1.0))), 20, 5, edit rng)
+  folds = deal(List.filled(20, List.filled(20, true)), 20, 5, edit rng)
   for fold in 0..5 {
     for at in 0..20 {
       expect 2 <= folds[at].count(each => each == fold) <= 6
@@ -35,7 +35,7 @@ test "the folds are spread over each row and each column" (seed: u32) {
 
 test "with a fold for each cell, cells in different rows and columns don't share one" {
   var rng = random.new(each(0..10))
-  folds = deal([[1.0, 1.0], [1.0, 1.0]], 2, 4, edit rng)
+  folds = deal([[true, true], [true, true]], 2, 4, edit rng)
   expect folds.flat_map(row => row.filter_map(fold => fold)).sorted() == [0, 1, 2, 3]
 }
 
@@ -43,14 +43,15 @@ test "no fold is empty while another holds two cells" (seed: u32) {
   var rng = random.new(seed)
   cells = Planted.new(5, 3, 1, edit rng).cells(rng.float(), 0.0, edit rng)
   fold_count = rng.between(2, 16)
-  dealt = deal(cells, 3, fold_count, edit rng).flat_map(row => row.filter_map(fold => fold))
+  dealt =
+    deal(measured_in(cells), 3, fold_count, edit rng).flat_map(row => row.filter_map(fold => fold))
   expect Set.of(dealt).size == min(fold_count, dealt.size)
 }
 
 test "a trial fit is the same, bit for bit, whatever its hidden cells hold" (seed: u32) {
   var rng = random.new(seed)
   cells = Planted.new(6, 5, 2, edit rng).cells(0.1, 0.1, edit rng)
-  folds = deal(cells, 5, 3, edit rng)
+  folds = deal(measured_in(cells), 5, 3, edit rng)
   var changed = copy cells
   for row, line in folds {
     for column, fold in line {
@@ -87,7 +88,7 @@ test "the planted number of parts is judged best" {
   count = each(1, 2, 3)
   var rng = random.new(count)
   cells = Planted.new(24, 20, count, edit rng).cells(0.1, each(0.0, 0.02), edit rng)
-  trials = judge(cells, deal(cells, 20, 5, edit rng), 5, plan_for(20), [1, 2, 3, 4])
+  trials = judge(cells, deal(measured_in(cells), 20, 5, edit rng), 5, plan_for(20), [1, 2, 3, 4])
   expect best_trial(trials).part_count == count
 }
 
