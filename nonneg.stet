@@ -4,10 +4,10 @@
 pub module
 
 import random
-import ./src/fitting { Target }
-import ./src/holdout { Plan }
+import ./src/fitting { Cells, Fit, Target }
+import ./src/holdout { Folds, Plan }
 import ./src/input { are_quantities }
-import ./src/report
+import ./src/report { Entry }
 
 pub type Table = input.Table
 pub type Row = input.Row
@@ -91,6 +91,26 @@ pub fn find_parts(
     }
   }
 
+  // Each error is that of fits with the caller's known patterns and options, to the table with each
+  // fold hidden in turn.
+  claim if succeeds {
+    every trial in result.trials {
+      if held_out_error(table, known, old rng, options, trial.part_count) returns error {
+        identical(trial.error, error)
+      }
+    }
+  }
+
+  // The answer describes the same kind of fit, with nothing hidden. Each part's amounts are at the
+  // same place in every recipe as it has in `parts`.
+  claim if succeeds and final_fit(table, known, old rng, options, result.parts.size) returns fit {
+    result.is_settled == fit.is_settled
+      and if report.entries(fit, table.columns, known, options.leading_columns) returns entries {
+        entries.size == result.parts.size
+          and every place, entry in entries { result.lists(entry, place) }
+      }
+  }
+
   // The parts come largest first.
   claim if succeeds {
     every at in 1..result.parts.size { result.parts[at - 1].size >= result.parts[at].size }
@@ -161,4 +181,57 @@ fn counts_to_try(known_count: Size, shorter_side: Size, options: Options) -> Lis
   }
 
   counts
+}
+
+// The rest is only for claims and tests. It says what a search is made of, apart from the code that
+// runs one, so that a slip there can't change this too.
+
+spec fn Factors.lists(self, entry: Entry, place: Int) -> Bool {
+  0 <= place < @parts.size
+    and identical(@parts[place], entry.part)
+    and entry.amounts.size == @recipes.size
+    and every row, recipe in @recipes {
+      place < recipe.amounts.size and identical(recipe.amounts[place], entry.amounts[row])
+    }
+}
+
+fn plan_for(table: Table, known: [Pattern], start: random.Rng, options: Options) -> Plan {
+  var rng = copy start
+  Plan {
+    width: table.columns.size,
+    known,
+    seed: rng.next(),
+    starts: options.starts,
+    max_rounds: options.max_rounds,
+  }
+}
+
+fn final_fit(
+  table: Table,
+  known: [Pattern],
+  start: random.Rng,
+  options: Options,
+  count: Size,
+) -> Fit {
+  plan_for(table, known, start, options).fit(table.rows.map(row => row.cells), count)
+}
+
+fn held_out_error(
+  table: Table,
+  known: [Pattern],
+  start: random.Rng,
+  options: Options,
+  count: Size,
+) -> F64 {
+  require table.rows.all(row => row.cells.size == table.columns.size)
+
+  plan = plan_for(table, known, start, options)
+  cells = table.rows.map(row => row.cells)
+  fold_count = min(options.folds, cells.sum(row => row.count(cell => cell is not none)))
+
+  // The first random number was the plan's seed.
+  var rng = copy start
+  _ = rng.next()
+  folds = holdout.deal(holdout.measured_in(cells), plan.width, fold_count, edit rng)
+  plan.error(cells, folds, fold_count, count)
 }

@@ -109,6 +109,36 @@ test "the same random numbers give the same answer" {
   expect factored(cells) == factored(cells)
 }
 
+// The claims say nothing of a call in which the functions that they name don't return.
+test "the errors and the parts are those that the claims describe" (seed: u32) {
+  var rng = random.new(seed)
+  table = labeled(Planted.new(6, 5, 2, edit rng).cells(0.1, 0.1, edit rng))
+  known = List.filled_by(rng.below(3), at => {
+    Pattern { name: "k{at}", weights: List.filled_by(5, _ => rng.float()) }
+  })
+
+  options = Options {
+    max_new_parts: 2,
+    folds: rng.between(2, 6),
+    starts: rng.between(1, 3),
+    max_rounds: rng.between(1, 12),
+    leading_columns: rng.below(7),
+  }
+
+  start = copy rng
+  factors = find_parts(table, known, edit rng, options)
+  for trial in factors.trials {
+    expect trial.error == held_out_error(table, known, start, options, trial.part_count)
+  }
+
+  fit = final_fit(table, known, start, options, factors.parts.size)
+  expect factors.is_settled == fit.is_settled
+  for place, entry in report.entries(fit, table.columns, known, options.leading_columns) {
+    expect factors.parts[place] == entry.part
+    expect factors.recipes.map(recipe => recipe.amounts[place]) == entry.amounts
+  }
+}
+
 test "huge limits are cut to what the table can use" {
   options = Options { max_new_parts: 1 << 56, folds: Int.max_value(), leading_columns: 1 << 56 }
   expect factored([[1.0, 2.0], [2.0, 4.0]], options: options).trials.size == 2
