@@ -64,6 +64,8 @@ pub fn unit_of_cells(cells: Cells) -> Unit {
 
 pub fn Target.new(cells: Cells, width: Size, known: [Pattern]) -> Target {
   claim result.rows.size == cells.size and result.columns.size == width
+  claim result.known.size == known.size
+    and every at, pattern in known { identical(result.known[at], in_own_unit(pattern.weights)) }
 
   unit = unit_of_cells(cells)
   rows = cells.map(row => Line.new(row, unit))
@@ -83,9 +85,21 @@ spec fn Target.is_fitted_by(self, fit: Fit, count: Int) -> Bool {
     and fit.patterns.width == count
 }
 
+// The first parts are the known patterns.
+spec fn Target.holds_known(self, patterns: Matrix) -> Bool {
+  every column in 0..patterns.height {
+    every part in 0..min(@known.size, patterns.width) {
+      @known[part].get(column) == patterns.row(column)[part]
+    }
+  }
+}
+
 fn has_length(line: Line) -> Bool { line.squared_length > 0.0 }
 
 fn in_own_unit(numbers: [F64]) -> List<Weight> {
+  claim result.size == numbers.size
+    and every at, number in numbers { result[at] == positive_part(number / unit_of(numbers)) }
+
   unit = unit_of(numbers)
   numbers.map(number => positive_part(number / unit))
 }
@@ -99,7 +113,7 @@ pub fn Target.best_fit(
   starts: Positive,
   max_rounds: Positive,
 ) -> Fit {
-  claim @is_fitted_by(result, count)
+  claim @is_fitted_by(result, count) and @holds_known(result.patterns)
 
   // It's the fit from one of the starts, and no other start ends at a lower cost.
   claim any index in 0..starts {
@@ -122,13 +136,13 @@ pub fn Target.best_fit(
 
 // The fit that one start leads to.
 fn Target.attempt(self, count: Size, seed: u64, index: Int, max_rounds: Positive) -> Fit {
-  claim @is_fitted_by(result, count)
+  claim @is_fitted_by(result, count) and @holds_known(result.patterns)
 
   @refined(@start(count, seed, index), max_rounds)
 }
 
 fn Target.credited(self, take fit: Fit) -> Fit {
-  claim result.patterns.has_shape_of(old fit.patterns)
+  claim result.patterns.starts_like(old fit.patterns, @known.size)
     and result.amounts.has_shape_of(old fit.amounts)
   claim result.cost == old fit.cost and result.is_settled == old fit.is_settled
 
@@ -143,7 +157,8 @@ fn Target.credited(self, take fit: Fit) -> Fit {
 // known one's amounts. This moves all of that to the known part. The estimates of measured cells
 // stay the same.
 fn Target.credit(self, known: Size, new: Size, edit fit: Fit) {
-  claim fit.patterns.has_shape_of(old fit.patterns) and fit.amounts.has_shape_of(old fit.amounts)
+  claim fit.patterns.starts_like(old fit.patterns, new)
+    and fit.amounts.has_shape_of(old fit.amounts)
 
   var held = F64.infinity()
   for column, weight in @known[known] {
@@ -167,7 +182,7 @@ fn Target.credit(self, known: Size, new: Size, edit fit: Fit) {
 // Each new pattern starts as one of the table's rows. The worse the earlier patterns fit a row, the
 // likelier it is to be picked, as in k-means++. If they fit every row, the pattern stays all zeros.
 fn Target.start(self, count: Size, seed: u64, index: Int) -> Fit {
-  claim @is_fitted_by(result, count)
+  claim @is_fitted_by(result, count) and @holds_known(result.patterns)
 
   var rng = random.stream(seed, index)
   var patterns = Matrix.filled_by(@columns.size, count, (column, part) => {
@@ -175,10 +190,18 @@ fn Target.start(self, count: Size, seed: u64, index: Int) -> Fit {
   })
 
   var amounts = Matrix.filled_by(@rows.size, count, (_, _) => 0.0)
+  prove @holds_known(patterns)
+  spec first = patterns
   for part in @known.size..count {
+    invariant patterns.starts_like(first, @known.size)
+
     errors = refit(@rows, patterns, List.filled(count, 0.0), 0, edit amounts)
     row = rng.weighted(errors.map(positive_part)) else break
-    for column, weight in in_own_unit(@rows[row].values) { patterns.row(column)[part] = weight }
+    for column, weight in in_own_unit(@rows[row].values) {
+      invariant patterns.starts_like(first, @known.size)
+
+      patterns.row(column)[part] = weight
+    }
   }
 
   @round(amounts, patterns, 0.0)
@@ -187,7 +210,8 @@ fn Target.start(self, count: Size, seed: u64, index: Int) -> Fit {
 // Finds the best amounts for these patterns, and then the best patterns for those amounts. The
 // ridge is only for new parts, so known ones get plain least-squares amounts.
 fn Target.round(self, take amounts: Matrix, take patterns: Matrix, ridge: F64) -> Fit {
-  claim result.patterns.has_shape_of(old patterns) and result.amounts.has_shape_of(old amounts)
+  claim result.patterns.starts_like(old patterns, @known.size)
+    and result.amounts.has_shape_of(old amounts)
 
   count = patterns.width
   ridges = List.filled_by(count, part => if part < @known.size { 0.0 } else { ridge })
@@ -212,13 +236,13 @@ fn Target.round(self, take amounts: Matrix, take patterns: Matrix, ridge: F64) -
 // Plain rounds creep along narrow valleys, so each one starts a little past where the last ended,
 // in the direction that it moved (Ang and Gillis, 2019). One that overshoots is thrown away.
 fn Target.refined(self, take fit: Fit, max_rounds: Positive) -> Fit {
-  claim result.patterns.has_shape_of(old fit.patterns)
+  claim result.patterns.starts_like(old fit.patterns, @known.size)
     and result.amounts.has_shape_of(old fit.amounts)
 
   var earlier: Matrix? = none, momentum = 0.5
   for _ in 1..max_rounds {
     patterns = if earlier is some(from) {
-      ahead(from, fit.patterns, momentum)
+      ahead(from, fit.patterns, @known.size, momentum)
     } else {
       fit.patterns
     }
@@ -242,10 +266,13 @@ fn Target.refined(self, take fit: Fit, max_rounds: Positive) -> Fit {
   fit
 }
 
-// A known pattern is the same in both, so it stays as it is.
-fn ahead(from: Matrix, to: Matrix, momentum: F64) -> Matrix {
+// The first `fixed` patterns stay as they are.
+fn ahead(from: Matrix, to: Matrix, fixed: Size, momentum: F64) -> Matrix {
+  claim result.starts_like(to, fixed)
+
   Matrix.filled_by(to.height, to.width, (column, part) => {
     weight = to.row(column)[part]
+    if part < fixed { return weight }
     positive_part(weight + momentum * (weight - from.row(column)[part]))
   })
 }

@@ -29,8 +29,13 @@ pub fn Equations.new(size: Size) -> Equations {
 
 // Moves the weights to the best mix, leaving the first `fixed` of them alone.
 pub fn Equations.solve(edit self, fixed: Size, edit weights: [Weight]) {
+  claim every p, weight in weights { p >= fixed or weight == (old weights)[p] }
+
   @moving.clear()
   for p in fixed..weights.size {
+    invariant every each in @moving { each >= fixed }
+    invariant every q, weight in weights { q >= fixed or weight == (old weights)[q] }
+
     if @gram[p][p] <= 0.0 { weights[p] = 0.0 }
     if weights[p] > 0.0 { @moving.push(p) }
   }
@@ -38,6 +43,9 @@ pub fn Equations.solve(edit self, fixed: Size, edit weights: [Weight]) {
   // Rounding could make the method cycle, so it stops after the customary three passes for each
   // unknown. No step makes the mix worse, and the next round goes on from here.
   for _ in 0..=3 * weights.size {
+    invariant every each in @moving { each >= fixed }
+    invariant every q, weight in weights { q >= fixed or weight == (old weights)[q] }
+
     @find_step(weights)
     if not @take_step(edit weights) { continue }
     @moving.push(@most_wanted(fixed, weights) else return)
@@ -90,6 +98,9 @@ fn Equations.find_step(edit self, weights: [Weight]) {
 
 // Goes along the step until a weight reaches zero. Returns true if it went the whole way.
 fn Equations.take_step(edit self, edit weights: [Weight]) -> Bool {
+  claim every p in @moving { (old @moving).has(p) }
+  claim every p, weight in weights { (old @moving).has(p) or weight == (old weights)[p] }
+
   var length = 1.0, blocked: Size? = none
   for i, p in @moving {
     if weights[p] + length * @step[i] < 0.0 {
@@ -106,6 +117,8 @@ fn Equations.take_step(edit self, edit weights: [Weight]) -> Bool {
 
 // Of the weights that are held at zero, returns the one that would lower the error most.
 fn Equations.most_wanted(self, fixed: Size, weights: [Weight]) -> Size? {
+  claim if result is some(p) { p >= fixed }
+
   var best: Size? = none, best_gain = 0.0
   for p in fixed..weights.size {
     if weights[p] > 0.0 or @targets[p] <= 0.0 or @gram[p][p] <= 0.0 or @moving.has(p) { continue }

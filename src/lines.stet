@@ -42,7 +42,7 @@ pub simd fn refit(
   fixed: Size,
   edit weights: Matrix,
 ) -> List<F64> {
-  claim weights.has_shape_of(old weights)
+  claim weights.starts_like(old weights, fixed)
 
   count = other.width
   vectors = other.transposed()
@@ -53,6 +53,8 @@ pub simd fn refit(
   var equations = Equations.new(count), errors = List<F64>()
   var picked = List.filled(count, List.filled(other.height, 0.0))
   for at, line in lines {
+    invariant weights.starts_like(old weights, fixed)
+
     size = line.listed.size
     for p in 0..count {
       vector = vectors.row(p)

@@ -5,10 +5,26 @@ pub type Matrix { pub readonly height: Size, pub readonly width: Size, cells: Li
   where cells.size == height * width
 
 pub fn Matrix.filled_by(height: Size, width: Size, cell: fn(Size, Size) -> Weight) -> Matrix {
+  claim result.height == height and result.width == width
+  claim every row in 0..height {
+    every column in 0..width { result.row(row)[column] == cell(row, column) }
+  }
+
   var cells = List<Weight>()
   cells.reserve(height * width)
   for row in 0..height {
-    for column in 0..width { cells.push(cell(row, column)) }
+    invariant cells.size == row * width
+    invariant every done in 0..row {
+      every column in 0..width { cells[done * width + column] == cell(done, column) }
+    }
+
+    spec earlier = cells
+    for column in 0..width {
+      invariant cells.size == earlier.size + column and earlier.is_prefix_of(cells)
+      invariant every done in 0..column { cells[earlier.size + done] == cell(row, done) }
+
+      cells.push(cell(row, column))
+    }
   }
 
   Matrix { height, width, cells }
@@ -28,6 +44,13 @@ pub fn Matrix.squared_length(self, column: Size) -> F64 {
 
 pub fn Matrix.column(self, column: Size) -> List<Weight> {
   List.filled_by(@height, row => @row(row)[column])
+}
+
+// The two have the same shape, and the same first `fixed` columns.
+pub spec fn Matrix.starts_like(self, other: Matrix, fixed: Int) -> Bool {
+  @has_shape_of(other) and every row in 0..@height {
+    every column in 0..min(fixed, @width) { @row(row)[column] == other.row(row)[column] }
+  }
 }
 
 pub spec fn Matrix.has_shape_of(self, other: Matrix) -> Bool {
