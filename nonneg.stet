@@ -63,6 +63,24 @@ pub fn find_parts(
     every recipe in result.recipes { are_quantities(recipe.amounts) }
   }
 
+  // No other number in the answer is negative or NaN.
+  claim if succeeds {
+    every part in result.parts {
+      0.0 <= part.size < F64.infinity()
+        and every leader in part.leading_columns { leader.share > 0.0 }
+    }
+  }
+
+  claim if succeeds {
+    every recipe in result.recipes {
+      every share in recipe.shares { share >= 0.0 }
+    }
+  }
+
+  claim if succeeds {
+    every trial in result.trials { trial.error >= 0.0 }
+  }
+
   // Each known pattern comes back under its name, bit for bit.
   claim if succeeds {
     every given in known {

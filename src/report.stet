@@ -30,9 +30,11 @@ pub data Recipe {
 pub data Entry { at: Size, part: Part, amounts: List<F64>, totals: List<F64> }
 
 spec fn Entry.is_sound(self, fit: Fit) -> Bool {
-  @part.size >= 0.0
+  0.0 <= @part.size < F64.infinity()
     and are_quantities(@part.pattern)
     and are_quantities(@amounts)
+    and are_quantities(@totals)
+    and (every leader in @part.leading_columns { leader.share > 0.0 })
     and @part.pattern.size == fit.patterns.height
     and @amounts.size == fit.amounts.height
 }
@@ -142,15 +144,29 @@ spec fn has_no_negative(numbers: [F64]) -> Bool {
 
 fn sum_of(numbers: [F64]) -> F64 {
   claim if has_no_negative(numbers) { not (result < 0.0) }
+  claim if has_no_negative(numbers) and result.is_finite() {
+    every number in numbers { 0.0 <= number <= result }
+  }
 
   var total = 0.0
-  for number in numbers { total += number }
+  for at, number in numbers {
+    invariant if has_no_negative(numbers) { not (total < 0.0) }
+    invariant if has_no_negative(numbers) and total.is_finite() {
+      every done in 0..at { 0.0 <= numbers[done] <= total }
+    }
+
+    total += number
+  }
+
   total
 }
 
 fn shares_of(numbers: [F64]) -> List<F64> {
   claim result.size == numbers.size
   claim if has_no_negative(numbers) { has_no_negative(result) }
+  claim if are_quantities(numbers) {
+    every share in result { share >= 0.0 }
+  }
 
   total = sum_of(numbers)
   numbers.map(number => if total > 0.0 { number / total } else { 0.0 })
@@ -158,6 +174,8 @@ fn shares_of(numbers: [F64]) -> List<F64> {
 
 // Columns of equal weight keep the table's order.
 fn leaders_of(weights: [F64], columns: [Text], count: Size) -> List<Leader> {
+  claim every leader in result { leader.share > 0.0 }
+
   shares = shares_of(weights)
   var order = List.filled_by(shares.size, column => column).filter(column => shares[column] > 0.0)
   order.sort_by(column => -shares[column])
@@ -175,6 +193,12 @@ pub fn recipes(table: Table, parts: [Entry]) -> List<Recipe> {
   claim result.size == table.rows.size
   claim every row, recipe in result {
     recipe.label == table.rows[row].label and recipe.lists(parts, row)
+  }
+
+  claim if every each in parts { are_quantities(each.totals) } {
+    every recipe in result {
+      every share in recipe.shares { share >= 0.0 }
+    }
   }
 
   List.filled_by(table.rows.size, row => Recipe {
