@@ -102,3 +102,84 @@ test "rounding that makes a squared error negative doesn't spoil the cost" {
   fit = Target.new(cells, 3, known).best_fit(2, 1, 3, 100)
   expect fit.cost.is_finite() and fit.next_ridge > 0.0
 }
+
+test "each known pattern gets that credit from each new one" {
+  known = [
+    Pattern { name: "left", weights: [1.0, 1.0, 0.0, 0.0] },
+    Pattern { name: "right", weights: [0.0, 0.0, 1.0, 1.0] },
+  ]
+
+  parts: List<List<Weight>> = [
+    [1.0, 1.0, 0.0, 0.0],
+    [0.0, 0.0, 1.0, 1.0],
+    [1.0, 3.0, 2.0, 2.0],
+    [5.0, 4.0, 8.0, 9.0],
+  ]
+  fit = Target.new([[1.0, 1.0, 1.0, 1.0]], 4, known).credited(Fit {
+    amounts: Matrix.filled_by(1, 4, (_, _) => 1.0),
+    patterns: Matrix.filled_by(4, 4, (column, part) => parts[part][column]),
+    unit: 1.0,
+    cost: 0.0,
+    next_ridge: 0.0,
+  })
+
+  expect fit.amounts.row(0) == [6.0, 11.0, 1.0, 1.0]
+  expect fit.patterns.column(2) == [0.0, 2.0, 0.0, 0.0]
+  expect fit.patterns.column(3) == [1.0, 0.0, 0.0, 1.0]
+}
+
+test "a known pattern's amounts aren't shrunk by the ridge, however badly it fits" {
+  flat = Pattern { name: "flat", weights: [1.0, 1.0, 1.0] }
+  fit = Target.new([[9.0, 0.0, 0.0], [1.0, none, 7.0]], 3, [flat]).best_fit(1, 1, 1, 500)
+  for row, mean in [3.0, 4.0] {
+    expect (fit.amounts.row(row)[0] * fit.unit - mean).abs() < 1e-9
+  }
+}
+
+fn noisy_target(edit rng: random.Rng) -> Target {
+  Target.new(Planted.new(12, 10, 5, edit rng).cells(0.1, 0.1, edit rng), 10, [])
+}
+
+test "another seed gives another start" {
+  var rng = random.new(4)
+  target = noisy_target(edit rng)
+  expect target.start(3, 1, 0) != target.start(3, 2, 0)
+}
+
+test "the start's own round counts toward the most rounds" {
+  var rng = random.new(4)
+  target = noisy_target(edit rng)
+  first = target.start(3, 1, 0)
+  expect target.best_fit(3, 1, 1, 1) == first
+  expect target.best_fit(3, 1, 1, 2)
+    == target.round(first.amounts, first.patterns, first.next_ridge)
+}
+
+test "a settled fit has next to nothing to gain from another round" {
+  var rng = random.new(each(0..8))
+  target = noisy_target(edit rng)
+  fit = target.best_fit(4, 1, 1, 500)
+  expect fit.is_settled
+  expect fit.cost - target.round(fit.amounts, fit.patterns, fit.next_ridge).cost < 2e-5
+}
+
+// The starts are compared by their costs, so this works one out from the cells themselves.
+test "a fit's cost is the logarithm of its squared error, plus the price of its parts" {
+  var rng = random.new(each(0..4))
+  cells = Planted.new(12, 10, 5, edit rng).cells(0.1, 0.1, edit rng)
+  fit = Target.new(cells, 10, []).best_fit(3, 1, 1, each(1, 500))
+  var error = 0.0, squares = 0.0, bulk = 0.0
+  for row, line in cells {
+    for column, cell in line {
+      for part in 0..3 {
+        bulk += (fit.amounts.row(row)[part] * fit.patterns.row(column)[part]).powi(2)
+      }
+
+      value = cell else continue
+      error += (value / fit.unit - fit.estimate(row, column)).powi(2)
+      squares += (value / fit.unit).powi(2)
+    }
+  }
+
+  expect (fit.cost - error.ln() - 3.0 / 12.0 * bulk / squares).abs() < 1e-6
+}
