@@ -152,6 +152,15 @@ pub fn find_parts(
     and known.size + most > 0
   claim if is_valid { succeeds or fails Problem.too_large } else { fails }
 
+  // The reason that's given is true of the input.
+  claim if fails problem {
+    match problem {
+      :too_large => is_valid
+      :no_part_count => options.min_new_parts > most or known.size + most == 0
+      else => problem.is_in_table(table) or problem.is_in_patterns(known, table.columns.size)
+    }
+  }
+
   width = table.columns.size
   table.check()
   input.check_patterns(known, width)

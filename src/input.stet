@@ -53,8 +53,36 @@ pub spec fn Pattern.is_valid(self, width: Int) -> Bool {
   @weights.size == width and are_quantities(@weights)
 }
 
+// The problem is one that this input really has, at the position that it names.
+pub spec fn Problem.is_in_table(self, table: Table) -> Bool {
+  match self {
+    :nothing_measured => table.rows.all(row => row.cells.all(cell => cell is none))
+    :row_size(at) => table.rows.get(at) is some(row) and row.cells.size != table.columns.size
+    :bad_cell(at, column) => {
+      table.rows.get(at) is some(row)
+        and 0 <= column < row.cells.size
+        and row.cells[column] is some(value)
+        and not (0.0 <= value < F64.infinity())
+    }
+    else => false
+  }
+}
+
+pub spec fn Problem.is_in_patterns(self, known: [Pattern], width: Int) -> Bool {
+  match self {
+    :pattern_size(at) => known.get(at) is some(pattern) and pattern.weights.size != width
+    :bad_weight(at, column) => {
+      known.get(at) is some(pattern)
+        and pattern.weights.get(column) is some(weight)
+        and not (0.0 <= weight < F64.infinity())
+    }
+    else => false
+  }
+}
+
 pub fn Table.check(self) fails Problem {
   claim succeeds == @is_valid()
+  claim if fails problem { problem.is_in_table(self) }
 
   for at, row in @rows {
     if row.cells.size != @columns.size { fail :row_size(at) }
@@ -69,6 +97,7 @@ pub fn Table.check(self) fails Problem {
 
 pub fn check_patterns(known: [Pattern], width: Size) fails Problem {
   claim succeeds == every pattern in known { pattern.is_valid(width) }
+  claim if fails problem { problem.is_in_patterns(known, width) }
 
   for at, pattern in known {
     if pattern.weights.size != width { fail :pattern_size(at) }

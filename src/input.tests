@@ -32,4 +32,19 @@ test "a known pattern needs a weight for each column" {
   expect check_patterns(known, each(1, 3)) fails :pattern_size(0)
 }
 
+test "a bad pattern is named, when it isn't the first" {
+  good = Pattern { name: "good", weights: [1.0, 1.0] }
+  expect check_patterns([good, Pattern { name: "p", weights: [1.0] }], 2) fails :pattern_size(1)
+  expect check_patterns([good, Pattern { name: "p", weights: [-1.0, 1.0] }], 2) fails :bad_weight(
+    1,
+    0,
+  )
+}
+
 expect "{Problem.bad_cell(3, 1)}" == "row 3, column 1 is negative, infinite or NaN"
+expect "{Problem.bad_weight(3, 1)}" == "known pattern 3, column 1 is negative, infinite or NaN"
+expect "{Problem.row_size(3)}" == "row 3 doesn't have one cell for each column"
+expect "{Problem.pattern_size(3)}" == "known pattern 3 doesn't have one weight for each column"
+expect "{Problem.nothing_measured}" == "the table has no measured cell"
+expect "{Problem.no_part_count}".contains("min_new_parts and max_new_parts")
+expect "{Problem.too_large}" == "a part's size or amount is too large for a float"
