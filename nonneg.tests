@@ -76,6 +76,69 @@ test "one row can be unmixed into known patterns, and an unused one still comes 
   expect factors.recipes[0].amounts.map(amount => amount.round_to(6)) == [3.0, 2.0, 0.0]
 }
 
+test "a known pattern of zeros gets no amounts, and leaves the new part alone" {
+  blank = Pattern { name: "blank", weights: [0.0, 0.0, 0.0] }
+  factors = factored([[1.0, 2.0, 3.0], [2.0, 4.0, 6.0], [3.0, 6.0, 9.0]], [blank])
+  expect factors.parts.map(part => part.known_name else "new") == ["new", "blank"]
+  expect factors.recipes.map(recipe => recipe.amounts[0].round_to(6)) == [6.0, 12.0, 18.0]
+  expect factors.recipes.all(recipe => recipe.amounts[1] == 0.0)
+}
+
+test "labels and names needn't be unique" {
+  table = Table {
+    columns: ["same", "same"],
+    rows: [Row { label: "same", cells: [1.0, 2.0] }, Row { label: "same", cells: [3.0, 5.0] }],
+  }
+
+  known = [
+    Pattern { name: "same", weights: [1.0, 0.0] },
+    Pattern { name: "same", weights: [0.0, 1.0] },
+  ]
+  var rng = random.new(1)
+  factors = find_parts(table, known, edit rng, Options { max_new_parts: 0 })
+  expect factors.parts.map(part => part.pattern) == [[0.0, 1.0], [1.0, 0.0]]
+  expect factors.recipes.map(recipe => recipe.amounts.map(amount => amount.round_to(6)))
+    == [[2.0, 1.0], [5.0, 3.0]]
+}
+
+test "a known pattern's peak may be missing, and still counts toward its size" {
+  peak = Pattern { name: "peak", weights: [1000.0, 1.0, 1.0] }
+  factors = factored([[none, 2.0, 2.0]], [peak], Options { max_new_parts: 0 })
+  expect (factors.recipes[0].amounts[0] - 2.0).abs() < 1e-5
+  expect factors.parts[0].size.round() == 2004.0
+}
+
+// Scaling by a power of two is exact. The larger one takes the sizes to about 1e303.
+test "a table on another scale gets the same answer, on that scale" {
+  var rng = random.new(8)
+  planted = Planted.new(8, 6, 2, edit rng)
+  cells = planted.cells(0.1, 0.05, edit rng)
+  known = [Pattern { name: "lamp", weights: planted.patterns[0] }]
+  scale = (2.0).powi(each(-900, 1003))
+  plain = factored(cells, known)
+  scaled = factored(cells.map(row => row.map(cell => cell.map(value => value * scale))), known)
+  expect scaled == Factors {
+    ..plain,
+    parts: plain.parts.map(part => Part { ..part, size: part.size * scale }),
+    recipes: plain.recipes.map(recipe => Recipe {
+      ..recipe,
+      amounts: recipe.amounts.map(amount => amount * scale),
+    }),
+  }
+}
+
+test "the largest size and amount that a float holds aren't refused" {
+  known = [Pattern { name: "one", weights: [1.0] }]
+  factors = factored([[1.79e308]], known, Options { max_new_parts: 0 })
+  expect factors.parts[0].size > 1.78e308 and factors.recipes[0].amounts[0] > 1.78e308
+}
+
+test "an amount that's too small for a float is zero" {
+  known = [Pattern { name: "vast", weights: [1e300, 1e300] }]
+  factors = factored([[1e-300, 1e-300]], known, Options { max_new_parts: 0 })
+  expect factors.recipes[0].amounts == [0.0] and factors.parts[0].size > 0.0
+}
+
 test "a table of zeros ties everywhere, and gets the fewest parts" {
   factors = factored(List.filled(3, List.filled(3, some(0.0))))
   expect factors.trials.map(trial => trial.error) == [0.0, 0.0, 0.0]
@@ -267,5 +330,18 @@ test "the rules hold on awkward little tables" (seed: u32) {
   for at, part in parts {
     size = part.pattern.sum() * math.sum_of(factors.recipes, recipe => recipe.amounts[at])
     expect (part.size - size).abs() <= 1e-12 * size + 1e-300
+
+    total = part.pattern.sum()
+    expect part.known_name is not none or total == 0.0 or (total - 1.0).abs() < 1e-12
+    for leader in part.leading_columns {
+      expect leader.label == "c{leader.column}"
+      expect (leader.share - part.pattern[leader.column] / total).abs() < 1e-12
+    }
+
+    for row, recipe in factors.recipes {
+      whole = List.filled_by(width, column => rebuilt(factors, row, column)).sum()
+      expect (recipe.shares[at] * whole - recipe.amounts[at] * total).abs()
+        <= 1e-12 * whole + 1e-300
+    }
   }
 }
