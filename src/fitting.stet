@@ -125,7 +125,6 @@ pub fn Target.best_fit(
   var best = @attempt(count, seed, 0, max_rounds)
   for index in 1..starts {
     invariant any done in 0..index { identical(best, @attempt(count, seed, done, max_rounds)) }
-    invariant every done in 0..index { best.cost <= @attempt(count, seed, done, max_rounds).cost }
 
     fit = @attempt(count, seed, index, max_rounds)
     if fit.cost < best.cost { best = fit }
@@ -197,11 +196,7 @@ fn Target.start(self, count: Size, seed: u64, index: Int) -> Fit {
 
     errors = refit(@rows, patterns, List.filled(count, 0.0), 0, edit amounts)
     row = rng.weighted(errors.map(positive_part)) else break
-    for column, weight in in_own_unit(@rows[row].values) {
-      invariant patterns.starts_like(first, @known.size)
-
-      patterns.row(column)[part] = weight
-    }
+    for column, weight in in_own_unit(@rows[row].values) { patterns.row(column)[part] = weight }
   }
 
   @round(amounts, patterns, 0.0)

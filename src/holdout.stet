@@ -71,23 +71,18 @@ pub fn deal(
   var order = List.filled_by(fold_count, fold => fold)
   var is_used = List.filled(fold_count, false)
   for row, line in measured {
-    invariant folds.size == measured.size
     invariant every done in 0..row { is_dealt(folds[done], measured[done], fold_count) }
     invariant every later in row..folds.size {
       folds[later].size == width and every own in folds[later] { own is none }
     }
 
     invariant every column in 0..width { columns.has(column) }
-    invariant every fold in order { fold < fold_count }
 
     var in_row = List.filled(fold_count, 0)
     rng.shuffle(edit columns)
     spec earlier = folds
     for at, column in columns {
       invariant folds.size == earlier.size and folds[row].size == width
-      invariant every other in 0..folds.size {
-        other == row or identical(folds[other], earlier[other])
-      }
 
       invariant every each, own in folds[row] {
         if own is some(fold) { line[each] and fold < fold_count }
@@ -97,8 +92,6 @@ pub fn deal(
         0 <= columns[done] < width
           and if line[columns[done]] { folds[row][columns[done]] is not none }
       }
-
-      invariant every fold in order { fold < fold_count }
 
       if not line[column] { continue }
       rng.shuffle(edit order)

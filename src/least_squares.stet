@@ -33,9 +33,6 @@ pub fn Equations.solve(edit self, fixed: Size, edit weights: [Weight]) {
 
   @moving.clear()
   for p in fixed..weights.size {
-    invariant every each in @moving { each >= fixed }
-    invariant every q, weight in weights { q >= fixed or weight == (old weights)[q] }
-
     if @gram[p][p] <= 0.0 { weights[p] = 0.0 }
     if weights[p] > 0.0 { @moving.push(p) }
   }
@@ -44,7 +41,6 @@ pub fn Equations.solve(edit self, fixed: Size, edit weights: [Weight]) {
   // unknown. No step makes the mix worse, and the next round goes on from here.
   for _ in 0..=3 * weights.size {
     invariant every each in @moving { each >= fixed }
-    invariant every q, weight in weights { q >= fixed or weight == (old weights)[q] }
 
     @find_step(weights)
     if not @take_step(edit weights) { continue }

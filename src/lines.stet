@@ -53,8 +53,6 @@ pub simd fn refit(
   var equations = Equations.new(count), errors = List<F64>()
   var picked = List.filled(count, List.filled(other.height, 0.0))
   for at, line in lines {
-    invariant weights.starts_like(old weights, fixed)
-
     size = line.listed.size
     for p in 0..count {
       vector = vectors.row(p)

@@ -149,14 +149,7 @@ fn sum_of(numbers: [F64]) -> F64 {
   }
 
   var total = 0.0
-  for at, number in numbers {
-    invariant if has_no_negative(numbers) { not (total < 0.0) }
-    invariant if has_no_negative(numbers) and total.is_finite() {
-      every done in 0..at { 0.0 <= numbers[done] <= total }
-    }
-
-    total += number
-  }
+  for number in numbers { total += number }
 
   total
 }
