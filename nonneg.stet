@@ -109,6 +109,13 @@ pub fn find_parts(
     }
   }
 
+  // No other number has one.
+  claim if succeeds {
+    every trial in result.trials {
+      trial.part_count > 0 and options.min_new_parts <= trial.part_count - known.size <= most
+    }
+  }
+
   // Each error is that of fits with the caller's known patterns and options, to the table with each
   // fold hidden in turn.
   claim if succeeds {
