@@ -7,6 +7,10 @@
   which is reported and compared.
 - **In what form are the random numbers passed?** As a `random.Rng` that the caller seeds, since the
   caller can't know how many numbers a search will need.
+- **Should a known pattern's weight in a missing cell count for nothing?** It counts a little, in a
+  tiny ridge that keeps noise in a pattern's faint tails from giving a huge amount when its peak is
+  missing. The price is that exact data gets too low an amount, if that peak is over 10,000 times
+  the other weights. Rule 3 is taken to be about the cell's value, which has no influence.
 
 ## Rules that must always hold
 1. No weight in a pattern and no amount in a recipe is ever negative.
@@ -23,5 +27,5 @@
 - Labels and names are only passed through. They needn't be unique.
 - A known pattern may be all zeros, and then its amounts are zero.
 - A part's size covers every cell of the table, including what it estimates for the missing ones.
-- With more folds than measured cells, each cell is hidden on its own.
+- No fold is empty. With as many folds as measured cells, or more, each cell is hidden on its own.
 - An amount that's too small for a float becomes zero.

@@ -90,6 +90,8 @@ nothing hidden.
 - The number of parts is a statistical estimate. It can be off on a very small table, on counts that
   are mostly 0 and 1, or when a part covers only two or three columns. Look at `trials`.
 - Columns with large numbers count for more, so scale columns that are in different units.
+- If a known pattern's peak is missing from a row, and is over 10,000 times its other weights, that
+  row's amount comes out too low: by 0.5% at 100,000 times, and by a third at a million.
 - A row with no measured cell gets amounts of zero, and such a column gets no weight in a new pattern.
 - The trials run on all cores. With the defaults on four, 100 by 100 cells took 0.3 s, 1,000 by 1,000
   took 10 s and 190 MB, and 20,000 by 50 took 33 s.
@@ -98,24 +100,40 @@ nothing hidden.
 
 For every call of `find_parts` that returns:
 
-- No weight in a pattern and no amount in a recipe is negative. None is infinite or NaN either,
-  which is checked on every call.
-- Each known pattern comes back under its name, bit for bit.
-- Every number of parts that the options allow has a trial. The number returned has the lowest error
-  in `trials`, and is the fewest of those that tie.
-- The parts are in order of their `size`. Every row has a recipe under its label, with an amount for
-  each part.
-- Bad input is always refused, and good input is refused only as `:too_large`.
+- No number in the answer is negative or NaN. No weight, amount or size is infinite. That those
+  three are finite is checked on every call.
+- Each known pattern comes back under its name, bit for bit, and the fit that gave its amounts held
+  it still.
+- The numbers of parts that have a trial are just those that the options allow. The number returned
+  has the lowest error in `trials`, and is the fewest of those that tie.
+- Each of those errors is worked out from fits to the table with each fold hidden in turn, for the
+  `folds` that you asked for. Every measured cell is in one fold, and the deal sees only which cells
+  are measured.
+- A fold's trial fits are the same, bit for bit, whatever its hidden cells hold, even if they're
+  missing instead. A missing cell has no value that could reach a fit.
+- The trial fits and the final one are all given your known patterns, `starts` and `max_rounds`, and
+  the same seed. Each keeps the start that ended at the lowest cost.
+- The parts and `is_settled` are those of the final fit, described with your `leading_columns`.
+- The parts are in order of their `size`, and ties go to the known ones as they were given. Every
+  row has a recipe under its label, whose amounts are in the order of the parts.
+- Bad input is always refused, for a reason and at a position that are true of it. Good input is
+  refused only as `:too_large`.
 
-It's also proved that the trial fits for a fold are the same, bit for bit, whatever its hidden cells
-hold, even if they're missing instead. A missing cell has no value that could reach a fit.
+The claims on errors and on the final fit compare the answer with plain functions at the end of
+nonneg.stet and the top of src/holdout.stet. They hold wherever those return, which is tested. Both
+sides use the same code to refine one start, to add up its misses and to describe a part, so the
+proofs say which fits are made and reported, and not that their arithmetic is right.
 
 ## What's only tested
 
-- That a missing cell isn't taken for a zero, and that the folds don't depend on the cells' values.
+- That a missing cell isn't taken for a zero.
+- That the folds are spread over each row and column, and that none is left empty.
 - That the fits are good: planted parts and their number are found, with noise and missing cells,
   and each least-squares step is optimal. A fit may still be a local minimum.
+- That a start's cost is right, that it stops at `max_rounds`, and that it's only called settled
+  when another round would gain next to nothing.
+- That known patterns get all the credit they can.
 - That the held-out errors, sizes, shares and leading columns are worked out as described, and that
-  each amount lines up with its part.
+  the shares are in the order of the parts.
 - That `:too_large` is only reported for a real overflow, and that no input causes a panic. Indexes
   are checked at run time.
