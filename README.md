@@ -91,7 +91,8 @@ nothing hidden.
   are mostly 0 and 1, or when a part covers only two or three columns. Look at `trials`.
 - Columns with large numbers count for more, so scale columns that are in different units.
 - If a known pattern's peak is missing from a row, and is over 10,000 times its other weights, that
-  row's amount comes out too low: by 0.5% at 100,000 times, and by a third at a million.
+  row's amount comes out too low. With two other cells, it's 0.5% low at 100,000 times, and a third
+  low at a million.
 - A row with no measured cell gets amounts of zero, and such a column gets no weight in a new pattern.
 - The trials run on all cores. With the defaults on four, 100 by 100 cells took 0.3 s, 1,000 by 1,000
   took 10 s and 190 MB, and 20,000 by 50 took 33 s.

@@ -4,8 +4,8 @@ import math
 import ./least_squares { Equations }
 import ./matrix { Matrix }
 
-// Every part has at least this ridge. It's too little to bend a fit, but it settles the weights
-// that a line's measured cells leave open.
+// Every part has at least this ridge. It settles the weights that a line's measured cells leave
+// open, and only bends a fit where nearly all of a part lies in the line's missing cells.
 const least_ridge = 1e-12
 
 pub type Line {
