@@ -130,7 +130,11 @@ test "each known pattern gets that credit from each new one" {
 
 test "a known pattern's amounts aren't shrunk by the ridge, however badly it fits" {
   flat = Pattern { name: "flat", weights: [1.0, 1.0, 1.0] }
-  fit = Target.new([[9.0, 0.0, 0.0], [1.0, none, 7.0]], 3, [flat]).best_fit(1, 1, 1, 500)
+  target = Target.new([[9.0, 0.0, 0.0], [1.0, none, 7.0]], 3, [flat])
+  best = target.best_fit(1, 1, 1, 500)
+
+  // Refinement would throw away a round that shrank them, so this looks at one such round too.
+  fit = if each(false, true) { target.round(best.amounts, best.patterns, 0.5) } else { best }
   for row, mean in [3.0, 4.0] {
     expect (fit.amounts.row(row)[0] * fit.unit - mean).abs() < 1e-9
   }
