@@ -166,6 +166,20 @@ test "a blank row and a blank column get zeros, and change nothing else" {
   }
 }
 
+test "rows that share no measured column can still be one part" {
+  factors = factored([
+    [1.0, 2.0, 3.0, none, none, none],
+    [2.0, 4.0, 6.0, none, none, none],
+    [3.0, 6.0, 9.0, none, none, none],
+    [none, none, none, 4.0, 2.0, 2.0],
+    [none, none, none, 6.0, 3.0, 3.0],
+    [none, none, none, 8.0, 4.0, 4.0],
+  ])
+
+  expect factors.parts.size == 1
+  expect (rebuilt(factors, 0, 0) - 1.0).abs() < 1e-5 and (rebuilt(factors, 3, 3) - 4.0).abs() < 1e-5
+}
+
 test "the same random numbers give the same answer" {
   var rng = random.new(6)
   cells = Planted.new(8, 6, 2, edit rng).cells(0.1, 0.05, edit rng)
