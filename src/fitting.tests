@@ -19,6 +19,39 @@ test "a sum of three parts is rebuilt, even where its cells are missing" {
   expect fit.is_settled and worst_miss(fit, planted) < 1e-5
 }
 
+test "one part rebuilds a table of one part, whichever cells are missing" (seed: u32) {
+  var rng = random.new(seed)
+  planted = Planted {
+    amounts: List.filled_by(rng.between(1, 7), _ => [0.5 + rng.float()]),
+    patterns: [List.filled_by(rng.between(1, 7), _ => 0.5 + rng.float())],
+  }
+
+  cells = planted.cells(rng.float(), 0.0, edit rng)
+  fit = Target.new(cells, cells[0].size, []).best_fit(1, rng.next(), 1, 500)
+  for row, line in cells {
+    for column, cell in line {
+      value = cell else continue
+      expect (fit.estimate(row, column) * fit.unit - value).abs() < 1e-3
+    }
+  }
+}
+
+// Beside a high floor, a missing cell that passed for a zero would be the table's main feature.
+test "small parts on a known floor are rebuilt, however high it is" {
+  var rng = random.new(each(0..8))
+  height = each(1.0, 30.0, 1000.0)
+  small = Planted.new(20, 16, 2, edit rng)
+  floor = Pattern { name: "floor", weights: List.filled(16, 1.0) }
+  planted = Planted {
+    patterns: small.patterns + [floor.weights],
+    amounts: small.amounts.map(amounts => amounts + [height * (1.0 + rng.float())]),
+  }
+
+  var cells = planted.cells(0.0, 0.0, edit rng)
+  for edit line in cells { line[2 + rng.below(14)] = none }
+  expect worst_miss(Target.new(cells, 16, [floor]).best_fit(3, 1, 1, 500), planted) < 0.01
+}
+
 test "a table is fitted as well on any scale" {
   var rng = random.new(1)
   scale = each(1e-300, 1e300)
