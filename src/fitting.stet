@@ -178,28 +178,48 @@ fn Target.credit(self, known: Size, new: Size, edit fit: Fit) {
   }
 }
 
-// Each new pattern starts as one of the table's rows. The worse the earlier patterns fit a row, the
+// Each new pattern starts as what the earlier ones leave of one row. The worse they fit a row, the
 // likelier it is to be picked, as in k-means++. If they fit every row, the pattern stays all zeros.
 fn Target.start(self, count: Size, seed: u64, index: Int) -> Fit {
   claim @is_fitted_by(result, count) and @holds_known(result.patterns)
 
   var rng = random.stream(seed, index)
-  var patterns = Matrix.filled_by(@columns.size, count, (column, part) => {
+  patterns = Matrix.filled_by(@columns.size, count, (column, part) => {
     if part < @known.size { @known[part][column] } else { 0.0 }
   })
 
-  var amounts = Matrix.filled_by(@rows.size, count, (_, _) => 0.0)
   prove @holds_known(patterns)
   spec first = patterns
+  var fit = @round(Matrix.filled_by(@rows.size, count, (_, _) => 0.0), patterns, 0.0)
   for part in @known.size..count {
-    invariant patterns.starts_like(first, @known.size)
+    invariant fit.patterns.starts_like(first, @known.size) and @is_fitted_by(fit, count)
 
-    errors = refit(@rows, patterns, List.filled(count, 0.0), 0, edit amounts)
+    errors = refit(@rows, fit.patterns, List.filled(count, 0.0), 0, edit fit.amounts)
     row = rng.weighted(errors.map(positive_part)) else break
-    for column, weight in in_own_unit(@rows[row].values) { patterns.row(column)[part] = weight }
+    weights = in_own_unit(@leftovers(fit, row))
+    for column, weight in weights { fit.patterns.row(column)[part] = weight }
+    fit = @round(fit.amounts, fit.patterns, 0.0)
   }
 
-  @round(amounts, patterns, 0.0)
+  fit
+}
+
+// How much a row holds beyond the fit's estimates. A missing cell gets its column's mean of that,
+// since refinement can't always get away from a zero there.
+fn Target.leftovers(self, fit: Fit, row: Size) -> List<F64> {
+  cells = @rows[row].cells()
+  List.filled_by(cells.size, column => {
+    if cells[column] is some(value) { return positive_part(value - fit.estimate(row, column)) }
+
+    var total = 0.0, measured = 0
+    for other, cell in @columns[column].cells() {
+      value = cell else continue
+      total += positive_part(value - fit.estimate(other, column))
+      measured += 1
+    }
+
+    if measured == 0 { 0.0 } else { total / F64(measured) }
+  })
 }
 
 // Finds the best amounts for these patterns, and then the best patterns for those amounts. The

@@ -82,8 +82,8 @@ test "more rounds never make a fit worse, and one that's cut short says so" {
 test "more starts never make a fit worse, and some make it better" {
   var rng = random.new(each(0..3))
   target = Target.new(Planted.new(12, 10, 6, edit rng).cells(0.2, 0.1, edit rng), 10, [])
-  costs = List.filled_by(8, more => target.best_fit(3, 1, 1 + more, 3).cost)
-  expect costs.reversed().is_sorted() and costs[7] < costs[0]
+  costs = List.filled_by(16, more => target.best_fit(3, 1, 1 + more, 3).cost)
+  expect costs.reversed().is_sorted() and costs[15] < costs[0]
 }
 
 test "a table of zeros is fitted by zeros" {

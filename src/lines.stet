@@ -29,6 +29,16 @@ pub fn Line.new(cells: [F64?], unit: F64) -> Line {
   Line { squared_length: math.dot(values, values), values, listed, lists_missing }
 }
 
+// The values, with none for each missing cell.
+pub fn Line.cells(self) -> List<F64?> {
+  var cells = @values.map(value => if @lists_missing { some(value) } else { none })
+  for at in @listed {
+    cells[at] = if @lists_missing { none } else { some(@values[at]) }
+  }
+
+  cells
+}
+
 pub fn Line.is_blank(self) -> Bool { not @lists_missing and @listed.is_empty() }
 
 // Gives each line its best weights, apart from the first `fixed`, and returns each line's squared

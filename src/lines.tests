@@ -16,6 +16,11 @@ test "a missing cell isn't taken for a zero" {
   for at, expected in [0.0, 0.0, 6.0] { expect (errors[at] - expected).abs() < 1e-9 }
 }
 
+test "a line gives its cells back, however many are missing" (counts: List<u8?>) {
+  cells = counts.map(count => count.map(each => F64(each)))
+  expect Line.new(cells, 1.0).cells() == cells
+}
+
 test "a line with no measured cell gets no weight" {
   var weights = ones(1, 2)
   _ = refit([Line.new([none, none], 1.0)], ones(2, 2), [0.0, 0.0], 0, edit weights)
