@@ -108,6 +108,24 @@ test "a known pattern's peak may be missing, and still counts toward its size" {
   expect factors.parts[0].size.round() == 2004.0
 }
 
+test "noise isn't taken for a huge amount of a known pattern whose peak is missing" {
+  known = [
+    Pattern { name: "floor", weights: [1.0, 1.0, 1.0, 1.0, 1.0] },
+    Pattern { name: "peak", weights: [0.0, 1e-5, 1.0, 1e-5, 0.0] },
+  ]
+
+  cells: Cells = [
+    [1.01, 0.99, 2.0, 1.0, 0.99],
+    [2.0, 2.01, 2.5, 1.98, 2.01],
+    [1.49, 1.5, 3.0, 1.51, 1.51],
+    [0.99, 1.01, none, 1.01, 1.0],
+  ]
+
+  factors = factored(cells, known, Options { max_new_parts: 0 })
+  expect rebuilt(factors, 3, 2) < 3.0
+  expect factors.parts[0].known_name == "floor" and factors.trials[0].error < 0.2
+}
+
 // Scaling by a power of two is exact. The larger one takes the sizes to about 1e303.
 test "a table on another scale gets the same answer, on that scale" {
   var rng = random.new(8)
