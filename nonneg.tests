@@ -126,6 +126,42 @@ test "noise isn't taken for a huge amount of a known pattern whose peak is missi
   expect factors.parts[0].known_name == "floor" and factors.trials[0].error < 0.2
 }
 
+// Two broad parts and a peak in column 8, whose neighbors have `tail` of its weight.
+fn with_peak(tail: F64, edit rng: random.Rng) -> (Planted, Pattern) {
+  broad = Planted.new(20, 16, 2, edit rng)
+  weights = List.filled_by(16, column => tail.powi((column - 8) * (column - 8)))
+  planted = Planted {
+    patterns: broad.patterns + [weights],
+    amounts: broad.amounts.map(amounts => amounts + [rng.float()]),
+  }
+
+  (planted, Pattern { name: "peak", weights })
+}
+
+// No planted cell is over 3.
+test "however sharp a known peak is, noise gives no wild estimate, error or number of parts" {
+  var rng = random.new(each(0..3))
+  (planted, peak) = with_peak(each(1e-1, 1e-2, 1e-3, 1e-4, 1e-6, 1e-9), edit rng)
+  var cells = planted.cells(0.0, 0.01, edit rng)
+  for row in 0..20 by 4 { cells[row][8] = none }
+
+  factors = factored(cells, [peak])
+  expect factors.parts.size == 3 and factors.trials[2].error < 0.2
+  for row in 0..20 { expect rebuilt(factors, row, 8) < 3.0 }
+}
+
+test "a missing peak is still found from tails that stand above the noise, however tall it is" {
+  var rng = random.new(each(0..3))
+  height = each(10.0, 1000.0)
+  var (planted, peak) = with_peak(0.1, edit rng)
+  planted.amounts[5][2] = height
+  var cells = planted.cells(0.0, 0.01, edit rng)
+  cells[5][8] = none
+
+  factors = factored(cells, [peak], Options { min_new_parts: 2, max_new_parts: 2 })
+  expect (rebuilt(factors, 5, 8) / planted.value(5, 8) - 1.0).abs() < 0.05
+}
+
 // Scaling by a power of two is exact. The larger one takes the sizes to about 1e303.
 test "a table on another scale gets the same answer, on that scale" {
   var rng = random.new(8)
