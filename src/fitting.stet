@@ -3,9 +3,10 @@
 // Plain least squares can spend a part on a few measured cells, and give it enormous weights where
 // cells are missing. Sparse counts invite that. So a fit's cost is the logarithm of its squared
 // error, plus a small price for the new parts' sums of squares. That acts as a ridge that fades as
-// the table gets larger or the fit gets closer.
+// the table gets larger or the fit gets closer. Known parts only pay for their guesswork.
 import math
 import random
+import ./guesswork { Guesswork }
 import ./input { Pattern }
 import ./least_squares { Weight, positive_part }
 import ./lines { Line, refit }
@@ -36,6 +37,8 @@ pub type Target {
   rows: List<Line>,
   columns: List<Line>,
   known: List<List<Weight>>,
+  // One for each known pattern.
+  guesswork: List<Guesswork>,
   sum_of_squares: F64,
   // This doesn't count lines that are all zero or missing.
   longer_side: Size,
@@ -75,7 +78,8 @@ pub fn Target.new(cells: Cells, width: Size, known: [Pattern]) -> Target {
   sum_of_squares = max(math.sum_of(rows, row => row.squared_length), 1.0)
   longer_side = max(max(rows.count(has_length), columns.count(has_length)), 1)
   scaled = known.map(pattern => in_own_unit(pattern.weights))
-  Target { unit, rows, columns, known: scaled, sum_of_squares, longer_side }
+  guesswork = scaled.map(pattern => Guesswork.new(rows, pattern))
+  Target { unit, rows, columns, known: scaled, guesswork, sum_of_squares, longer_side }
 }
 
 spec fn Target.is_fitted_by(self, fit: Fit, count: Int) -> Bool {
@@ -223,14 +227,20 @@ fn Target.leftovers(self, fit: Fit, row: Size) -> List<F64> {
 }
 
 // Finds the best amounts for these patterns, and then the best patterns for those amounts. The
-// ridge is only for new parts, so known ones get plain least-squares amounts.
+// ridge is only for new parts, so known ones get plain least-squares amounts where they're seen.
 fn Target.round(self, take amounts: Matrix, take patterns: Matrix, ridge: F64) -> Fit {
   claim result.patterns.starts_like(old patterns, @known.size)
     and result.amounts.has_shape_of(old amounts)
 
   count = patterns.width
   ridges = List.filled_by(count, part => if part < @known.size { 0.0 } else { ridge })
-  _ = refit(@rows, patterns, ridges, 0, edit amounts)
+  price = F64(count) / F64(@longer_side) / @sum_of_squares
+  last_error = ridge / price
+  charges = List.filled_by(@guesswork.size, part => {
+    @guesswork[part].charges(amounts.column(part), last_error)
+  })
+
+  _ = refit(@rows, patterns, ridges, 0, edit amounts, charges)
   errors = refit(@columns, amounts, ridges, @known.size, edit patterns)
 
   // Each line's error is a difference, which rounding can take below zero.
@@ -242,9 +252,11 @@ fn Target.round(self, take amounts: Matrix, take patterns: Matrix, ridge: F64) -
     bulk += amounts.squared_length(part) * patterns.squared_length(part)
   }
 
-  // The next round lowers this cost if its ridge is the ratio of the cost's two slopes.
-  price = F64(count) / F64(@longer_side) / @sum_of_squares
-  cost = Cost.of(squared_error.ln() + price * bulk) else F64.infinity()
+  var guessed = 0.0
+  for part, each in @guesswork { guessed += each.cost(amounts.column(part)) }
+
+  // The next round lowers this cost if its ridge is the ratio of its slopes in bulk and in error.
+  cost = Cost.of(squared_error.ln() + price * bulk + guessed) else F64.infinity()
   Fit { amounts, patterns, unit: @unit, cost, next_ridge: price * squared_error }
 }
 

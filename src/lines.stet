@@ -44,13 +44,15 @@ pub fn Line.is_blank(self) -> Bool { not @lists_missing and @listed.is_empty() }
 // Gives each line its best weights, apart from the first `fixed`, and returns each line's squared
 // error. `weights` has a row for each line, `other` a row for each cell of a line, and both have a
 // column for each part. A weight costs its part's ridge times the squared length of what it adds to
-// the line.
+// the line. `charges` has a list for each of the first parts, with a further price for the square
+// of each line's weight.
 pub simd fn refit(
   lines: [Line],
   other: Matrix,
   ridges: [F64],
   fixed: Size,
   edit weights: Matrix,
+  charges: [List<F64>] = [],
 ) -> List<F64> {
   claim weights.starts_like(old weights, fixed)
 
@@ -59,10 +61,13 @@ pub simd fn refit(
   whole =
     List.filled_by(count, p => List.filled_by(count, q => math.dot(vectors.row(p), vectors.row(q))))
 
-  costs = List.filled_by(count, p => (ridges[p] + least_ridge) * whole[p][p])
+  ridge_costs = List.filled_by(count, p => (ridges[p] + least_ridge) * whole[p][p])
+  var costs = copy ridge_costs
   var equations = Equations.new(count), errors = List<F64>()
   var picked = List.filled(count, List.filled(other.height, 0.0))
   for at, line in lines {
+    for p, by_line in charges { costs[p] = ridge_costs[p] + by_line[at] }
+
     size = line.listed.size
     for p in 0..count {
       vector = vectors.row(p)

@@ -39,6 +39,14 @@ test "a ridge shrinks a weight, and its cost isn't counted in the error" {
   expect (weights.row(0)[0] - 4.0).abs() < 1e-9 and (errors[0] - 8.0).abs() < 1e-9
 }
 
+test "a charge shrinks only its own line's weight, and isn't counted in the error" {
+  var weights = ones(2, 1)
+  lines = List.filled(2, Line.new([6.0, 6.0], 1.0))
+  errors = refit(lines, ones(2, 1), [0.0], 0, edit weights, [[1.0, 0.0]])
+  expect (weights.row(0)[0] - 4.0).abs() < 1e-9 and (errors[0] - 8.0).abs() < 1e-9
+  expect (weights.row(1)[0] - 6.0).abs() < 1e-9
+}
+
 test "the weights are the best for the measured cells, however many are missing" (seed: u32) {
   var rng = random.new(seed)
   missing = rng.float()
