@@ -188,11 +188,7 @@ fn Target.start(self, count: Size, seed: u64, index: Int) -> Fit {
   claim @is_fitted_by(result, count) and @holds_known(result.patterns)
 
   var rng = random.stream(seed, index)
-  patterns = Matrix.filled_by(@columns.size, count, (column, part) => {
-    if part < @known.size { @known[part][column] } else { 0.0 }
-  })
-
-  prove @holds_known(patterns)
+  patterns = @known_patterns(count)
   spec first = patterns
   var fit = @round(Matrix.filled_by(@rows.size, count, (_, _) => 0.0), patterns, 0.0)
   for part in @known.size..count {
@@ -201,11 +197,19 @@ fn Target.start(self, count: Size, seed: u64, index: Int) -> Fit {
     errors = refit(@rows, fit.patterns, List.filled(count, 0.0), 0, edit fit.amounts)
     row = rng.weighted(errors.map(positive_part)) else break
     weights = in_own_unit(@leftovers(fit, row))
-    for column, weight in weights { fit.patterns.row(column)[part] = weight }
-    fit = @round(fit.amounts, fit.patterns, 0.0)
+    fit = @round(fit.amounts, fit.patterns.with_column(part, weights), 0.0)
   }
 
   fit
+}
+
+// The new parts are all zeros.
+fn Target.known_patterns(self, count: Size) -> Matrix {
+  claim result.height == @columns.size and result.width == count and @holds_known(result)
+
+  Matrix.filled_by(@columns.size, count, (column, part) => {
+    if part < @known.size { @known[part][column] } else { 0.0 }
+  })
 }
 
 // How much a row holds beyond the fit's estimates. A missing cell gets its column's mean of that,

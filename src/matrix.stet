@@ -46,6 +46,14 @@ pub fn Matrix.column(self, column: Size) -> List<Weight> {
   List.filled_by(@height, row => @row(row)[column])
 }
 
+pub fn Matrix.with_column(self, at: Size, weights: [Weight]) -> Matrix {
+  claim result.starts_like(self, at)
+
+  Matrix.filled_by(@height, @width, (row, column) => {
+    if column == at { weights[row] } else { @row(row)[column] }
+  })
+}
+
 // The two have the same shape, and the same first `fixed` columns.
 pub spec fn Matrix.starts_like(self, other: Matrix, fixed: Int) -> Bool {
   @has_shape_of(other) and every row in 0..@height {
