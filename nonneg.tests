@@ -162,6 +162,13 @@ test "a missing peak is still found from tails that stand above the noise, howev
   expect (rebuilt(factors, 5, 8) / planted.value(5, 8) - 1.0).abs() < 0.05
 }
 
+test "a known pattern that lies in a blank column isn't credited with another part" {
+  outside = Pattern { name: "outside", weights: [1.0, each(1e-20, 1e-308), 0.0] }
+  cells: Cells = [[none, 1.0, 2.0], [none, 2.0, 4.0], [none, 3.0, 6.0]]
+  factors = factored(cells, [outside], Options { min_new_parts: 1, max_new_parts: 1 })
+  expect factors.parts.map(part => part.size.round_to(3)) == [18.0, 0.0]
+}
+
 // Scaling by a power of two is exact. The larger one takes the sizes to about 1e303.
 test "a table on another scale gets the same answer, on that scale" {
   var rng = random.new(8)
