@@ -169,6 +169,25 @@ test "a known pattern that lies in a blank column isn't credited with another pa
   expect factors.parts.map(part => part.size.round_to(3)) == [18.0, 0.0]
 }
 
+// The least ridge lets a tail stand for a peak that's up to about a million times as tall.
+test "however faint a known pattern's measured weights are, sizes stay bounded" (seed: u32) {
+  var rng = random.new(seed)
+  width = rng.between(2, 6)
+  is_blank = List.filled_by(width, column => column > 0 and rng.chance(0.4))
+  cells: Cells = List.filled_by(rng.between(2, 5), _ => {
+    is_blank.map(blank => if blank { none } else { some(rng.float()) })
+  })
+
+  known = List.filled_by(rng.between(1, 2), at => Pattern {
+    name: "k{at}",
+    weights: List.filled_by(width, _ => (0.1).powi(rng.below(18).pow(2))),
+  })
+
+  options = Options { min_new_parts: 1, max_new_parts: 2, folds: 2, starts: 1, max_rounds: 30 }
+  total = math.sum_of(cells, row => math.sum_of(row, cell => cell else 0.0))
+  expect factored(cells, known, options).parts[0].size < 1e7 * total
+}
+
 // Scaling by a power of two is exact. The larger one takes the sizes to about 1e303.
 test "a table on another scale gets the same answer, on that scale" {
   var rng = random.new(8)
