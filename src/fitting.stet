@@ -9,7 +9,7 @@ import random
 import ./guesswork { Guesswork }
 import ./input { Pattern }
 import ./least_squares { Weight, positive_part }
-import ./lines { Line, refit }
+import ./lines { Line, least_ridge, refit }
 import ./matrix { Matrix }
 
 // A fit has settled when a round lowers its cost by less than this, which is about that share of
@@ -163,14 +163,16 @@ fn Target.credit(self, known: Size, new: Size, edit fit: Fit) {
   claim fit.patterns.starts_like(old fit.patterns, new)
     and fit.amounts.has_shape_of(old fit.amounts)
 
-  var held = F64.infinity()
+  var held = F64.infinity(), seen = 0.0
   for column, weight in @known[known] {
     if weight > 0.0 and not @columns[column].is_blank() {
       held = min(held, fit.patterns.row(column)[new] / weight)
+      seen += weight * weight
     }
   }
 
-  if not held.is_finite() { return }
+  // A pattern that's all but unmeasured could hold any amount, so the fit's own is kept.
+  if seen <= least_ridge * math.dot(@known[known], @known[known]) { return }
   for column, weight in @known[known] {
     edit weights = fit.patterns.row(column)
     weights[new] = positive_part(weights[new] - held * weight)

@@ -6,7 +6,7 @@ import ./matrix { Matrix }
 
 // Every part has at least this ridge. It settles the weights that a line's measured cells leave
 // open, and only bends a fit where nearly all of a part lies in the line's missing cells.
-const least_ridge = 1e-12
+pub const least_ridge = 1e-12
 
 pub type Line {
   // A missing cell is 0 here, so that it adds nothing to a dot product.
