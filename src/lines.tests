@@ -48,6 +48,14 @@ test "a charge shrinks only its own line's weight, and isn't counted in the erro
 }
 
 test "the weights are the best for the measured cells, however many are missing" (seed: u32) {
+  expect_best_weights(seed)
+}
+
+test "a weight that's large enough to feel the least ridge is still the best" {
+  expect_best_weights(1962266340)
+}
+
+fn expect_best_weights(seed: u32) {
   var rng = random.new(seed)
   missing = rng.float()
   cells: List<F64?> =
@@ -56,7 +64,9 @@ test "the weights are the best for the measured cells, however many are missing"
   var weights = ones(1, 4)
   errors = refit([Line.new(cells, 1.0)], other, [0.0; 4], 0, edit weights)
 
-  var error = 0.0, slopes = [0.0; 4]
+  // The least ridge pulls each weight toward zero.
+  var slopes = List.filled_by(4, p => -1e-12 * other.squared_length(p) * weights.row(0)[p])
+  var error = 0.0
   for at, cell in cells {
     value = cell else continue
     left = value - math.dot(weights.row(0), other.row(at))
