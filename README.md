@@ -82,17 +82,21 @@ A fourth argument, such as `nonneg.Options { max_new_parts: 12 }`, changes the s
 
 Each round solves for the amounts and then for the patterns, by nonnegative least squares on the
 measured cells. New parts pay a small ridge, which fades as the fit gets closer, so that they can't
-grow without bound where cells are missing. The winning number of parts is then fitted again, with
-nothing hidden.
+grow without bound where cells are missing. A known part pays likewise in a row that shows much less
+of it than another row does. The winning number of parts is then fitted again, with nothing hidden.
 
 - A table can often be factored in several ways that fit equally well. If a part never appears
   without another, their patterns may come back mixed. Known patterns get all the credit they can.
 - The number of parts is a statistical estimate. It can be off on a very small table, on counts that
   are mostly 0 and 1, or when a part covers only two or three columns. Look at `trials`.
 - Columns with large numbers count for more, so scale columns that are in different units.
-- If a known pattern's peak is missing from a row, and is over 10,000 times its other weights, that
-  row's amount comes out too low. With two other cells, it's 0.5% low at 100,000 times, and a third
-  low at a million.
+- A part that's under about a hundred-thousandth of the table's total isn't found, since the errors
+  are rounded. Subtract most of a very high floor first.
+- If a known pattern's peak is missing from a row, the amount comes from its tails, and shrinks
+  toward zero if they're lost in the noise. Even with no noise, it comes out low if the peak is over
+  10,000 times the tails: by 0.5% to 14% at 100,000 times, and by a third or more at a million.
+- If that peak is missing from every row, the tails are believed, noise and all, and the part can
+  come out far too large. Don't supply a pattern that lies almost wholly in unmeasured columns.
 - A row with no measured cell gets amounts of zero, and such a column gets no weight in a new pattern.
 - The trials run on all cores. With the defaults on four, 100 by 100 cells took 0.3 s, 1,000 by 1,000
   took 10 s and 190 MB, and 20,000 by 50 took 33 s.
@@ -133,7 +137,8 @@ proofs say which fits are made and reported, and not that their arithmetic is ri
   and each least-squares step is optimal. A fit may still be a local minimum.
 - That a start's cost is right, that it stops at `max_rounds`, and that it's only called settled
   when another round would gain next to nothing.
-- That known patterns get all the credit they can.
+- That known patterns get all the credit they can, unless they're all but unmeasured.
+- That noise doesn't give a huge amount to a row that's missing a peak which other rows show.
 - That the held-out errors, sizes, shares and leading columns are worked out as described, and that
   the shares are in the order of the parts.
 - That `:too_large` is only reported for a real overflow, and that no input causes a panic. Indexes

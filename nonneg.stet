@@ -152,7 +152,8 @@ pub fn find_parts(
     every part in result.parts { part.pattern.size == table.columns.size }
   }
 
-  // Bad input is always refused, and good input only if the answer would overflow.
+  // Bad input is always refused, and good input only as too large. That the answer would then
+  // really overflow is only tested.
   spec is_valid = table.is_valid()
     and (every given in known { given.is_valid(table.columns.size) })
     and options.min_new_parts <= most
