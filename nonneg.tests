@@ -384,6 +384,13 @@ test "what can't be factored is refused" {
   expect factored([[1.0, 2.0], [3.0, 4.0]], options: options) fails :no_part_count
 }
 
+const first_column_blank: Cells = [[none, 1.0, 2.0], [none, 2.0, 4.0], [none, 3.0, 6.0]]
+
+test "a known pattern whose peak no row measures is refused" {
+  peak = Pattern { name: "peak", weights: [1.0, 0.0001, 0.0] }
+  expect factored(first_column_blank, [peak], Options {}) fails _
+}
+
 const awkward = [0.0, 0.0, 1.0, 1.0, 2.0, 0.3, 5e-324, 1e-160, 1e-20, 1e20, 1e140]
 
 test "the rules hold on awkward little tables" (seed: u32) {
