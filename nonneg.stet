@@ -4,6 +4,7 @@
 pub module
 
 import random
+import ./src/coverage { barely_measures }
 import ./src/fitting { Cells, Fit, Target }
 import ./src/holdout { Folds, Plan }
 import ./src/input { are_quantities }
@@ -152,18 +153,23 @@ pub fn find_parts(
     every part in result.parts { part.pattern.size == table.columns.size }
   }
 
-  // Bad input is always refused, and good input only as too large. That the answer would then
+  // No answer has a known pattern with under a tenth of its weight in measured columns.
+  spec is_covered = every given in known { not barely_measures(table, given) }
+  claim if succeeds { is_covered }
+
+  // Bad input is always refused, and other input only as too large. That the answer would then
   // really overflow is only tested.
   spec is_valid = table.is_valid()
     and (every given in known { given.is_valid(table.columns.size) })
     and options.min_new_parts <= most
     and known.size + most > 0
-  claim if is_valid { succeeds or fails Problem.too_large } else { fails }
+  claim if is_valid and is_covered { succeeds or fails Problem.too_large } else { fails }
 
-  // The reason that's given is true of the input.
+  // The reason that's given is true of the input. These first two come after all the others.
   claim if fails problem {
     match problem {
-      :too_large => is_valid
+      :too_large => is_valid and is_covered
+      :barely_measured(_) => is_valid and coverage.is_true_of(problem, table, known)
       :no_part_count => options.min_new_parts > most or known.size + most == 0
       else => problem.is_in_table(table) or problem.is_in_patterns(known, table.columns.size)
     }

@@ -388,7 +388,48 @@ const first_column_blank: Cells = [[none, 1.0, 2.0], [none, 2.0, 4.0], [none, 3.
 
 test "a known pattern whose peak no row measures is refused" {
   peak = Pattern { name: "peak", weights: [1.0, 0.0001, 0.0] }
-  expect factored(first_column_blank, [peak], Options {}) fails _
+  expect factored(first_column_blank, [peak], Options {}) fails :barely_measured(0)
+}
+
+// Whole weights often land on exactly a tenth, and scaling by a power of two is exact.
+test "the first pattern with under a tenth measured is refused, and no other size is wild" (
+  seed: u32,
+) {
+  var rng = random.new(seed)
+  width = rng.between(2, 6)
+  is_blank = List.filled_by(width, _ => rng.chance(0.5))
+  var cells: Cells = List.filled_by(rng.between(1, 4), _ => {
+    is_blank.map(blank => if blank or rng.chance(0.3) { none } else { some(F64(rng.below(4))) })
+  })
+
+  cells[rng.below(cells.size)][rng.below(width)] = 1.0
+  measured = List
+    .filled_by(width, column => column)
+    .filter(column => cells.any(row => row[column] is not none))
+  wholes = List.filled_by(rng.between(1, 3), _ => {
+    List.filled_by(width, _ => [0, 0, 1, 1, 2, 9, 9, 18, 1000][rng.below(9)])
+  })
+
+  known = wholes.map(weights => {
+    scale = rng.between(-900, 1014)
+    Pattern { name: "k", weights: weights.map(weight => F64(weight).ldexp(scale)) }
+  })
+
+  options = Options { max_new_parts: 1, folds: 2, starts: 1, max_rounds: 30 }
+  if wholes.find_where(weights => 10 * measured.sum(column => weights[column]) < weights.sum())
+      is some(first) {
+    expect factored(cells, known, options) fails :barely_measured(first)
+    return
+  }
+
+  factors = factored(cells, known, options)
+  for at, part in factors.parts {
+    added = math.sum_of(factors.recipes, recipe => {
+      math.sum_of(measured, column => recipe.amounts[at] * part.pattern[column])
+    })
+
+    expect part.size <= 10.000001 * added + 1e-9
+  }
 }
 
 const awkward = [0.0, 0.0, 1.0, 1.0, 2.0, 0.3, 5e-324, 1e-160, 1e-20, 1e20, 1e140]

@@ -16,6 +16,7 @@ pub type Problem =
   | pattern_size(Int)
   | bad_weight(Int, Int)
   | no_part_count
+  | barely_measured(Int)
   | too_large
 
 Problem is Shown {
@@ -30,6 +31,7 @@ Problem is Shown {
       :bad_weight(pattern, column) => {
         "known pattern {pattern}, column {column} is negative, infinite or NaN"
       }
+      :barely_measured(pattern) => "too little of known pattern {pattern} lies in measured columns"
     }
   }
 }

@@ -47,4 +47,5 @@ expect "{Problem.row_size(3)}" == "row 3 doesn't have one cell for each column"
 expect "{Problem.pattern_size(3)}" == "known pattern 3 doesn't have one weight for each column"
 expect "{Problem.nothing_measured}" == "the table has no measured cell"
 expect "{Problem.no_part_count}".contains("min_new_parts and max_new_parts")
+expect "{Problem.barely_measured(3)}" == "too little of known pattern 3 lies in measured columns"
 expect "{Problem.too_large}" == "a part's size or amount is too large for a float"
