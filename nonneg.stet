@@ -4,7 +4,7 @@
 pub module
 
 import random
-import ./src/coverage { barely_measures }
+import ./src/coverage
 import ./src/fitting { Cells, Fit, Target }
 import ./src/holdout { Folds, Plan }
 import ./src/input { are_quantities }
@@ -154,7 +154,7 @@ pub fn find_parts(
   }
 
   // No answer has a known pattern with under a tenth of its weight in measured columns.
-  spec is_covered = every given in known { not barely_measures(table, given) }
+  spec is_covered = coverage.covers(table, known)
   claim if succeeds { is_covered }
 
   // Bad input is always refused, and other input only as too large. That the answer would then
@@ -165,7 +165,7 @@ pub fn find_parts(
     and known.size + most > 0
   claim if is_valid and is_covered { succeeds or fails Problem.too_large } else { fails }
 
-  // The reason that's given is true of the input. These first two come after all the others.
+  // The reason that's given is true of the input. Any other reason comes before the first two here.
   claim if fails problem {
     match problem {
       :too_large => is_valid and is_covered
@@ -180,6 +180,7 @@ pub fn find_parts(
   input.check_patterns(known, width)
   part_counts = counts_to_try(known.size, min(table.rows.size, width), options)
   if part_counts.is_empty() { fail :no_part_count }
+  coverage.check(table, known)
 
   cells = table.rows.map(row => row.cells)
   plan = Plan {
@@ -194,6 +195,13 @@ pub fn find_parts(
   fold_count = min(options.folds, cells.sum(row => row.count(cell => cell is not none)))
   folds = holdout.deal(holdout.measured_in(cells), width, fold_count, edit rng)
   trials = holdout.judge(cells, folds, fold_count, plan, part_counts)
+  prove every tried in known.size + options.min_new_parts..=known.size + most {
+    tried == 0 or any trial in trials { trial.part_count == tried }
+  } by {
+    prove tried == 0 or part_counts.has(known.size + (tried - known.size))
+    prove tried == 0 or any at in 0..trials.size { trials[at].part_count == tried }
+  }
+
   count = holdout.best_trial(trials).part_count
 
   fit = Target.new(cells, width, known).best_fit(count, plan.seed, plan.starts, plan.max_rounds)

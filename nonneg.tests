@@ -103,7 +103,7 @@ test "labels and names needn't be unique" {
 
 test "a known pattern's peak may be missing, and still counts toward its size" {
   peak = Pattern { name: "peak", weights: [1000.0, 1.0, 1.0] }
-  factors = factored([[none, 2.0, 2.0]], [peak], Options { max_new_parts: 0 })
+  factors = factored([[none, 2.0, 2.0], [0.0, 0.0, 0.0]], [peak], Options { max_new_parts: 0 })
   expect (factors.recipes[0].amounts[0] - 2.0).abs() < 1e-5
   expect factors.parts[0].size.round() == 2004.0
 }
@@ -162,20 +162,23 @@ test "a missing peak is still found from tails that stand above the noise, howev
   expect (rebuilt(factors, 5, 8) / planted.value(5, 8) - 1.0).abs() < 0.05
 }
 
+// The first column is blank in the trial that hides its one cell.
 test "a known pattern that lies in a blank column isn't credited with another part" {
   outside = Pattern { name: "outside", weights: [1.0, each(1e-20, 1e-308), 0.0] }
-  cells: Cells = [[none, 1.0, 2.0], [none, 2.0, 4.0], [none, 3.0, 6.0]]
+  cells: Cells = [[0.0, 1.0, 2.0], [none, 2.0, 4.0], [none, 3.0, 6.0]]
   factors = factored(cells, [outside], Options { min_new_parts: 1, max_new_parts: 1 })
   expect factors.parts.map(part => part.size.round_to(3)) == [18.0, 0.0]
+  expect factors.trials[0].error == 0.0
 }
 
-// The least ridge lets a tail stand for a peak that's up to about a million times as tall.
+// The least ridge lets a tail stand for a peak that's up to about a million times as tall. Only the
+// first row measures the rare columns, so each of them is blank in one trial.
 test "however faint a known pattern's measured weights are, sizes stay bounded" (seed: u32) {
   var rng = random.new(seed)
   width = rng.between(2, 6)
-  is_blank = List.filled_by(width, column => column > 0 and rng.chance(0.4))
-  cells: Cells = List.filled_by(rng.between(2, 5), _ => {
-    is_blank.map(blank => if blank { none } else { some(rng.float()) })
+  is_rare = List.filled_by(width, column => column > 0 and rng.chance(0.4))
+  cells: Cells = List.filled_by(rng.between(2, 5), row => {
+    is_rare.map(rare => if rare and row > 0 { none } else { some(rng.float()) })
   })
 
   known = List.filled_by(rng.between(1, 2), at => Pattern {
@@ -185,7 +188,8 @@ test "however faint a known pattern's measured weights are, sizes stay bounded" 
 
   options = Options { min_new_parts: 1, max_new_parts: 2, folds: 2, starts: 1, max_rounds: 30 }
   total = math.sum_of(cells, row => math.sum_of(row, cell => cell else 0.0))
-  expect factored(cells, known, options).parts[0].size < 1e7 * total
+  factors = factored(cells, known, options)
+  expect factors.parts[0].size < 1e7 * total and factors.trials.all(trial => trial.error < 1e7)
 }
 
 // Scaling by a power of two is exact. The larger one takes the sizes to about 1e303.
@@ -391,6 +395,64 @@ test "a known pattern whose peak no row measures is refused" {
   expect factored(first_column_blank, [peak], Options {}) fails :barely_measured(0)
 }
 
+fn patterns(all: List<List<F64>>) -> List<Pattern> {
+  all.map(weights => Pattern { name: "k", weights })
+}
+
+fn unmixed(cells: Cells, weights: List<F64>) -> Factors {
+  factored(cells, patterns([weights]), Options { max_new_parts: 0 })
+}
+
+fn is_about(found: F64, wanted: F64) -> Bool { (found - wanted).abs() <= 1e-4 * wanted }
+
+test "the first barely measured pattern is named, unless there's another reason to refuse" {
+  three = patterns([[0.0, 0.0, 0.0], [1.0, 1.0, 1.0], [1.0, 0.0, 0.0]])
+  expect factored(
+    first_column_blank,
+    three + patterns([[100.0, 1.0, 1.0]]),
+    Options {},
+  ) fails :barely_measured(2)
+  expect factored(
+    first_column_blank,
+    three + patterns([[100.0, 1.0, -1.0]]),
+    Options {},
+  ) fails :bad_weight(3, 2)
+  expect factored(first_column_blank, three, Options { min_new_parts: 4 }) fails :no_part_count
+}
+
+test "a barely measured pattern is named, even if the answer would be too large" {
+  expect unmixed([[none, 1e308, 1e308]], [1.0, 1.0, 1.0]) fails :too_large
+  expect unmixed([[none, 1e308, 1e308]], [100.0, 1.0, 1.0]) fails :barely_measured(0)
+}
+
+test "a pattern with exactly a tenth in measured columns is accepted" {
+  cells: Cells = [[none, 2.0], [none, 3.0]]
+  factors = unmixed(cells, [9.0, 1.0])
+  expect is_about(factors.recipes[0].amounts[0], 2.0)
+  expect is_about(factors.recipes[1].amounts[0], 3.0)
+  expect is_about(factors.parts[0].size, 50.0)
+  expect unmixed(cells, [9.01, 1.0]) fails :barely_measured(0)
+}
+
+test "tails can be trusted by setting the unmeasured weights to zero" {
+  cells: Cells = [[none, 2.0, 2.0, 2.0]]
+  expect unmixed(cells, [1000.0, 1.0, 1.0, 1.0]) fails :barely_measured(0)
+  factors = unmixed(cells, [0.0, 1.0, 1.0, 1.0])
+  expect is_about(factors.recipes[0].amounts[0], 2.0) and is_about(factors.parts[0].size, 6.0)
+}
+
+test "one zero makes a column measured, even though a trial hides it" {
+  factors = unmixed([[0.0, 0.0, 0.0, 0.0], [none, 2.0, 2.0, 2.0]], [1000.0, 1.0, 1.0, 1.0])
+  expect factors.recipes[0].amounts == [0.0] and is_about(factors.recipes[1].amounts[0], 2.0)
+  expect is_about(factors.parts[0].size, 2006.0)
+}
+
+test "a pattern whose total is too large for a float is judged like any other" {
+  cells: Cells = [[none, none, 4.0]]
+  expect is_about(unmixed(cells, [1e308, 1e308, 1e308]).parts[0].size, 12.0)
+  expect unmixed(cells, [1e308, 1e308, 1e306]) fails :barely_measured(0)
+}
+
 // Whole weights often land on exactly a tenth, and scaling by a power of two is exact.
 test "the first pattern with under a tenth measured is refused, and no other size is wild" (
   seed: u32,
@@ -448,7 +510,17 @@ test "the rules hold on awkward little tables" (seed: u32) {
 
   cells[0][0] = awkward[rng.below(kinds)]
   known = List.filled_by(rng.below(3), at => {
-    Pattern { name: "k{at}", weights: List.filled_by(width, _ => awkward[rng.below(6)]) }
+    weights = List.filled_by(width, _ => awkward[rng.below(6)])
+
+    // A pattern that would be refused loses its unmeasured weights, as README.md suggests.
+    seen = List.filled_by(width, column => {
+      if cells.any(row => row[column] is not none) { weights[column] } else { 0.0 }
+    })
+
+    Pattern {
+      name: "k{at}",
+      weights: if 10.0 * seen.sum() < weights.sum() { seen } else { weights },
+    }
   })
 
   factors = factored(cells, known, Options { max_new_parts: 3, starts: 1, max_rounds: 30 })

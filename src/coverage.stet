@@ -3,7 +3,7 @@
 //
 // Weights are added up as whole numbers. A sum of floats could overflow, or round a pattern to the
 // wrong side of the limit.
-import big
+import big { Nat }
 import ./input { Pattern, Problem, Table }
 
 // A finite float's magnitude is exactly `digits * 2^shift` times the least float, which is 2^-1074.
@@ -26,20 +26,53 @@ spec fn is_measured(table: Table, column: Int) -> Bool {
   }
 }
 
-spec fn measured_weight(table: Table, weights: [F64]) -> Int {
-  range_list(0, weights.size).sum(column => {
+// What the first `count` weights have in measured columns.
+spec fn measured_weight(table: Table, weights: [F64], count: Int) -> Int {
+  range_list(0, count).sum(column => {
     if is_measured(table, column) { exactly(weights.get(column) else 0.0) } else { 0 }
   })
 }
 
-pub spec fn barely_measures(table: Table, pattern: Pattern) -> Bool {
-  10 * measured_weight(table, pattern.weights) < pattern.weights.sum(weight => exactly(weight))
+spec fn barely_measures(table: Table, pattern: Pattern) -> Bool {
+  weights = pattern.weights
+  10 * measured_weight(table, weights, weights.size) < weights.sum(weight => exactly(weight))
+}
+
+pub spec fn covers(table: Table, known: [Pattern]) -> Bool {
+  opaque
+  every pattern in known { not barely_measures(table, pattern) }
 }
 
 // The problem names the first pattern that the table barely measures.
 pub spec fn is_true_of(problem: Problem, table: Table, known: [Pattern]) -> Bool {
+  opaque
   problem is :barely_measured(at)
     and 0 <= at < known.size
     and barely_measures(table, known[at])
     and every earlier in 0..at { not barely_measures(table, known[earlier]) }
+}
+
+// This is for a table and patterns that have passed their own checks.
+pub fn check(table: Table, known: [Pattern]) fails Problem {
+  claim succeeds == covers(table, known)
+  claim if fails problem { is_true_of(problem, table, known) }
+
+  measured = List.filled_by(table.columns.size, column => {
+    table.rows.any(row => row.cells[column] is not none)
+  })
+
+  for at, pattern in known {
+    var seen = Nat.zero(), total = Nat.zero()
+    for column, weight in pattern.weights {
+      invariant total.value() == pattern.weights[..column].sum(each => exactly(each))
+      invariant seen.value() == measured_weight(table, pattern.weights, column)
+
+      Binary { digits, shift } = Binary.of(weight)
+      whole = Nat.from_u64(digits).shl(shift)
+      total = total.add(whole)
+      if measured[column] { seen = seen.add(whole) }
+    }
+
+    if seen.mul(Nat.from_u64(10)).compare(total) < 0 { fail :barely_measured(at) }
+  }
 }
