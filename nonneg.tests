@@ -22,6 +22,8 @@ fn rebuilt(factors: Factors, row: Size, column: Size) -> F64 {
   math.dot(factors.recipes[row].amounts, factors.parts.map(part => part.pattern[column]))
 }
 
+fn is_about(found: F64, wanted: F64) -> Bool { (found - wanted).abs() <= 1e-4 * wanted }
+
 // The largest difference between two patterns, once each adds up to 1.
 fn distance(a: [F64], b: [F64]) -> F64 {
   gaps = List.filled_by(a.size, at => (a[at] / a.sum() - b[at] / b.sum()).abs())
@@ -124,6 +126,54 @@ test "noise isn't taken for a huge amount of a known pattern whose peak is missi
   factors = factored(cells, known, Options { max_new_parts: 0 })
   expect rebuilt(factors, 3, 2) < 3.0
   expect factors.parts[0].known_name == "floor" and factors.trials[0].error < 0.2
+}
+
+fn amounts_of(factors: Factors, name: Str) -> List<F64> {
+  at = factors.parts.find_where(part => part.known_name == name) else panic("it's a part")
+  factors.recipes.map(recipe => recipe.amounts[at])
+}
+
+test "a missing peak gets the same amount, whether it's listed before the floor or after" {
+  floor = Pattern { name: "floor", weights: [1.0, 1.0, 1.0, 1.0, 1.0] }
+  peak = Pattern { name: "peak", weights: [0.0, 0.01, 1.0, 0.01, 0.0] }
+  cells: Cells = [
+    [1.1, 0.9, 2.0, 1.0, 0.9],
+    [2.0, 2.1, 2.5, 1.8, 2.1],
+    [1.4, 1.5, 3.0, 1.6, 1.6],
+    [0.9, 2.1, none, 2.1, 1.0],
+  ]
+
+  factors = factored(cells, each([floor, peak], [peak, floor]), Options { max_new_parts: 0 })
+  expect is_about(amounts_of(factors, "peak")[3], 112.74)
+}
+
+// Each of three peaks is missing from a row of its own, so each has a guess to pay for. Rounding
+// can decide whether a fit's last round is kept, so the amounts needn't match to the last digit.
+test "the order of the known patterns changes no amount" (seed: u32) {
+  var rng = random.new(seed)
+  var known = List.filled_by(3, at => {
+    tail = 0.01 + 0.1 * rng.float()
+    weights = List.filled_by(9, column => tail.powi((column - 3 * at - 1).pow(2)))
+    Pattern { name: "k{at}", weights }
+  })
+
+  planted = Planted {
+    patterns: known.map(pattern => pattern.weights),
+    amounts: List.filled_by(6, _ => List.filled_by(3, _ => 10.0 * rng.float())),
+  }
+
+  var cells = planted.cells(0.0, 0.1, edit rng)
+  for at in 0..3 { cells[at][3 * at + 1] = none }
+
+  options = Options { max_new_parts: 0, folds: 2, starts: 1 }
+  given = factored(cells, known, options)
+  rng.shuffle(edit known)
+  shuffled = factored(cells, known, options)
+  for pattern in known {
+    for row, amount in amounts_of(given, pattern.name) {
+      expect (amounts_of(shuffled, pattern.name)[row] - amount).abs() < 1e-4 * max(amount, 1.0)
+    }
+  }
 }
 
 // Two broad parts and a peak in column 8, whose neighbors have `tail` of its weight.
@@ -402,8 +452,6 @@ fn patterns(all: List<List<F64>>) -> List<Pattern> {
 fn unmixed(cells: Cells, weights: List<F64>) -> Factors {
   factored(cells, patterns([weights]), Options { max_new_parts: 0 })
 }
-
-fn is_about(found: F64, wanted: F64) -> Bool { (found - wanted).abs() <= 1e-4 * wanted }
 
 test "the first barely measured pattern is named, unless there's another reason to refuse" {
   three = patterns([[0.0, 0.0, 0.0], [1.0, 1.0, 1.0], [1.0, 0.0, 0.0]])
