@@ -76,7 +76,17 @@ A fourth argument, such as `nonneg.Options { max_new_parts: 12 }`, changes the s
 | `:row_size(row)`, `:pattern_size(pattern)` | It doesn't have one number for each column. |
 | `:bad_cell(row, column)`, `:bad_weight(pattern, column)` | The number is negative, infinite or NaN. |
 | `:no_part_count` | The options leave no number of parts to try. |
+| `:barely_measured(pattern)` | Under a tenth of that known pattern's total weight lies in measured columns. It's the first such pattern, and none of the problems above applies. |
 | `:too_large` | A size or an amount would overflow a float. |
+
+A column is measured if at least one of its cells isn't missing, and a zero counts. The table can't
+settle how much there is of a pattern that lies almost wholly in the other columns, so it's refused.
+Exactly a tenth is accepted, and so is a pattern of all zeros. The weights are compared exactly, as
+the floats that they are, on any scale. Hiding cells for a trial never causes a refusal.
+
+If you trust a refused pattern's tails, as with a peak that saturated the detector in every row, set
+its weights in the unmeasured columns to zero. Its amounts then come from the tails, and its size
+leaves out the peak.
 
 ## How it works, and its limits
 
@@ -95,8 +105,9 @@ of it than another row does. The winning number of parts is then fitted again, w
 - If a known pattern's peak is missing from a row, the amount comes from its tails, and shrinks
   toward zero if they're lost in the noise. Even with no noise, it comes out low if the peak is over
   10,000 times the tails: by 0.5% to 14% at 100,000 times, and by a third or more at a million.
-- If that peak is missing from every row, the tails are believed, noise and all, and the part can
-  come out far too large. Don't supply a pattern that lies almost wholly in unmeasured columns.
+- A known pattern's size includes its unmeasured columns, so an accepted pattern's size can be ten
+  times what it adds to the measured columns. That counts their missing cells too, and one cell is
+  enough to make a column measured.
 - A row with no measured cell gets amounts of zero, and such a column gets no weight in a new pattern.
 - The trials run on all cores. With the defaults on four, 100 by 100 cells took 0.3 s, 1,000 by 1,000
   took 10 s and 190 MB, and 20,000 by 50 took 33 s.
@@ -121,13 +132,18 @@ For every call of `find_parts` that returns:
 - The parts and `is_settled` are those of the final fit, described with your `leading_columns`.
 - The parts are in order of their `size`, and ties go to the known ones as they were given. Every
   row has a recipe under its label, whose amounts are in the order of the parts.
-- Bad input is always refused, for a reason and at a position that are true of it. Good input is
-  refused only as `:too_large`.
+- No answer has a known pattern with under a tenth of its weight in measured columns.
+- Bad input is always refused, for a reason and at a position that are true of it. Otherwise the
+  first barely measured pattern is refused, if there is one. Any other input is refused only as
+  `:too_large`.
 
 The claims on errors and on the final fit compare the answer with plain functions at the end of
 nonneg.stet and the top of src/holdout.stet. They hold wherever those return, which is tested. Both
 sides use the same code to refine one start, to add up its misses and to describe a part, so the
 proofs say which fits are made and reported, and not that their arithmetic is right.
+
+The claims on a tenth use exact sums. They share the code that reads a float's digits and exponent,
+which is only tested.
 
 ## What's only tested
 
@@ -137,7 +153,9 @@ proofs say which fits are made and reported, and not that their arithmetic is ri
   and each least-squares step is optimal. A fit may still be a local minimum.
 - That a start's cost is right, that it stops at `max_rounds`, and that it's only called settled
   when another round would gain next to nothing.
-- That known patterns get all the credit they can, unless they're all but unmeasured.
+- That known patterns get all the credit they can, unless a trial leaves them all but unmeasured.
+- That each known pattern pays for its own guessed amounts, wherever it comes in the list.
+- That a part's size is at most ten times what it adds to the measured columns.
 - That noise doesn't give a huge amount to a row that's missing a peak which other rows show.
 - That the held-out errors, sizes, shares and leading columns are worked out as described, and that
   the shares are in the order of the parts.

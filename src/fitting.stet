@@ -171,7 +171,8 @@ fn Target.credit(self, known: Size, new: Size, edit fit: Fit) {
     }
   }
 
-  // A pattern that's all but unmeasured could hold any amount, so the fit's own is kept.
+  // A trial can leave a pattern all but unmeasured. It could then hold any amount, so the fit's own
+  // is kept.
   if seen <= least_ridge * math.dot(@known[known], @known[known]) { return }
   for column, weight in @known[known] {
     edit weights = fit.patterns.row(column)
