@@ -1,10 +1,7 @@
 # Notes
 
 ## Open questions about the spec
-- **Is a tenth judged on the weights as floats, or as the decimals that were typed?** As floats,
-  exactly, since any slack would break rule 7. So a pattern that's a tenth measured only on paper
-  can fall on either side. With the first column blank, [0.9, 0.1] is accepted, and [2.7, 0.3] is
-  refused.
+None.
 
 ## Rules that must always hold
 1. No weight in a pattern and no amount in a recipe is ever negative.
@@ -17,6 +14,11 @@
 7. I never get an answer for a known pattern that has under a tenth of its weight in measured
    columns.
 8. When I'm refused for that reason, it's true of the pattern that's named.
+9. The outliers are exactly the measured cells whose residuals are beyond the limit, and each
+   residual is that of the parts and recipes that I get.
+10. A missing cell's uncertainty has no influence on anything. A hidden cell's has none on the trial
+    fit that it judges.
+11. Rules 1 to 8 also hold with uncertainties. A cell counts as measured, however uncertain it is.
 
 ## Other rules that a user would notice
 - Held-out errors are relative to the table's total, and tie if they're equal to five decimal
@@ -33,3 +35,15 @@
 - A part's size covers every cell of the table, including what it estimates for the missing ones.
 - No fold is empty. With as many folds as measured cells, or more, each cell is hidden on its own.
 - An amount that's too small for a float becomes zero.
+- A tenth is judged exactly, on the floats. With the first column blank, [0.9, 0.1] is accepted, and
+  [2.7, 0.3] is refused.
+- A measured cell's uncertainty must be finite and above zero. The wrong shape is refused first, and
+  then the first bad one, row by row. Both come after every other refusal but `:too_large`.
+- With uncertainties, a cell costs its residual squared in every fit. Beyond the outlier limit, which
+  is 4 unless it's changed or turned off, it costs 2 × limit × |residual| − limit².
+- A very uncertain cell under a known peak doesn't let noise pass for a huge amount, where a missing
+  one wouldn't.
+- With uncertainties, a trial's error is the total of the hidden cells' absolute residuals, over the
+  total of each one's value divided by its uncertainty. Outliers count in full.
+- The outliers come furthest from zero first, with ties by row and then by column.
+- A residual or a misfit that would overflow is refused as too large.
