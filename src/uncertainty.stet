@@ -1,0 +1,71 @@
+// The uncertainties that a caller may give, and the reasons that they can be refused.
+import ./input { Table }
+
+// Each cell's standard deviation, by row and column, in the cell's own units.
+pub type Uncertainties = List<List<F64>>
+
+// These aren't cases of `Problem`, so that a program which matches all of those still builds.
+pub type UncertaintyProblem = uncertainty_shape | bad_uncertainty(Int, Int)
+
+UncertaintyProblem is Shown {
+  fn text(self) -> Text {
+    match self {
+      :uncertainty_shape => "there isn't one uncertainty for each cell"
+      :bad_uncertainty(row, column) => {
+        "the uncertainty of row {row}, column {column} is zero, negative, infinite or NaN"
+      }
+    }
+  }
+}
+
+pub spec fn has_shape_of(table: Table, given: Uncertainties) -> Bool {
+  given.size == table.rows.size and every line in given { line.size == table.columns.size }
+}
+
+spec fn is_bad(table: Table, given: Uncertainties, row: Int, column: Int) -> Bool {
+  0 <= row < min(table.rows.size, given.size)
+    and 0 <= column < min(table.rows[row].cells.size, given[row].size)
+    and table.rows[row].cells[column] is not none
+    and not (0.0 < given[row][column] < F64.infinity())
+}
+
+spec fn has_no_bad_row(table: Table, given: Uncertainties, count: Int) -> Bool {
+  every row in 0..count {
+    every column in 0..table.columns.size { not is_bad(table, given, row, column) }
+  }
+}
+
+pub spec fn are_valid(table: Table, given: Uncertainties) -> Bool {
+  has_shape_of(table, given) and has_no_bad_row(table, given, given.size)
+}
+
+// The shape is wrong, or else the problem names the first bad uncertainty, row by row.
+pub spec fn UncertaintyProblem.is_true_of(self, table: Table, given: Uncertainties) -> Bool {
+  match self {
+    :uncertainty_shape => not has_shape_of(table, given)
+    :bad_uncertainty(row, column) => {
+      has_shape_of(table, given)
+        and is_bad(table, given, row, column)
+        and has_no_bad_row(table, given, row)
+        and every earlier in 0..column { not is_bad(table, given, row, earlier) }
+    }
+  }
+}
+
+pub fn check(table: Table, given: Uncertainties) fails UncertaintyProblem {
+  proved require every row in table.rows { row.cells.size == table.columns.size }
+
+  claim succeeds == are_valid(table, given)
+  claim if fails problem { problem.is_true_of(table, given) }
+
+  if given.size != table.rows.size or given.any(line => line.size != table.columns.size) {
+    fail :uncertainty_shape
+  }
+
+  for row, line in given {
+    for column, uncertainty in line {
+      if table.rows[row].cells[column] is none { continue }
+      if not (uncertainty > 0.0 and uncertainty.is_finite()) { fail :bad_uncertainty(row, column) }
+    }
+  }
+}
