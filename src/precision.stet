@@ -1,0 +1,114 @@
+// Turns uncertainties into what each cell's squared miss counts for in a fit, which is called its
+// precision.
+//
+// The safeguards against wild amounts also have to weigh what a fit puts in missing cells, and in
+// cells that are too uncertain to hold it down. So every cell has a usual precision too, which is a
+// factor for its row times one for its column. Only measured cells go into those.
+import math
+import ./fitting { Cells, Unit }
+import ./uncertainty { Uncertainties }
+
+// A cell is fitted as if its uncertainty were within this factor of the table's usual one, so that
+// no product of precisions overflows or vanishes.
+const widest_ratio = 1e40
+
+// An uncertainty that's this many times another is of a different order.
+const much_worse = 10.0
+
+// The precisions of all the rows, or of all the columns.
+pub data Precisions {
+  // For each line, its cells' precisions. A missing cell's is 0.
+  own: List<List<F64>>,
+  // A cell's usual precision is its line's factor times that of its position in the line.
+  by_line: List<F64>,
+  by_position: List<F64>,
+}
+
+data Reading { value: F64, uncertainty: F64 }
+
+// The precisions of the rows. They're scaled so that no cell's square counts for more than 1,
+// unless it's more precise than usual.
+pub fn Precisions.new(cells: Cells, width: Size, given: Uncertainties, unit: Unit) -> Precisions {
+  raw = List.filled_by(cells.size, row => List.filled_by(width, column => {
+    cells[row][column].map(value => Reading { value, uncertainty: given[row][column] })
+  }))
+
+  common = usual_uncertainty(raw.flat_map(line => line.filter_map(reading => reading)))
+  readings = raw.map(line => line.map(cell => cell.map(reading => Reading {
+    value: reading.value / common,
+    uncertainty: (reading.uncertainty / common).clamp(1.0 / widest_ratio, widest_ratio),
+  })))
+
+  // This is Tukey's median polish. The second pass undoes the bias that missing cells give the
+  // first.
+  var by_row = List<F64>(), by_column = List.filled(width, 1.0)
+  for _ in 0..2 {
+    by_row = readings.map(line => line_factor(line, by_column))
+    by_column = List.filled_by(width, at => line_factor(readings.map(line => line[at]), by_row))
+  }
+
+  var largest = 0.0
+  for row, line in readings {
+    for column, cell in line {
+      reading = cell else continue
+      uncertainty = max(reading.uncertainty, by_row[row] * by_column[column])
+      largest = max(largest, (cells[row][column] else 0.0) / unit / uncertainty)
+    }
+  }
+
+  scale = if largest > 0.0 { largest } else { 1.0 }
+  Precisions {
+    own: readings.map(line => line.map(cell => {
+      if cell is some(reading) { precision_of(reading.uncertainty * scale) } else { 0.0 }
+    })),
+    by_line: by_row.map(factor => precision_of(factor * scale)),
+    by_position: by_column.map(precision_of),
+  }
+}
+
+fn precision_of(uncertainty: F64) -> F64 { 1.0 / (uncertainty * uncertainty) }
+
+// A line's usual uncertainty, once each cell is divided by the factor of the line that crosses it.
+fn line_factor(line: [Reading?], across: [F64]) -> F64 {
+  var readings = List<Reading>()
+  for at, cell in line {
+    Reading { value, uncertainty } = cell else continue
+    readings.push(Reading { value: value / across[at], uncertainty: uncertainty / across[at] })
+  }
+
+  usual_uncertainty(readings)
+}
+
+// The median uncertainty, or 1 if there's none. It leaves out readings that say nothing, since they
+// may be most of a line. Those are much worse than the best, and couldn't show even the largest
+// value that's sure to be there.
+fn usual_uncertainty(readings: [Reading]) -> F64 {
+  best = readings.map(reading => reading.uncertainty).min() else return 1.0
+  var worst = much_worse * best
+  for reading in readings {
+    worst = max(worst, reading.value - 3.0 * reading.uncertainty)
+  }
+
+  kept = readings.map(reading => reading.uncertainty).filter(each => each <= worst).sorted()
+  kept[kept.size / 2]
+}
+
+pub fn Precisions.transposed(self) -> Precisions {
+  Precisions {
+    own: List.filled_by(@by_position.size, at => @own.map(line => line[at])),
+    by_line: @by_position,
+    by_position: @by_line,
+  }
+}
+
+pub fn Precisions.usual(self, line: Size, at: Size) -> F64 { @by_line[line] * @by_position[at] }
+
+// The cell is missing, or much more uncertain than is usual for its row and column.
+pub fn Precisions.is_vague(self, line: Size, at: Size) -> Bool {
+  @own[line][at] * much_worse * much_worse < @usual(line, at)
+}
+
+// The squared length of some values, one for each position, at their usual precisions.
+pub fn Precisions.usual_length(self, values: [F64]) -> F64 {
+  math.sum_of_pairs(@by_position, values, (precision, value) => precision * value * value)
+}
