@@ -4,13 +4,18 @@
 // cells are missing. Sparse counts invite that. So a fit's cost is the logarithm of its squared
 // error, plus a small price for the new parts' sums of squares. That acts as a ridge that fades as
 // the table gets larger or the fit gets closer. Known parts only pay for their guesswork.
+//
+// With uncertainties, each square in all of that is multiplied by a precision.
 import math
 import random
 import ./guesswork { Guesswork }
 import ./input { Pattern }
 import ./least_squares { Weight, positive_part }
-import ./lines { Line, least_ridge, refit }
+import ./lines { Line, least_ridge }
 import ./matrix { Matrix }
+import ./precision { Precisions }
+import ./uncertainty { Noise }
+import ./weighted_lines
 
 // A fit has settled when a round lowers its cost by less than this, which is about that share of
 // its squared error.
@@ -31,16 +36,20 @@ pub type Unit = F64 where it > 0.0
 // This can't be NaN, since no other start could then be found to cost less.
 pub type Cost = F64 where not it.is_nan()
 
+data Weighing { rows: Precisions, columns: Precisions }
+
 // A table and the known patterns, ready to be fitted.
 pub type Target {
   unit: Unit,
   rows: List<Line>,
   columns: List<Line>,
+  // This is none if there are no uncertainties.
+  weighing: Weighing?,
   known: List<List<Weight>>,
   // One for each known pattern.
   guesswork: List<Guesswork>,
   sum_of_squares: F64,
-  // This doesn't count lines that are all zero or missing.
+  // This doesn't count lines that are all zero, missing or vague.
   longer_side: Size,
 }
 
@@ -65,7 +74,7 @@ pub fn unit_of_cells(cells: Cells) -> Unit {
   unit_of(cells.filter_map(row => row.filter_map(cell => cell).max()))
 }
 
-pub fn Target.new(cells: Cells, width: Size, known: [Pattern]) -> Target {
+pub fn Target.new(cells: Cells, width: Size, known: [Pattern], noise: Noise? = none) -> Target {
   claim result.rows.size == cells.size and result.columns.size == width
   claim result.known.size == known.size
     and every at, pattern in known { identical(result.known[at], in_own_unit(pattern.weights)) }
@@ -73,13 +82,29 @@ pub fn Target.new(cells: Cells, width: Size, known: [Pattern]) -> Target {
   unit = unit_of_cells(cells)
   rows = cells.map(row => Line.new(row, unit))
   columns = List.filled_by(width, column => Line.new(cells.map(row => row[column]), unit))
+  weighing = noise.map(given => {
+    precisions = Precisions.new(cells, width, given, unit)
+    Weighing { columns: precisions.transposed(), rows: precisions }
+  })
 
-  // The largest cell is now 1, so these two are only raised to 1 for a table of zeros.
-  sum_of_squares = max(math.sum_of(rows, row => row.squared_length), 1.0)
-  longer_side = max(max(rows.count(has_length), columns.count(has_length)), 1)
+  (squares, side) = if weighing is some(each) {
+    (
+      each.rows.sum_of_squares(rows),
+      max(each.rows.count_with_length(rows), each.columns.count_with_length(columns)),
+    )
+  } else {
+    (
+      math.sum_of(rows, row => row.squared_length),
+      max(rows.count(has_length), columns.count(has_length)),
+    )
+  }
+
+  // The largest square is now 1, so these two are only raised to 1 for a table of zeros.
+  sum_of_squares = max(squares, 1.0)
+  longer_side = max(side, 1)
   scaled = known.map(pattern => in_own_unit(pattern.weights))
   guesswork = scaled.map(pattern => Guesswork.new(rows, pattern))
-  Target { unit, rows, columns, known: scaled, guesswork, sum_of_squares, longer_side }
+  Target { unit, rows, columns, weighing, known: scaled, guesswork, sum_of_squares, longer_side }
 }
 
 spec fn Target.is_fitted_by(self, fit: Fit, count: Int) -> Bool {
@@ -197,7 +222,7 @@ fn Target.start(self, count: Size, seed: u64, index: Int) -> Fit {
   for part in @known.size..count {
     invariant fit.patterns.starts_like(first, @known.size) and @is_fitted_by(fit, count)
 
-    errors = refit(@rows, fit.patterns, List.filled(count, 0.0), 0, edit fit.amounts)
+    errors = @refit_rows(fit.patterns, List.filled(count, 0.0), edit fit.amounts)
     row = rng.weighted(errors.map(positive_part)) else break
     weights = in_own_unit(@leftovers(fit, row))
     fit = @round(fit.amounts, fit.patterns.with_column(part, weights), 0.0)
@@ -216,21 +241,28 @@ fn Target.known_patterns(self, count: Size) -> Matrix {
 }
 
 // How much a row holds beyond the fit's estimates. A missing cell gets its column's mean of that,
-// since refinement can't always get away from a zero there.
+// since refinement can't always get away from a zero there. So does a vague one.
 fn Target.leftovers(self, fit: Fit, row: Size) -> List<F64> {
   cells = @rows[row].cells()
   List.filled_by(cells.size, column => {
-    if cells[column] is some(value) { return positive_part(value - fit.estimate(row, column)) }
+    if cells[column] is some(value) and not @is_vague(row, column) {
+      return positive_part(value - fit.estimate(row, column))
+    }
 
     var total = 0.0, measured = 0
     for other, cell in @columns[column].cells() {
       value = cell else continue
+      if @is_vague(other, column) { continue }
       total += positive_part(value - fit.estimate(other, column))
       measured += 1
     }
 
     if measured == 0 { 0.0 } else { total / F64(measured) }
   })
+}
+
+fn Target.is_vague(self, row: Size, column: Size) -> Bool {
+  @weighing is some(weighing) and weighing.rows.is_vague(row, column)
 }
 
 // Finds the best amounts for these patterns, and then the best patterns for those amounts. The
@@ -247,17 +279,15 @@ fn Target.round(self, take amounts: Matrix, take patterns: Matrix, ridge: F64) -
     @guesswork[part].charges(amounts.column(part), last_error)
   })
 
-  _ = refit(@rows, patterns, ridges, 0, edit amounts, charges)
-  errors = refit(@columns, amounts, ridges, @known.size, edit patterns)
+  _ = @refit_rows(patterns, ridges, edit amounts, charges)
+  errors = @refit_columns(amounts, ridges, edit patterns)
 
   // Each line's error is a difference, which rounding can take below zero.
   total = math.sum(errors)
   squared_error = (if total < 0.0 { 0.0 } else { total }) + negligible * @sum_of_squares
 
   var bulk = 0.0
-  for part in @known.size..count {
-    bulk += amounts.squared_length(part) * patterns.squared_length(part)
-  }
+  for part in @known.size..count { bulk += @bulk(amounts, patterns, part) }
 
   var guessed = 0.0
   for part, each in @guesswork { guessed += each.cost(amounts.column(part)) }
@@ -265,6 +295,34 @@ fn Target.round(self, take amounts: Matrix, take patterns: Matrix, ridge: F64) -
   // The next round lowers this cost if its ridge is the ratio of its slopes in bulk and in error.
   cost = Cost.of(squared_error.ln() + price * bulk + guessed) else F64.infinity()
   Fit { amounts, patterns, unit: @unit, cost, next_ridge: price * squared_error }
+}
+
+fn Target.refit_rows(
+  self,
+  patterns: Matrix,
+  ridges: [F64],
+  edit amounts: Matrix,
+  charges: [List<F64>] = [],
+) -> List<F64> {
+  claim amounts.has_shape_of(old amounts)
+
+  weighing = @weighing else return lines.refit(@rows, patterns, ridges, 0, edit amounts, charges)
+  weighted_lines.refit(@rows, weighing.rows, patterns, ridges, 0, edit amounts, charges)
+}
+
+fn Target.refit_columns(self, amounts: Matrix, ridges: [F64], edit patterns: Matrix) -> List<F64> {
+  claim patterns.starts_like(old patterns, @known.size)
+
+  weighing =
+    @weighing else return lines.refit(@columns, amounts, ridges, @known.size, edit patterns)
+  weighted_lines.refit(@columns, weighing.columns, amounts, ridges, @known.size, edit patterns)
+}
+
+// The sum of the squares of what a part adds to each cell, whether it's measured or not.
+fn Target.bulk(self, amounts: Matrix, patterns: Matrix, part: Size) -> F64 {
+  weighing = @weighing else return amounts.squared_length(part) * patterns.squared_length(part)
+  weighing.columns.usual_length(amounts.column(part))
+    * weighing.rows.usual_length(patterns.column(part))
 }
 
 // Plain rounds creep along narrow valleys, so each one starts a little past where the last ended,

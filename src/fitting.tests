@@ -91,17 +91,19 @@ test "a table of zeros is fitted by zeros" {
   expect fit.is_settled and fit.estimate(0, 0) == 0.0 and fit.estimate(0, 1) == 0.0
 }
 
-test "spare parts don't put enormous counts in the missing cells of a sparse table" {
-  var rng = random.new(each(0..4))
-  cells: Cells = List.filled_by(20, _ => {
+fn sparse_counts(edit rng: random.Rng) -> Cells {
+  List.filled_by(20, _ => {
     List.filled_by(15, _ => if rng.chance(0.2) {
       none
     } else {
       some((6.0 * rng.float().powi(8)).floor())
     })
   })
+}
 
-  fit = Target.new(cells, 15, []).best_fit(4, 1, 1, 500)
+test "spare parts don't put enormous counts in the missing cells of a sparse table" {
+  var rng = random.new(each(0..4))
+  fit = Target.new(sparse_counts(edit rng), 15, []).best_fit(4, 1, 1, 500)
   for row in 0..20 {
     for column in 0..15 { expect fit.estimate(row, column) < 5.0 }
   }
@@ -219,4 +221,55 @@ test "a fit's cost is the logarithm of its squared error, plus the price of its 
   }
 
   expect (fit.cost - error.ln() - 3.0 / 12.0 * bulk / squares).abs() < 1e-6
+}
+
+fn expect_same_estimates(found: Fit, wanted: Fit, scale: fn(Size, Size) -> F64) {
+  for row in 0..wanted.amounts.height {
+    for column in 0..wanted.patterns.height {
+      estimate = found.estimate(row, column) * found.unit / scale(row, column)
+      expect (estimate - wanted.estimate(row, column) * wanted.unit).abs() < 1e-4
+    }
+  }
+}
+
+test "equal uncertainties give the fit that none give" {
+  var rng = random.new(each(0..4))
+  cells = Planted.new(12, 10, 3, edit rng).cells(0.1, 0.05, edit rng)
+  noise = Noise { uncertainties: List.filled(12, List.filled(10, each(1e-300, 0.05, 1e300))) }
+  plain = Target.new(cells, 10, []).best_fit(3, 1, 1, 500)
+  weighted = Target.new(cells, 10, [], noise).best_fit(3, 1, 1, 500)
+  expect (weighted.cost - plain.cost).abs() < 1e-6
+  expect_same_estimates(weighted, plain, (_, _) => 1.0)
+}
+
+test "the units of the rows and the columns don't change a fit, if the uncertainties are in them" {
+  var rng = random.new(each(0..4))
+  cells = Planted.new(12, 10, 3, edit rng).cells(0.0, 0.05, edit rng)
+  rows = List.filled_by(12, _ => (10.0).powi(rng.between(-2, 2)))
+  columns = List.filled_by(10, _ => (10.0).powi(rng.between(-9, 9)))
+  units = rows.map(row => columns.map(column => row * column))
+  scaled = List.filled_by(12, row => {
+    List.filled_by(10, column => cells[row][column].map(value => value * units[row][column]))
+  })
+
+  plain = Target.new(cells, 10, []).best_fit(3, 1, 1, 500)
+  weighted = Target.new(scaled, 10, [], Noise { uncertainties: units }).best_fit(3, 1, 1, 500)
+  expect_same_estimates(weighted, plain, (row, column) => units[row][column])
+}
+
+test "very uncertain cells give the fit that missing ones give, whatever they hold" {
+  var rng = random.new(each(0..4))
+  cells = sparse_counts(edit rng)
+  junk = each(0.0, 1e4)
+  filled = cells.map(row => row.map(cell => some(cell else junk)))
+  noise = Noise {
+    uncertainties: cells.map(row => row.map(cell => if cell is none { 1e9 } else { 1.0 })),
+  }
+
+  plain = Target.new(cells, 15, []).best_fit(4, 1, 1, 500)
+  expect_same_estimates(
+    Target.new(filled, 15, [], noise).best_fit(4, 1, 1, 500),
+    plain,
+    (_, _) => 1.0,
+  )
 }

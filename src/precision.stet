@@ -6,7 +6,8 @@
 // factor for its row times one for its column. Only measured cells go into those.
 import math
 import ./fitting { Cells, Unit }
-import ./uncertainty { Uncertainties }
+import ./lines { Line }
+import ./uncertainty { Noise }
 
 // A cell is fitted as if its uncertainty were within this factor of the table's usual one, so that
 // no product of precisions overflows or vanishes.
@@ -28,7 +29,8 @@ data Reading { value: F64, uncertainty: F64 }
 
 // The precisions of the rows. They're scaled so that no cell's square counts for more than 1,
 // unless it's more precise than usual.
-pub fn Precisions.new(cells: Cells, width: Size, given: Uncertainties, unit: Unit) -> Precisions {
+pub fn Precisions.new(cells: Cells, width: Size, noise: Noise, unit: Unit) -> Precisions {
+  given = noise.uncertainties
   raw = List.filled_by(cells.size, row => List.filled_by(width, column => {
     cells[row][column].map(value => Reading { value, uncertainty: given[row][column] })
   }))
@@ -106,6 +108,33 @@ pub fn Precisions.usual(self, line: Size, at: Size) -> F64 { @by_line[line] * @b
 // The cell is missing, or much more uncertain than is usual for its row and column.
 pub fn Precisions.is_vague(self, line: Size, at: Size) -> Bool {
   @own[line][at] * much_worse * much_worse < @usual(line, at)
+}
+
+// The sum of the squares of the lines' cells. None counts for more than its usual precision.
+pub fn Precisions.sum_of_squares(self, lines: [Line]) -> F64 {
+  var total = 0.0
+  for line, each in lines {
+    for at, value in each.values {
+      total += min(@own[line][at], @usual(line, at)) * value * value
+    }
+  }
+
+  total
+}
+
+// How many of the lines have a cell that's neither zero nor vague.
+pub fn Precisions.count_with_length(self, lines: [Line]) -> Size {
+  var count = 0
+  for line, each in lines {
+    for at, value in each.values {
+      if value > 0.0 and not @is_vague(line, at) {
+        count += 1
+        break
+      }
+    }
+  }
+
+  count
 }
 
 // The squared length of some values, one for each position, at their usual precisions.

@@ -1,4 +1,5 @@
 import random
+import ./uncertainty { Uncertainties }
 
 fn is_about(found: F64, wanted: F64) -> Bool { (found - wanted).abs() <= 1e-12 * wanted }
 
@@ -7,7 +8,12 @@ fn ones(height: Size, width: Size) -> Cells { List.filled(height, List.filled(wi
 test "a precision is one over the uncertainty's square, on any scale" {
   scale = each(1.0, 1e-200, 1e200)
   cells: Cells = [[10.0 * scale, none, 20.0 * scale]]
-  own = Precisions.new(cells, 3, [[scale, F64.nan(), 3.0 * scale]], 20.0 * scale).own[0]
+  own = Precisions.new(
+    cells,
+    3,
+    Noise { uncertainties: [[scale, F64.nan(), 3.0 * scale]] },
+    20.0 * scale,
+  ).own[0]
   expect is_about(own[0], 4.0) and own[1] == 0.0 and is_about(own[2], 4.0 / 9.0)
 }
 
@@ -18,7 +24,7 @@ test "if rows and columns have their own units, even a missing cell has its usua
   var cells: Cells = given.map(line => line.map(uncertainty => some(10.0 * uncertainty)))
   cells[1 + rng.below(4)][rng.below(5)] = none
 
-  precisions = Precisions.new(cells, 5, given, 1e8)
+  precisions = Precisions.new(cells, 5, Noise { uncertainties: given }, 1e8)
   for row in 0..5 {
     for column in 0..5 {
       wanted = precisions.own[0][0] * (given[0][0] / given[row][column]).powi(2)
@@ -37,7 +43,7 @@ test "very uncertain cells are vague, even if they're most of a row or a column"
     [0.1, huge, 0.1, 0.1],
   ]
 
-  precisions = Precisions.new(ones(4, 4), 4, given, 1.0)
+  precisions = Precisions.new(ones(4, 4), 4, Noise { uncertainties: given }, 1.0)
   for row, line in given {
     for column, uncertainty in line {
       expect is_about(precisions.usual(row, column), 1.0)
@@ -47,6 +53,7 @@ test "very uncertain cells are vague, even if they're most of a row or a column"
 }
 
 test "one very precise cell doesn't make the others vague" {
-  precisions = Precisions.new(ones(2, 2), 2, [[1e-9, 0.1], [0.1, 0.1]], 1.0)
+  precisions =
+    Precisions.new(ones(2, 2), 2, Noise { uncertainties: [[1e-9, 0.1], [0.1, 0.1]] }, 1.0)
   expect not precisions.is_vague(each(0, 1), each(0, 1))
 }

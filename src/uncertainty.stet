@@ -4,6 +4,9 @@ import ./input { Table }
 // Each cell's standard deviation, by row and column, in the cell's own units.
 pub type Uncertainties = List<List<F64>>
 
+// What a fit is told about the cells' noise.
+pub data Noise { uncertainties: Uncertainties }
+
 // These aren't cases of `Problem`, so that a program which matches all of those still builds.
 pub type UncertaintyProblem = uncertainty_shape | bad_uncertainty(Int, Int)
 
