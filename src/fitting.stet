@@ -103,7 +103,11 @@ pub fn Target.new(cells: Cells, width: Size, known: [Pattern], noise: Noise? = n
   sum_of_squares = max(squares, 1.0)
   longer_side = max(side, 1)
   scaled = known.map(pattern => in_own_unit(pattern.weights))
-  guesswork = scaled.map(pattern => Guesswork.new(rows, pattern))
+  guesswork = scaled.map(pattern => {
+    each = weighing else return Guesswork.new(rows, pattern)
+    Guesswork.weighted(rows, each.rows, pattern)
+  })
+
   Target { unit, rows, columns, weighing, known: scaled, guesswork, sum_of_squares, longer_side }
 }
 

@@ -1,10 +1,11 @@
 // If a known pattern's peak is missing from a row, the row's amount has to be guessed from the
 // tails, and plain least squares would take their noise for an enormous peak. So a fit pays for
 // what it guesses. The price only grows as a logarithm, so tails that stand above the noise are
-// still believed.
+// still believed. A peak that's much more uncertain than usual is as good as missing.
 import math
 import ./least_squares { Weight, positive_part }
 import ./lines { Line }
+import ./precision { Precisions }
 
 // A row guesses nothing if it shows this share of the most that any row shows of the pattern.
 const enough = 0.1
@@ -39,6 +40,37 @@ pub fn Guesswork.new(rows: [Line], pattern: [Weight]) -> Guesswork {
     unseen: seen.map(shown => positive_part(most - shown / enough)),
     scale,
     price: F64(rows.count(row => not row.is_blank())) / F64(max(cell_count, 1)),
+  }
+}
+
+// With uncertainties, a row is judged by the share that it shows of what it would usually show, so
+// one that's noisier all over isn't guessing.
+pub fn Guesswork.weighted(rows: [Line], precisions: Precisions, pattern: [Weight]) -> Guesswork {
+  var wholes = List<F64>(), shares = List<F64>(), scale = F64.epsilon(), cell_count = 0.0
+  for at, row in rows {
+    // A cell that's as precise as any in its row is shown in full, whatever other rows have there.
+    own = precisions.own[at]
+    best = own.max() else 0.0
+    var whole = 0.0, shown = 0.0, overlap = 0.0
+    for column, weight in pattern {
+      full = min(precisions.usual(at, column), best)
+      counted = min(own[column], full)
+      whole += full * weight * weight
+      shown += counted * weight * weight
+      overlap += counted * weight * row.values[column]
+      if counted > 0.0 { cell_count += counted / full }
+    }
+
+    wholes.push(whole)
+    shares.push(if shown > 0.0 { shown / whole } else { 0.0 })
+    if shown > 0.0 { scale += overlap.powi(2) / shown }
+  }
+
+  most = shares.max() else 0.0
+  Guesswork {
+    unseen: List.filled_by(rows.size, at => wholes[at] * positive_part(most - shares[at] / enough)),
+    scale,
+    price: F64(rows.count(row => not row.is_blank())) / max(cell_count, 1.0),
   }
 }
 
