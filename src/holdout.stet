@@ -5,12 +5,14 @@ import parallel
 import random
 import ./fitting { Cells, Fit, Positive, Target, unit_of_cells }
 import ./input { Pattern }
+import ./uncertainty { Noise }
 
 // Refinement stops before it's exact, so the digits past these would break ties by accident.
 const error_places = 5
 
 // `error` is the total by which the hidden cells were missed, as a share of their own total. So 0
-// is perfect, and 1 is as bad as guessing 0 for every cell.
+// is perfect, and 1 is as bad as guessing 0 for every cell. With uncertainties, each miss and each
+// cell is divided by its uncertainty first.
 pub data Trial { part_count: Size, error: F64 }
 
 // Each cell's fold, by row and column. A missing cell has none.
@@ -23,20 +25,22 @@ pub data Plan {
   seed: u64,
   starts: Positive,
   max_rounds: Positive,
+  noise: Noise? = none,
 }
 
 // These three say plainly what a plan's fits and errors are. Only claims and tests call them, so
 // that a slip in the code can't change them too.
 pub fn Plan.fit(self, cells: Cells, count: Size) -> Fit {
-  Target.new(cells, @width, @known).best_fit(count, @seed, @starts, @max_rounds)
+  noise = @noise.map(all => all.of_measured(cells))
+  Target.new(cells, @width, @known, noise).best_fit(count, @seed, @starts, @max_rounds)
 }
 
 fn Plan.miss(self, cells: Cells, folds: Folds, fold: Size, count: Size) -> F64 {
-  total_miss(@fit(hide(cells, folds, fold), count), cells, folds, fold, unit_of_cells(cells))
+  total_miss(@fit(hide(cells, folds, fold), count), cells, folds, fold, Ruler.new(cells, @noise))
 }
 
 pub fn Plan.error(self, cells: Cells, folds: Folds, fold_count: Size, count: Size) -> F64 {
-  error_of(List.filled_by(fold_count, fold => @miss(cells, folds, fold, count)), cells)
+  error_of(List.filled_by(fold_count, fold => @miss(cells, folds, fold, count)), cells, @noise)
 }
 
 // Which cells are measured. It's all that `deal` is told, so no value can affect the folds.
@@ -140,7 +144,7 @@ fn trial_fits(cells: Cells, folds: Folds, fold: Size, plan: Plan, counts: [Size]
 }
 
 fn fits_of(cells: Cells, plan: Plan, counts: [Size]) -> List<Fit> {
-  target = Target.new(cells, plan.width, plan.known)
+  target = Target.new(cells, plan.width, plan.known, plan.noise.map(all => all.of_measured(cells)))
   parallel.map(counts, count => target.best_fit(count, plan.seed, plan.starts, plan.max_rounds))
 }
 
@@ -178,15 +182,47 @@ pub proof fn hidden_cells_have_no_influence(
   }
 }
 
-// The total by which a fit misses one fold's cells, divided by `unit`. The misses aren't squared,
-// since a hidden peak can't be estimated by any number of parts, and a few of those would then
-// decide the choice.
-fn total_miss(fit: Fit, cells: Cells, folds: Folds, fold: Size, unit: F64) -> F64 {
+// Puts the misses and the cells on one scale, where the largest cell is about 1.
+type Ruler {
+  unit: F64,
+  noise: read Noise?,
+  // The highest power of two in any cell over its uncertainty. That ratio may not fit in a float.
+  exponent: Int,
+}
+
+fn Ruler.new(cells: Cells, noise: Noise?) -> Ruler {
+  unit = unit_of_cells(cells)
+  given = noise else return Ruler { unit, noise: none, exponent: 0 }
+  var exponents = List<Int>()
+  for row, line in cells {
+    for column, cell in line {
+      length = (cell else 0.0) / unit
+      if length > 0.0 {
+        exponents.push(length.frexp().1 - given.uncertainties[row][column].frexp().1)
+      }
+    }
+  }
+
+  Ruler { unit, noise: given, exponent: exponents.max() else 0 }
+}
+
+// What a length counts for in a measured cell. It's already divided by `unit`.
+fn Ruler.weigh(self, length: F64, row: Size, column: Size) -> F64 {
+  noise = @noise else return length
+  (digits, exponent) = noise.uncertainties[row][column].frexp()
+  (length / digits).ldexp(-exponent - @exponent)
+}
+
+// The total by which a fit misses one fold's cells, on the ruler's scale. The misses aren't
+// squared, since a hidden peak can't be estimated by any number of parts, and a few of those would
+// then decide the choice.
+fn total_miss(fit: Fit, cells: Cells, folds: Folds, fold: Size, ruler: Ruler) -> F64 {
   var total = 0.0
   for row, line in cells {
     for column, cell in line {
       if folds[row][column] == fold and cell is some(value) {
-        total += (fit.estimate(row, column) * (fit.unit / unit) - value / unit).abs()
+        miss = fit.estimate(row, column) * (fit.unit / ruler.unit) - value / ruler.unit
+        total += ruler.weigh(miss.abs(), row, column)
       }
     }
   }
@@ -195,12 +231,18 @@ fn total_miss(fit: Fit, cells: Cells, folds: Folds, fold: Size, unit: F64) -> F6
 }
 
 // The sum of the folds' misses, as a share of the table's total.
-fn error_of(misses: [F64], cells: Cells) -> F64 {
+fn error_of(misses: [F64], cells: Cells, noise: Noise?) -> F64 {
   claim result >= 0.0
 
-  unit = unit_of_cells(cells)
-  total = math.sum_of(cells, row => math.sum_of(row, cell => (cell else 0.0) / unit))
-  relative_error(math.sum(misses), total)
+  ruler = Ruler.new(cells, noise)
+  totals = List.filled_by(cells.size, row => {
+    math.sum(List.filled_by(cells[row].size, column => {
+      value = cells[row][column] else return 0.0
+      ruler.weigh(value / ruler.unit, row, column)
+    }))
+  })
+
+  relative_error(math.sum(misses), math.sum(totals))
 }
 
 // How far one fold is missed by each number of parts.
@@ -210,8 +252,9 @@ fn fold_misses(cells: Cells, folds: Folds, fold: Size, plan: Plan, counts: [Size
     if plan.miss(cells, folds, fold, count) returns miss { identical(result[at], miss) }
   }
 
-  unit = unit_of_cells(cells)
-  trial_fits(cells, folds, fold, plan, counts).map(fit => total_miss(fit, cells, folds, fold, unit))
+  ruler = Ruler.new(cells, plan.noise)
+  trial_fits(cells, folds, fold, plan, counts)
+    .map(fit => total_miss(fit, cells, folds, fold, ruler))
 }
 
 // Returns a trial for each number of parts in `counts`.
@@ -234,7 +277,7 @@ pub fn judge(
   misses = parallel.filled_by(fold_count, fold => fold_misses(cells, folds, fold, plan, counts))
   List.filled_by(counts.size, at => {
     by_fold = misses.map(by_count => by_count[at])
-    Trial { part_count: counts[at], error: error_of(by_fold, cells) }
+    Trial { part_count: counts[at], error: error_of(by_fold, cells, plan.noise) }
   })
 }
 

@@ -103,3 +103,39 @@ test "a tie goes to the fewer parts, in any order" {
 }
 
 expect relative_error(F64.nan(), 1.0) == F64.infinity()
+
+test "a trial fit is the same, bit for bit, whatever its hidden cells' uncertainties are" (
+  seed: u32,
+) {
+  var rng = random.new(seed)
+  cells = Planted.new(6, 5, 2, edit rng).cells(0.1, 0.1, edit rng)
+  folds = deal(measured_in(cells), 5, 3, edit rng)
+  given = cells.map(row => row.map(_ => 0.01 + 0.1 * rng.float()))
+  var changed = copy given
+  for row, line in folds {
+    for column, fold in line {
+      if fold == 1 { changed[row][column] = (10.0).powi(rng.between(-300, 300)) }
+    }
+  }
+
+  a = Plan { ..plan_for(5), max_rounds: 20, noise: Noise { uncertainties: given } }
+  b = Plan { ..a, noise: Noise { uncertainties: changed } }
+  expect trial_fits(cells, folds, 1, a, [1, 2]) == trial_fits(cells, folds, 1, b, [1, 2])
+  expect trial_fits(cells, folds, 0, a, [1, 2]) != trial_fits(cells, folds, 0, b, [1, 2])
+}
+
+// The others' weighted means are 24, 13.6 and 12. At one scale a cell over its uncertainty
+// overflows, and at another it vanishes.
+test "with uncertainties, the error is the hidden residuals' total over the cells'" {
+  (size, spread) = each((1.0, 1.0), (1e300, 1e-300), (1e-300, 1e300))
+  cells: Cells = [[10.0 * size, 20.0 * size, none, 28.0 * size]]
+  folds: Folds = [[0, 1, none, 2]]
+  plan = Plan {
+    ..plan_for(4, [Pattern { name: "flat", weights: [1.0, 1.0, 1.0, 1.0] }]),
+    noise: Noise { uncertainties: [[spread, 2.0 * spread, F64.nan(), 2.0 * spread]] },
+  }
+
+  expected = ((14.0 + 6.4 / 2.0 + 16.0 / 2.0) / (10.0 + 10.0 + 14.0)).round_to(5)
+  expect judge(cells, folds, 3, plan, [1]) == [Trial { part_count: 1, error: expected }]
+  expect plan.error(cells, folds, 3, 1) == expected
+}

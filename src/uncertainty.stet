@@ -1,4 +1,5 @@
 // The uncertainties that a caller may give, and the reasons that they can be refused.
+import ./fitting { Cells }
 import ./input { Table }
 
 // Each cell's standard deviation, by row and column, in the cell's own units.
@@ -6,6 +7,24 @@ pub type Uncertainties = List<List<F64>>
 
 // What a fit is told about the cells' noise.
 pub data Noise { uncertainties: Uncertainties }
+
+// Puts 1 in place of each missing cell's uncertainty, so that what was given there can't matter.
+pub fn Noise.of_measured(self, cells: Cells) -> Noise {
+  claim result.uncertainties.size == cells.size
+  claim every row, line in result.uncertainties {
+    line.size == cells[row].size and every column, each in line {
+      identical(each, if cells[row][column] is none { 1.0 } else { @uncertainties[row][column] })
+    }
+  }
+
+  uncertainties = List.filled_by(cells.size, row => {
+    List.filled_by(cells[row].size, column => {
+      if cells[row][column] is none { 1.0 } else { @uncertainties[row][column] }
+    })
+  })
+
+  Noise { uncertainties }
+}
 
 // These aren't cases of `Problem`, so that a program which matches all of those still builds.
 pub type UncertaintyProblem = uncertainty_shape | bad_uncertainty(Int, Int)
