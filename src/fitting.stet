@@ -5,7 +5,8 @@
 // error, plus a small price for the new parts' sums of squares. That acts as a ridge that fades as
 // the table gets larger or the fit gets closer. Known parts only pay for their guesswork.
 //
-// With uncertainties, each square in all of that is multiplied by a precision.
+// With uncertainties, each square in all of that is multiplied by a precision, and an outlier's
+// cost takes the place of its square in the error.
 import math
 import random
 import ./guesswork { Guesswork }
@@ -49,6 +50,8 @@ pub type Target {
   // One for each known pattern.
   guesswork: List<Guesswork>,
   sum_of_squares: F64,
+  // What's added to each squared error.
+  least_error: F64,
   // This doesn't count lines that are all zero, missing or vague.
   longer_side: Size,
 }
@@ -89,7 +92,7 @@ pub fn Target.new(cells: Cells, width: Size, known: [Pattern], noise: Noise? = n
 
   (squares, side) = if weighing is some(each) {
     (
-      each.rows.sum_of_squares(rows),
+      each.rows.cost_of_zeros(rows, F64.infinity()),
       max(each.rows.count_with_length(rows), each.columns.count_with_length(columns)),
     )
   } else {
@@ -102,13 +105,28 @@ pub fn Target.new(cells: Cells, width: Size, known: [Pattern], noise: Noise? = n
   // The largest square is now 1, so these two are only raised to 1 for a table of zeros.
   sum_of_squares = max(squares, 1.0)
   longer_side = max(side, 1)
+
+  // An outlier costs much less than its square, which could swamp the rest of an error.
+  whole = weighing.map(each => each.rows.cost_of_zeros(rows, each.rows.limit)) else squares
+  least_error = negligible * if whole > 0.0 { whole } else { 1.0 }
+
   scaled = known.map(pattern => in_own_unit(pattern.weights))
   guesswork = scaled.map(pattern => {
     each = weighing else return Guesswork.new(rows, pattern)
     Guesswork.weighted(rows, each.rows, pattern)
   })
 
-  Target { unit, rows, columns, weighing, known: scaled, guesswork, sum_of_squares, longer_side }
+  Target {
+    unit,
+    rows,
+    columns,
+    weighing,
+    known: scaled,
+    guesswork,
+    sum_of_squares,
+    least_error,
+    longer_side,
+  }
 }
 
 spec fn Target.is_fitted_by(self, fit: Fit, count: Int) -> Bool {
@@ -288,7 +306,7 @@ fn Target.round(self, take amounts: Matrix, take patterns: Matrix, ridge: F64) -
 
   // Each line's error is a difference, which rounding can take below zero.
   total = math.sum(errors)
-  squared_error = (if total < 0.0 { 0.0 } else { total }) + negligible * @sum_of_squares
+  squared_error = (if total < 0.0 { 0.0 } else { total }) + @least_error
 
   var bulk = 0.0
   for part in @known.size..count { bulk += @bulk(amounts, patterns, part) }

@@ -13,6 +13,9 @@ import ./uncertainty { Noise }
 // no product of precisions overflows or vanishes.
 const widest_ratio = 1e40
 
+// For the same reason, the outlier limit is at least this, beside the largest cell.
+const least_limit = 1e-100
+
 // An uncertainty that's this many times another is of a different order.
 const much_worse = 10.0
 
@@ -23,6 +26,8 @@ pub data Precisions {
   // A cell's usual precision is its line's factor times that of its position in the line.
   by_line: List<F64>,
   by_position: List<F64>,
+  // The outlier limit, for a miss times the root of its precision. It's infinite if it's off.
+  limit: F64 = F64.infinity(),
 }
 
 data Reading { value: F64, uncertainty: F64 }
@@ -59,12 +64,14 @@ pub fn Precisions.new(cells: Cells, width: Size, noise: Noise, unit: Unit) -> Pr
   }
 
   scale = if largest > 0.0 { largest } else { 1.0 }
+  limit = noise.outlier_limit.map(each => max(common / unit / scale * each, least_limit))
   Precisions {
     own: readings.map(line => line.map(cell => {
       if cell is some(reading) { precision_of(reading.uncertainty * scale) } else { 0.0 }
     })),
     by_line: by_row.map(factor => precision_of(factor * scale)),
     by_position: by_column.map(precision_of),
+    limit: limit else F64.infinity(),
   }
 }
 
@@ -100,6 +107,7 @@ pub fn Precisions.transposed(self) -> Precisions {
     own: List.filled_by(@by_position.size, at => @own.map(line => line[at])),
     by_line: @by_position,
     by_position: @by_line,
+    limit: @limit,
   }
 }
 
@@ -110,12 +118,18 @@ pub fn Precisions.is_vague(self, line: Size, at: Size) -> Bool {
   @own[line][at] * much_worse * much_worse < @usual(line, at)
 }
 
-// The sum of the squares of the lines' cells. None counts for more than its usual precision.
-pub fn Precisions.sum_of_squares(self, lines: [Line]) -> F64 {
+// What a residual of this size costs. Beyond the limit, that only grows in a straight line.
+pub fn cost_of(size: F64, limit: F64) -> F64 {
+  if size > limit { limit * (2.0 * size - limit) } else { size * size }
+}
+
+// What it would cost to estimate every cell as zero, if none were more precise than usual. With no
+// limit, that's the sum of the squares.
+pub fn Precisions.cost_of_zeros(self, lines: [Line], limit: F64) -> F64 {
   var total = 0.0
   for line, each in lines {
     for at, value in each.values {
-      total += min(@own[line][at], @usual(line, at)) * value * value
+      total += cost_of(min(@own[line][at], @usual(line, at)).sqrt() * value, limit)
     }
   }
 

@@ -5,11 +5,15 @@ import ./input { Table }
 // Each cell's standard deviation, by row and column, in the cell's own units.
 pub type Uncertainties = List<List<F64>>
 
+// How far from zero a residual can be before its cell is an outlier.
+pub type Limit = F64 where it > 0.0
+
 // What a fit is told about the cells' noise.
-pub data Noise { uncertainties: Uncertainties }
+pub data Noise { uncertainties: Uncertainties, outlier_limit: Limit? = none }
 
 // Puts 1 in place of each missing cell's uncertainty, so that what was given there can't matter.
 pub fn Noise.of_measured(self, cells: Cells) -> Noise {
+  claim identical(result.outlier_limit, @outlier_limit)
   claim result.uncertainties.size == cells.size
   claim every row, line in result.uncertainties {
     line.size == cells[row].size and every column, each in line {
@@ -23,7 +27,7 @@ pub fn Noise.of_measured(self, cells: Cells) -> Noise {
     })
   })
 
-  Noise { uncertainties }
+  Noise { uncertainties, outlier_limit: @outlier_limit }
 }
 
 // These aren't cases of `Problem`, so that a program which matches all of those still builds.

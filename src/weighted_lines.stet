@@ -1,13 +1,22 @@
 // One half of a round of refinement, for a table with uncertainties. Each line then needs its own
 // products of the parts, so this is slower than lines.stet, which shares them.
 import math
-import ./least_squares { Equations }
+import ./least_squares { Equations, Weight }
 import ./lines { Line, least_ridge }
 import ./matrix { Matrix }
-import ./precision { Precisions }
+import ./precision { Precisions, cost_of }
 
-// This is like `lines.refit`, but each squared miss is multiplied by its cell's precision. What a
+// A line with outliers is solved again until its weights move by less than this share.
+const tolerance = 1e-2
+
+// Each pass takes a share off a spike's pull, so this is enough for one of almost any height.
+const most_passes = 200
+
+// This is like `lines.refit`, but a line's error is the total cost of its residuals, and what a
 // weight adds to a line is measured at the usual precisions.
+//
+// An outlier's cost isn't a square. So each pass takes as much off its precision as leaves it
+// pulling like a cell at the limit, and solves again, which can only lower the cost (Huber, 1981).
 pub simd fn refit(
   lines: [Line],
   precisions: Precisions,
@@ -21,43 +30,106 @@ pub simd fn refit(
 
   count = other.width
   vectors = other.transposed()
+  ridge_costs = List.filled_by(count, p => ridges[p] * precisions.usual_length(vectors.row(p)))
 
   // The least ridge goes by the least precise position, so that a very precise one can't make it
   // outweigh the rest.
   least = least_ridge * (precisions.by_position.min() else 0.0)
-  ridge_costs = List.filled_by(count, p => {
-    vector = vectors.row(p)
-    ridges[p] * precisions.usual_length(vector) + least * math.dot(vector, vector)
-  })
+  least_costs = List.filled_by(count, p => least * math.dot(vectors.row(p), vectors.row(p)))
 
-  var equations = Equations.new(count), errors = List<F64>()
-  var scaled = List.filled(other.height, 0.0), misses = List.filled(other.height, 0.0)
+  var equations = Equations.new(count), errors = List<F64>(), before = List.filled(count, 0.0)
+  var work = Work.new(other.height)
   for at, line in lines {
     own = precisions.own[at]
-    for p in 0..count {
-      vector = vectors.row(p)
-      for i, edit each in scaled { each = own[i] * vector[i] }
-      equations.targets[p] = math.dot(scaled, line.values)
-      for q in 0..=p {
-        product = math.dot(scaled, vectors.row(q))
-        equations.gram[p][q] = product
-        equations.gram[q][p] = product
+
+    // A line that has no weights yet starts from plain least squares.
+    is_new = weights.row(at).all(weight => weight == 0.0)
+    work.measure(
+      line,
+      own,
+      vectors,
+      weights.row(at),
+      if is_new { F64.infinity() } else { precisions.limit },
+    )
+    for _ in 0..most_passes {
+      work.fill(edit equations, line, vectors)
+      for p in 0..count {
+        cost = (ridge_costs[p] + least_costs[p] / work.slack) * precisions.by_line[at]
+        equations.gram[p][p] += if p < charges.size { cost + charges[p][at] } else { cost }
+        before[p] = weights.row(at)[p]
       }
 
-      equations.gram[p][p] += ridge_costs[p] * precisions.by_line[at]
+      equations.solve(fixed, edit weights.row(at))
+      had_outliers = work.slack > 1.0
+      work.measure(line, own, vectors, weights.row(at), precisions.limit)
+      if not (had_outliers or work.slack > 1.0) { break }
+      if not has_moved(equations, fixed, before, weights.row(at)) { break }
     }
 
-    for p, by_line in charges { equations.gram[p][p] += by_line[at] }
-    equations.solve(fixed, edit weights.row(at))
-
-    for i, edit miss in misses { miss = line.values[i] }
-    for p, weight in weights.row(at) {
-      vector = vectors.row(p)
-      for i, edit miss in misses { miss -= weight * vector[i] }
-    }
-
-    errors.push(math.sum_of_pairs(own, misses, (precision, miss) => precision * miss * miss))
+    errors.push(math.sum(work.costs))
   }
 
   errors
+}
+
+fn has_moved(equations: Equations, fixed: Size, before: [F64], after: [Weight]) -> Bool {
+  var step = 0.0, length = 0.0
+  for p in fixed..after.size {
+    step += equations.gram[p][p] * (after[p] - before[p]).powi(2)
+    length += equations.gram[p][p] * after[p].powi(2)
+  }
+
+  step > tolerance * tolerance * length
+}
+
+// How one line's cells stand. It's filled in again for each line, so that nothing is allocated.
+type Work {
+  costs: List<F64>,
+  // Each cell's precision, less what an outlier loses.
+  pulls: List<F64>,
+  // The mean of what the precisions were divided by. It's 1 if there's no outlier.
+  slack: F64,
+  scratch: List<F64>,
+}
+
+fn Work.new(size: Size) -> Work {
+  zeros = List.filled(size, 0.0)
+  Work { costs: zeros, pulls: zeros, slack: 1.0, scratch: zeros }
+}
+
+inline fn Work.measure(
+  edit self,
+  line: Line,
+  own: [F64],
+  vectors: Matrix,
+  weights: [Weight],
+  limit: F64,
+) {
+  for i, edit miss in @scratch { miss = line.values[i] }
+  for p, weight in weights {
+    vector = vectors.row(p)
+    for i, edit miss in @scratch { miss -= weight * vector[i] }
+  }
+
+  for i, edit each in @scratch {
+    residual = own[i].sqrt() * each.abs()
+    @costs[i] = cost_of(residual, limit)
+    each = if residual > limit { residual / limit } else { 1.0 }
+    @pulls[i] = own[i] / each
+  }
+
+  @slack = math.sum(@scratch) / F64(@scratch.size)
+}
+
+inline fn Work.fill(edit self, edit equations: Equations, line: Line, vectors: Matrix) {
+  for p in 0..vectors.height {
+    vector = vectors.row(p)
+    for i, edit each in @scratch { each = @pulls[i] * vector[i] }
+    equations.targets[p] = math.dot(@scratch, line.values)
+    for q in 0..=p {
+      product = math.dot(@scratch, vectors.row(q))
+      equations.gram[p][q] = product
+      equations.gram[q][p] = product
+    }
+  }
 }

@@ -4,8 +4,8 @@ import ./least_squares { positive_part }
 fn ones(height: Size, width: Size) -> Matrix { Matrix.filled_by(height, width, (_, _) => 1.0) }
 
 // The usual precisions are all 1.
-fn precisions_of(own: List<List<F64>>) -> Precisions {
-  Precisions { own, by_line: own.map(_ => 1.0), by_position: own[0].map(_ => 1.0) }
+fn precisions_of(own: List<List<F64>>, limit: F64 = F64.infinity()) -> Precisions {
+  Precisions { own, by_line: own.map(_ => 1.0), by_position: own[0].map(_ => 1.0), limit }
 }
 
 test "a ridge goes by the usual precisions, even of a missing cell, and isn't in the error" {
@@ -46,4 +46,14 @@ test "the weights are the best for the cells' precisions" (seed: u32) {
   for p, slope in slopes {
     expect slope < 1e-7 and (weights.row(0)[p] == 0.0 or slope > -1e-7)
   }
+}
+
+test "an outlier pulls like a cell at the limit, however far out it is" {
+  (spike, wanted) = each((1e3, 11.0), (1e9, 11.0), (1e60, 11.0), (0.0, 9.0))
+  var weights = Matrix.filled_by(1, 1, (_, _) => 0.0)
+  line = Line.new([10.0, 10.0, 10.0, 10.0, spike], 1.0)
+  precisions = precisions_of([List.filled(5, 0.25)], 2.0)
+  errors = refit([line], precisions, ones(5, 1), [0.0], 0, edit weights)
+  cost = 4.0 * 0.25 + 2.0 * 2.0 * (spike - wanted).abs() / 2.0 - 2.0 * 2.0
+  expect (weights.row(0)[0] - wanted).abs() < 1e-2 and (errors[0] / cost - 1.0).abs() < 1e-4
 }
