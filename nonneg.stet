@@ -55,133 +55,42 @@ pub fn find_parts(
   edit rng: random.Rng,
   options: Options = Options {},
 ) -> Factors fails Problem {
-  // No entry of either factor is negative, infinite or NaN.
-  claim if succeeds {
-    every part in result.parts { are_quantities(part.pattern) }
-  }
-
-  claim if succeeds {
-    every recipe in result.recipes { are_quantities(recipe.amounts) }
-  }
-
-  // No other number in the answer is negative or NaN.
-  claim if succeeds {
-    every part in result.parts {
-      0.0 <= part.size < F64.infinity()
-        and every leader in part.leading_columns { leader.share > 0.0 }
-    }
-  }
-
-  claim if succeeds {
-    every recipe in result.recipes {
-      every share in recipe.shares { share >= 0.0 }
-    }
-  }
-
-  claim if succeeds {
-    every trial in result.trials { trial.error >= 0.0 }
-  }
-
-  // Each known pattern comes back under its name, bit for bit.
-  claim if succeeds {
-    every given in known {
-      any part in result.parts {
-        part.known_name == given.name and identical(part.pattern, given.weights)
-      }
-    }
-  }
-
-  // The number of parts is that of a trial, and every other trial has a higher error, or the same
-  // error and no fewer parts.
-  claim if succeeds {
-    any chosen in result.trials {
-      chosen.part_count == result.parts.size and every other in result.trials {
-        chosen.error < other.error
-          or (chosen.error == other.error and chosen.part_count <= other.part_count)
-      }
-    }
-  }
-
-  // Every number of parts that the options allow has a trial.
-  spec most = min(options.max_new_parts, min(table.rows.size, table.columns.size))
-  claim if succeeds {
-    every count in known.size + options.min_new_parts..=known.size + most {
-      count == 0 or any trial in result.trials { trial.part_count == count }
-    }
-  }
-
-  // No other number has one.
-  claim if succeeds {
-    every trial in result.trials {
-      trial.part_count > 0 and options.min_new_parts <= trial.part_count - known.size <= most
-    }
-  }
-
-  // Each error is that of fits with the caller's known patterns and options, to the table with each
-  // fold hidden in turn.
-  claim if succeeds {
-    every trial in result.trials {
-      if held_out_error(table, known, old rng, options, trial.part_count) returns error {
-        identical(trial.error, error)
-      }
-    }
-  }
-
-  // The answer describes the same kind of fit, with nothing hidden. Each part's amounts are at the
-  // same place in every recipe as it has in `parts`.
-  claim if succeeds and final_fit(table, known, old rng, options, result.parts.size) returns fit {
-    result.is_settled == fit.is_settled
-      and if report.entries(fit, table.columns, known, options.leading_columns) returns entries {
-        entries.size == result.parts.size
-          and every place, entry in entries { result.lists(entry, place) }
-      }
-  }
-
-  // The parts come largest first.
-  claim if succeeds {
-    every at in 1..result.parts.size { result.parts[at - 1].size >= result.parts[at].size }
-  }
-
-  // Each row has a recipe with an amount for each part, and each part a weight for each column.
-  claim if succeeds {
-    result.recipes.size == table.rows.size and every row, recipe in result.recipes {
-      recipe.label == table.rows[row].label and recipe.amounts.size == result.parts.size
-    }
-  }
-
-  claim if succeeds {
-    every part in result.parts { part.pattern.size == table.columns.size }
-  }
-
-  // No answer has a known pattern with under a tenth of its weight in measured columns.
-  spec is_covered = coverage.covers(table, known)
-  claim if succeeds { is_covered }
+  claim if succeeds { result.answers(table, known, old rng, options) }
 
   // Bad input is always refused, and other input only as too large. That the answer would then
   // really overflow is only tested.
-  spec is_valid = table.is_valid()
-    and (every given in known { given.is_valid(table.columns.size) })
-    and options.min_new_parts <= most
-    and known.size + most > 0
-  claim if is_valid and is_covered { succeeds or fails Problem.too_large } else { fails }
+  claim if is_accepted(table, known, options) { succeeds or fails Problem.too_large } else { fails }
+  claim if fails problem { is_reason(problem, table, known, options) }
 
-  // The reason that's given is true of the input. Any other reason comes before the first two here.
+  check(table, known, options)
+  search(table, known, edit rng, options)
+}
+
+fn check(table: Table, known: [Pattern], options: Options) fails Problem {
+  claim succeeds == is_accepted(table, known, options)
   claim if fails problem {
-    match problem {
-      :too_large => is_valid and is_covered
-      :barely_measured(_) => is_valid and coverage.is_true_of(problem, table, known)
-      :no_part_count => options.min_new_parts > most or known.size + most == 0
-      else => problem.is_in_table(table) or problem.is_in_patterns(known, table.columns.size)
-    }
+    problem != :too_large and is_reason(problem, table, known, options)
   }
 
   width = table.columns.size
   table.check()
   input.check_patterns(known, width)
-  part_counts = counts_to_try(known.size, min(table.rows.size, width), options)
-  if part_counts.is_empty() { fail :no_part_count }
-  coverage.check(table, known)
+  if counts_to_try(known.size, min(table.rows.size, width), options).is_empty() {
+    fail :no_part_count
+  }
 
+  coverage.check(table, known)
+}
+
+fn search(table: Table, known: [Pattern], edit rng: random.Rng, options: Options) -> Factors
+    fails Problem {
+  proved require is_accepted(table, known, options)
+
+  claim if succeeds { result.answers(table, known, old rng, options) }
+  claim succeeds or fails Problem.too_large
+
+  width = table.columns.size
+  part_counts = counts_to_try(known.size, min(table.rows.size, width), options)
   cells = table.rows.map(row => row.cells)
   plan = Plan {
     width,
@@ -195,6 +104,7 @@ pub fn find_parts(
   fold_count = min(options.folds, cells.sum(row => row.count(cell => cell is not none)))
   folds = holdout.deal(holdout.measured_in(cells), width, fold_count, edit rng)
   trials = holdout.judge(cells, folds, fold_count, plan, part_counts)
+  spec most = most_new_parts(table, options)
   prove every tried in known.size + options.min_new_parts..=known.size + most {
     tried == 0 or any trial in trials { trial.part_count == tried }
   } by {
@@ -234,6 +144,149 @@ fn counts_to_try(known_count: Size, shorter_side: Size, options: Options) -> Lis
 
 // The rest is only for claims and tests. It says what a search is made of, apart from the code that
 // runs one, so that a slip there can't change this too.
+
+spec fn most_new_parts(table: Table, options: Options) -> Int {
+  min(options.max_new_parts, min(table.rows.size, table.columns.size))
+}
+
+spec fn is_valid(table: Table, known: [Pattern], options: Options) -> Bool {
+  table.is_valid()
+    and (every given in known { given.is_valid(table.columns.size) })
+    and options.min_new_parts <= most_new_parts(table, options)
+    and known.size + most_new_parts(table, options) > 0
+}
+
+// No known pattern has under a tenth of its weight in measured columns, either.
+spec fn is_accepted(table: Table, known: [Pattern], options: Options) -> Bool {
+  is_valid(table, known, options) and coverage.covers(table, known)
+}
+
+// The reason that's given is true of the input. Any other reason comes before the first two here.
+spec fn is_reason(problem: Problem, table: Table, known: [Pattern], options: Options) -> Bool {
+  most = most_new_parts(table, options)
+  match problem {
+    :too_large => is_accepted(table, known, options)
+    :barely_measured(_) => {
+      is_valid(table, known, options) and coverage.is_true_of(problem, table, known)
+    }
+    :no_part_count => options.min_new_parts > most or known.size + most == 0
+    else => problem.is_in_table(table) or problem.is_in_patterns(known, table.columns.size)
+  }
+}
+
+// All that's claimed of an answer. `start` is the generator as the caller gave it.
+spec fn Factors.answers(
+  self,
+  table: Table,
+  known: [Pattern],
+  start: random.Rng,
+  options: Options,
+) -> Bool {
+  @has_sound_factors()
+    and @has_sound_details()
+    and @has_shape_of(table)
+    and @keeps(known)
+    and @comes_largest_first()
+    and @has_best_count()
+    and @has_allowed_trials(table, known, options)
+    and @has_held_out_errors(table, known, start, options)
+    and @describes_final_fit(table, known, start, options)
+}
+
+// No entry of either factor is negative, infinite or NaN.
+spec fn Factors.has_sound_factors(self) -> Bool {
+  (every part in @parts { are_quantities(part.pattern) })
+    and every recipe in @recipes { are_quantities(recipe.amounts) }
+}
+
+// No other number in the answer is negative or NaN.
+spec fn Factors.has_sound_details(self) -> Bool {
+  (every part in @parts {
+    0.0 <= part.size < F64.infinity()
+      and every leader in part.leading_columns { leader.share > 0.0 }
+  })
+    and (every recipe in @recipes {
+      every share in recipe.shares { share >= 0.0 }
+    })
+    and every trial in @trials { trial.error >= 0.0 }
+}
+
+// Each row has a recipe with an amount for each part, and each part a weight for each column.
+spec fn Factors.has_shape_of(self, table: Table) -> Bool {
+  @recipes.size == table.rows.size
+    and (every row, recipe in @recipes {
+      recipe.label == table.rows[row].label and recipe.amounts.size == @parts.size
+    })
+    and every part in @parts { part.pattern.size == table.columns.size }
+}
+
+// Each known pattern comes back under its name, bit for bit.
+spec fn Factors.keeps(self, known: [Pattern]) -> Bool {
+  every given in known {
+    any part in @parts {
+      part.known_name == given.name and identical(part.pattern, given.weights)
+    }
+  }
+}
+
+spec fn Factors.comes_largest_first(self) -> Bool {
+  every at in 1..@parts.size { @parts[at - 1].size >= @parts[at].size }
+}
+
+// The number of parts is that of a trial, and every other trial has a higher error, or the same
+// error and no fewer parts.
+spec fn Factors.has_best_count(self) -> Bool {
+  any chosen in @trials {
+    chosen.part_count == @parts.size and every other in @trials {
+      chosen.error < other.error
+        or (chosen.error == other.error and chosen.part_count <= other.part_count)
+    }
+  }
+}
+
+// Every number of parts that the options allow has a trial, and no other number has one.
+spec fn Factors.has_allowed_trials(self, table: Table, known: [Pattern], options: Options) -> Bool {
+  most = most_new_parts(table, options)
+  (every count in known.size + options.min_new_parts..=known.size + most {
+    count == 0 or any trial in @trials { trial.part_count == count }
+  })
+    and every trial in @trials {
+      trial.part_count > 0 and options.min_new_parts <= trial.part_count - known.size <= most
+    }
+}
+
+// Each error is that of fits with the caller's known patterns and options, to the table with each
+// fold hidden in turn.
+spec fn Factors.has_held_out_errors(
+  self,
+  table: Table,
+  known: [Pattern],
+  start: random.Rng,
+  options: Options,
+) -> Bool {
+  every trial in @trials {
+    if held_out_error(table, known, start, options, trial.part_count) returns error {
+      identical(trial.error, error)
+    }
+  }
+}
+
+// The answer describes the same kind of fit, with nothing hidden. Each part's amounts are at the
+// same place in every recipe as it has in `parts`.
+spec fn Factors.describes_final_fit(
+  self,
+  table: Table,
+  known: [Pattern],
+  start: random.Rng,
+  options: Options,
+) -> Bool {
+  if final_fit(table, known, start, options, @parts.size) returns fit {
+    @is_settled == fit.is_settled
+      and if report.entries(fit, table.columns, known, options.leading_columns) returns entries {
+        entries.size == @parts.size and every place, entry in entries { @lists(entry, place) }
+      }
+  }
+}
 
 spec fn Factors.lists(self, entry: Entry, place: Int) -> Bool {
   0 <= place < @parts.size
