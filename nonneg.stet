@@ -5,10 +5,12 @@ pub module
 
 import random
 import ./src/coverage
-import ./src/fitting { Cells, Fit, Target }
+import ./src/fitting { Cells, Fit }
 import ./src/holdout { Folds, Plan }
 import ./src/input { are_quantities }
+import ./src/quality
 import ./src/report { Entry }
+import ./src/uncertainty { Noise }
 
 pub type Table = input.Table
 pub type Row = input.Row
@@ -18,8 +20,13 @@ pub type Part = report.Part
 pub type Leader = report.Leader
 pub type Recipe = report.Recipe
 pub type Trial = holdout.Trial
+pub type Uncertainties = uncertainty.Uncertainties
+pub type UncertaintyProblem = uncertainty.UncertaintyProblem
+pub type Quality = quality.Quality
+pub type Outlier = quality.Outlier
 
 pub type Positive = fitting.Positive
+pub type Limit = uncertainty.Limit
 pub type FoldCount = Int where it >= 2
 
 pub data Options {
@@ -34,6 +41,9 @@ pub data Options {
   max_rounds: Positive = 500,
   // The most leading columns to list for a part.
   leading_columns: Size = 5,
+  // A cell is an outlier if its residual is further from zero than this, and none turns that off.
+  // It does nothing without uncertainties.
+  outlier_limit: Limit? = 4.0,
 }
 
 pub data Factors {
@@ -47,6 +57,9 @@ pub data Factors {
   is_settled: Bool,
 }
 
+// `quality` says how well `factors` fits each cell.
+pub data WeightedFactors { factors: Factors, quality: Quality }
+
 // Chooses the number of parts, and then fits that many to all of the measured cells. Every known
 // pattern is one of the parts. The same arguments give the same answer, on any number of cores.
 pub fn find_parts(
@@ -55,7 +68,7 @@ pub fn find_parts(
   edit rng: random.Rng,
   options: Options = Options {},
 ) -> Factors fails Problem {
-  claim if succeeds { result.answers(table, known, old rng, options) }
+  claim if succeeds { result.answers(table, none, known, old rng, options) }
 
   // Bad input is always refused, and other input only as too large. That the answer would then
   // really overflow is only tested.
@@ -63,7 +76,28 @@ pub fn find_parts(
   claim if fails problem { is_reason(problem, table, known, options) }
 
   check(table, known, options)
-  search(table, known, edit rng, options)
+  search(table, none, known, edit rng, options)
+}
+
+// This is like `find_parts`, but each cell counts by its uncertainty, which is its standard
+// deviation in its own units. A missing cell's is ignored.
+pub fn find_weighted_parts(
+  table: Table,
+  uncertainties: Uncertainties,
+  known: [Pattern],
+  edit rng: random.Rng,
+  options: Options = Options {},
+) -> WeightedFactors fails Problem | UncertaintyProblem {
+  check(table, known, options)
+  uncertainty.check(table, uncertainties)
+  measured = of_measured(table, uncertainties)
+  factors = search(table, measured, known, edit rng, options)
+  noise = Noise { uncertainties: measured, outlier_limit: options.outlier_limit }
+  WeightedFactors { quality: quality.assess(table, noise, factors.parts, factors.recipes), factors }
+}
+
+fn of_measured(table: Table, uncertainties: Uncertainties) -> Uncertainties {
+  uncertainty.of_measured(uncertainties, table.rows.map(row => row.cells))
 }
 
 fn check(table: Table, known: [Pattern], options: Options) fails Problem {
@@ -82,11 +116,19 @@ fn check(table: Table, known: [Pattern], options: Options) fails Problem {
   coverage.check(table, known)
 }
 
-fn search(table: Table, known: [Pattern], edit rng: random.Rng, options: Options) -> Factors
-    fails Problem {
+fn search(
+  table: Table,
+  uncertainties: Uncertainties?,
+  known: [Pattern],
+  edit rng: random.Rng,
+  options: Options,
+) -> Factors fails Problem {
   proved require is_accepted(table, known, options)
 
-  claim if succeeds { result.answers(table, known, old rng, options) }
+  claim if succeeds {
+    result.answers(table, uncertainties, known, old rng, options)
+  }
+
   claim succeeds or fails Problem.too_large
 
   width = table.columns.size
@@ -98,6 +140,10 @@ fn search(table: Table, known: [Pattern], edit rng: random.Rng, options: Options
     seed: rng.next(),
     starts: options.starts,
     max_rounds: options.max_rounds,
+    noise: uncertainties.map(all => Noise {
+      uncertainties: all,
+      outlier_limit: options.outlier_limit,
+    }),
   }
 
   // With a fold for each measured cell, any further ones would be empty.
@@ -114,7 +160,7 @@ fn search(table: Table, known: [Pattern], edit rng: random.Rng, options: Options
 
   count = holdout.best_trial(trials).part_count
 
-  fit = Target.new(cells, width, known).best_fit(count, plan.seed, plan.starts, plan.max_rounds)
+  fit = plan.target(cells).best_fit(count, plan.seed, plan.starts, plan.max_rounds)
   entries = report.entries(fit, table.columns, known, options.leading_columns)
   Factors {
     parts: entries.map(entry => entry.part),
@@ -178,6 +224,7 @@ spec fn is_reason(problem: Problem, table: Table, known: [Pattern], options: Opt
 spec fn Factors.answers(
   self,
   table: Table,
+  uncertainties: Uncertainties?,
   known: [Pattern],
   start: random.Rng,
   options: Options,
@@ -189,8 +236,8 @@ spec fn Factors.answers(
     and @comes_largest_first()
     and @has_best_count()
     and @has_allowed_trials(table, known, options)
-    and @has_held_out_errors(table, known, start, options)
-    and @describes_final_fit(table, known, start, options)
+    and @has_held_out_errors(table, uncertainties, known, start, options)
+    and @describes_final_fit(table, uncertainties, known, start, options)
 }
 
 // No entry of either factor is negative, infinite or NaN.
@@ -260,12 +307,13 @@ spec fn Factors.has_allowed_trials(self, table: Table, known: [Pattern], options
 spec fn Factors.has_held_out_errors(
   self,
   table: Table,
+  uncertainties: Uncertainties?,
   known: [Pattern],
   start: random.Rng,
   options: Options,
 ) -> Bool {
   every trial in @trials {
-    if held_out_error(table, known, start, options, trial.part_count) returns error {
+    if held_out_error(table, uncertainties, known, start, options, trial.part_count) returns error {
       identical(trial.error, error)
     }
   }
@@ -276,11 +324,12 @@ spec fn Factors.has_held_out_errors(
 spec fn Factors.describes_final_fit(
   self,
   table: Table,
+  uncertainties: Uncertainties?,
   known: [Pattern],
   start: random.Rng,
   options: Options,
 ) -> Bool {
-  if final_fit(table, known, start, options, @parts.size) returns fit {
+  if final_fit(table, uncertainties, known, start, options, @parts.size) returns fit {
     @is_settled == fit.is_settled
       and if report.entries(fit, table.columns, known, options.leading_columns) returns entries {
         entries.size == @parts.size and every place, entry in entries { @lists(entry, place) }
@@ -297,7 +346,13 @@ spec fn Factors.lists(self, entry: Entry, place: Int) -> Bool {
     }
 }
 
-fn plan_for(table: Table, known: [Pattern], start: random.Rng, options: Options) -> Plan {
+fn plan_for(
+  table: Table,
+  uncertainties: Uncertainties?,
+  known: [Pattern],
+  start: random.Rng,
+  options: Options,
+) -> Plan {
   var rng = copy start
   Plan {
     width: table.columns.size,
@@ -305,21 +360,27 @@ fn plan_for(table: Table, known: [Pattern], start: random.Rng, options: Options)
     seed: rng.next(),
     starts: options.starts,
     max_rounds: options.max_rounds,
+    noise: uncertainties.map(all => Noise {
+      uncertainties: all,
+      outlier_limit: options.outlier_limit,
+    }),
   }
 }
 
 fn final_fit(
   table: Table,
+  uncertainties: Uncertainties?,
   known: [Pattern],
   start: random.Rng,
   options: Options,
   count: Size,
 ) -> Fit {
-  plan_for(table, known, start, options).fit(table.rows.map(row => row.cells), count)
+  plan_for(table, uncertainties, known, start, options).fit(table.rows.map(row => row.cells), count)
 }
 
 fn held_out_error(
   table: Table,
+  uncertainties: Uncertainties?,
   known: [Pattern],
   start: random.Rng,
   options: Options,
@@ -327,7 +388,7 @@ fn held_out_error(
 ) -> F64 {
   require table.rows.all(row => row.cells.size == table.columns.size)
 
-  plan = plan_for(table, known, start, options)
+  plan = plan_for(table, uncertainties, known, start, options)
   cells = table.rows.map(row => row.cells)
   fold_count = min(options.folds, cells.sum(row => row.count(cell => cell is not none)))
 

@@ -388,6 +388,7 @@ expect Options {} == Options {
   starts: 3,
   max_rounds: 500,
   leading_columns: 5,
+  outlier_limit: 4.0,
 }
 
 // The claims say nothing of a call in which the functions that they name don't return.
@@ -409,10 +410,10 @@ test "the errors and the parts are those that the claims describe" (seed: u32) {
   start = copy rng
   factors = find_parts(table, known, edit rng, options)
   for trial in factors.trials {
-    expect trial.error == held_out_error(table, known, start, options, trial.part_count)
+    expect trial.error == held_out_error(table, none, known, start, options, trial.part_count)
   }
 
-  fit = final_fit(table, known, start, options, factors.parts.size)
+  fit = final_fit(table, none, known, start, options, factors.parts.size)
   expect factors.is_settled == fit.is_settled
   for place, entry in report.entries(fit, table.columns, known, options.leading_columns) {
     expect factors.parts[place] == entry.part
@@ -606,4 +607,145 @@ test "the rules hold on awkward little tables" (seed: u32) {
         <= 1e-12 * whole + 1e-300
     }
   }
+}
+
+fn weighted(
+  cells: Cells,
+  uncertainties: Uncertainties,
+  known: [Pattern] = [],
+  options: Options = Options {},
+) -> WeightedFactors {
+  var rng = random.new(1)
+  find_weighted_parts(labeled(cells), uncertainties, known, edit rng, options)
+}
+
+// There are no new parts, and the one known pattern is all ones.
+fn leveled(cells: Cells, uncertainties: Uncertainties, limit: Limit? = 4.0) -> WeightedFactors {
+  flat = patterns([List.filled(cells[0].size, 1.0)])
+  weighted(cells, uncertainties, flat, Options { max_new_parts: 0, outlier_limit: limit })
+}
+
+fn everywhere(cells: Cells, uncertainty: F64) -> Uncertainties {
+  cells.map(row => row.map(_ => uncertainty))
+}
+
+// Each number is within 0.1%, and none only matches none.
+fn are_close(found: [F64?], wanted: [F64?]) -> Bool {
+  found.size == wanted.size
+    and List
+      .filled_by(found.size, at => {
+        number = wanted[at] else return found[at] is none
+        found[at] is some(each) and (each - number).abs() <= 1e-3 * number.abs()
+      })
+      .all(is_close => is_close)
+}
+
+fn WeightedFactors.levels(self) -> List<F64?> {
+  @factors.recipes.map(recipe => some(recipe.amounts[0]))
+}
+
+fn WeightedFactors.outlier_cells(self) -> List<(Size, Size)> {
+  @quality.outliers.map(outlier => (outlier.row, outlier.column))
+}
+
+test "each cell counts by its uncertainty, on any scale" {
+  scale = each(1.0, 1e200, 1e-200)
+  found = leveled([[10.0 * scale, 20.0 * scale]], [[scale, 3.0 * scale]])
+  expect are_close(found.levels(), [11.0 * scale])
+  expect is_about(found.factors.parts[0].size, 22.0 * scale)
+  expect found.factors.trials[0].error == 0.8
+  expect are_close(found.quality.residuals[0], [-1.0, 3.0])
+  expect are_close(found.quality.row_misfits, [2.236])
+  expect are_close(found.quality.column_misfits, [1.0, 3.0])
+  expect found.quality.outliers.is_empty()
+}
+
+test "without uncertainties, the cells count alike and the limit does nothing" {
+  options = Options { max_new_parts: 0, outlier_limit: each(some(4.0), some(0.1), none) }
+  factors = factored([[10.0, 20.0]], patterns([[1.0, 1.0]]), options)
+  expect is_about(factors.recipes[0].amounts[0], 15.0) and factors.trials[0].error == 0.66667
+}
+
+const spiked: Cells = [[10.0, 10.0, 10.0, 10.0, 100.0]]
+
+test "a spike pulls no harder than a cell at the limit, and is listed" {
+  found = leveled(spiked, everywhere(spiked, 1.0))
+  expect are_close(found.levels(), [11.0])
+  expect are_close([found.factors.trials[0].error], [0.68095])
+  [outlier] = found.quality.outliers else panic("there's one outlier")
+  expect outlier.row == 0 and outlier.row_label == "r0"
+  expect outlier.column == 4 and outlier.column_label == "c4"
+  expect outlier.value == 100.0 and are_close([outlier.estimate, outlier.residual], [11.0, 89.0])
+}
+
+test "the outlier limit can be changed or turned off" {
+  wider = leveled(spiked, everywhere(spiked, 1.0), 8.0)
+  expect are_close(wider.levels(), [12.0])
+  expect are_close(wider.quality.outliers.map(outlier => some(outlier.residual)), [88.0])
+
+  off = leveled(spiked, everywhere(spiked, 1.0), none)
+  expect are_close(off.levels(), [28.0]) and are_close(off.quality.row_misfits, [36.0])
+  expect off.quality.outliers.is_empty()
+}
+
+test "outliers on both sides are listed, furthest first" {
+  cells: Cells = spiked + [[200.0, 200.0, 0.0, 200.0, 200.0]] + spiked
+  found = leveled(cells, everywhere(cells, 1.0))
+  expect are_close(found.levels(), [11.0, 199.0, 11.0])
+  expect found.outlier_cells() == [(1, 2), (0, 4), (2, 4)]
+  expect are_close(found.quality.outliers.map(each => some(each.residual)), [-199.0, 89.0, 89.0])
+  expect are_close([found.quality.row_misfits[1], found.quality.column_misfits[4]], [89.0, 72.67])
+}
+
+test "a missing cell has no residual, and its uncertainty is ignored" {
+  cells: Cells = [[10.0, none, 20.0], [none, none, none]]
+  found = leveled(cells, [[1.0, F64.nan(), 3.0], [0.0, -1.0, 5.0]])
+  expect are_close(found.levels(), [11.0, 0.0]) and is_about(found.factors.parts[0].size, 33.0)
+  expect found.factors.trials[0].error == 0.8
+  expect are_close(found.quality.residuals[0], [-1.0, none, 3.0])
+  expect found.quality.row_misfits[1] is none and found.quality.column_misfits[1] is none
+  expect found == leveled(cells, [[1.0, 1e-300, 3.0], [1e-300, 1e-300, 1e-300]])
+}
+
+test "a bad uncertainty is named, unless a cell is bad too" {
+  given: Uncertainties = [[1.0, 1.0], [each(0.0, F64.nan(), F64.infinity()), -1.0]]
+  expect leveled([[1.0, 2.0], [3.0, 4.0]], given) fails :bad_uncertainty(1, 0)
+  expect leveled([[1.0, 2.0], [3.0, -4.0]], given) fails :bad_cell(1, 1)
+}
+
+test "uncertainties of the wrong shape are refused, unless a cell is bad too" {
+  given: Uncertainties = if each(true, false) { [[0.0, 1.0], [1.0]] } else { [[1.0, 1.0]] }
+  expect leveled([[1.0, 2.0], [3.0, 4.0]], given) fails :uncertainty_shape
+  expect leveled([[1.0, 2.0], [3.0, -4.0]], given) fails :bad_cell(1, 1)
+}
+
+test "bad uncertainties come after a barely measured pattern, and before too large an answer" {
+  peak = patterns([[1.0, 0.0001, 0.0]])
+  expect weighted(first_column_blank, [], peak) fails :barely_measured(0)
+  expect leveled([[1e308, 1e308]], [[1.0, 0.0]]) fails :bad_uncertainty(0, 1)
+  expect leveled([[1e308, 1e308]], [[1.0, 1.0]]) fails :too_large
+}
+
+test "a residual that would overflow is refused" {
+  expect leveled([[0.0, 1e300]], [[1e-300, 1e-300]]) fails :too_large
+}
+
+const under_a_peak: Cells = [
+  [1.1, 0.9, 2.0, 1.0, 0.9],
+  [2.0, 2.1, 2.5, 1.8, 2.1],
+  [1.4, 1.5, 3.0, 1.6, 1.6],
+  [1.0, 1.1, 2.0, 1.1, 1.0],
+]
+
+const floor_and_peak = [
+  Pattern { name: "floor", weights: [1.0, 1.0, 1.0, 1.0, 1.0] },
+  Pattern { name: "peak", weights: [0.0, 0.0001, 1.0, 0.0001, 0.0] },
+]
+
+test "a very uncertain cell under a known peak doesn't let noise pass for a huge amount" {
+  var given = everywhere(under_a_peak, 0.1)
+  vague = each(1e6, 10.0, 100.0, 1e3, 1e4, F64.max_value())
+  for row in each(3, 1)..4 { given[row][2] = vague }
+  found = weighted(under_a_peak, given, floor_and_peak, Options { max_new_parts: 0 })
+  expect amounts_of(found.factors, "peak").all(amount => amount < 5.0)
 }

@@ -143,8 +143,13 @@ fn trial_fits(cells: Cells, folds: Folds, fold: Size, plan: Plan, counts: [Size]
   fits_of(hide(cells, folds, fold), plan, counts)
 }
 
+// A cell that's missing here loses its uncertainty too, since it may be a hidden one.
+pub fn Plan.target(self, cells: Cells) -> Target {
+  Target.new(cells, @width, @known, @noise.map(all => all.of_measured(cells)))
+}
+
 fn fits_of(cells: Cells, plan: Plan, counts: [Size]) -> List<Fit> {
-  target = Target.new(cells, plan.width, plan.known, plan.noise.map(all => all.of_measured(cells)))
+  target = plan.target(cells)
   parallel.map(counts, count => target.best_fit(count, plan.seed, plan.starts, plan.max_rounds))
 }
 

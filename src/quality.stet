@@ -26,7 +26,7 @@ pub data Quality {
   outliers: List<Outlier>,
 }
 
-pub fn Quality.new(table: Table, noise: Noise, parts: [Part], recipes: [Recipe]) -> Quality
+pub fn assess(table: Table, noise: Noise, parts: [Part], recipes: [Recipe]) -> Quality
     fails Problem {
   residuals = List.filled_by(table.rows.size, row => {
     List.filled_by(table.columns.size, column => {

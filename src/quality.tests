@@ -5,7 +5,7 @@ import ./input { Row }
 fn quality_of(cells: Cells, uncertainty: F64, outlier_limit: Limit? = 4.0) -> Quality {
   rows = List.filled_by(cells.size, row => Row { label: "r{row}", cells: cells[row] })
   patterns: List<List<F64>> = [[1.0, 1.0, 1.0], [0.0, 2.0, 4.0]]
-  Quality.new(
+  assess(
     Table { columns: ["a", "b", "c"], rows },
     Noise { uncertainties: cells.map(_ => List.filled(3, uncertainty)), outlier_limit },
     patterns.map(pattern => Part { known_name: none, pattern, size: 0.0, leading_columns: [] }),

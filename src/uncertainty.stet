@@ -12,22 +12,23 @@ pub type Limit = F64 where it > 0.0
 pub data Noise { uncertainties: Uncertainties, outlier_limit: Limit? = none }
 
 // Puts 1 in place of each missing cell's uncertainty, so that what was given there can't matter.
-pub fn Noise.of_measured(self, cells: Cells) -> Noise {
-  claim identical(result.outlier_limit, @outlier_limit)
-  claim result.uncertainties.size == cells.size
-  claim every row, line in result.uncertainties {
+pub fn of_measured(given: Uncertainties, cells: Cells) -> Uncertainties {
+  claim result.size == cells.size
+  claim every row, line in result {
     line.size == cells[row].size and every column, each in line {
-      identical(each, if cells[row][column] is none { 1.0 } else { @uncertainties[row][column] })
+      identical(each, if cells[row][column] is none { 1.0 } else { given[row][column] })
     }
   }
 
-  uncertainties = List.filled_by(cells.size, row => {
+  List.filled_by(cells.size, row => {
     List.filled_by(cells[row].size, column => {
-      if cells[row][column] is none { 1.0 } else { @uncertainties[row][column] }
+      if cells[row][column] is none { 1.0 } else { given[row][column] }
     })
   })
+}
 
-  Noise { uncertainties, outlier_limit: @outlier_limit }
+pub fn Noise.of_measured(self, cells: Cells) -> Noise {
+  Noise { uncertainties: of_measured(@uncertainties, cells), outlier_limit: @outlier_limit }
 }
 
 // These aren't cases of `Problem`, so that a program which matches all of those still builds.
