@@ -268,19 +268,26 @@ fn Target.leftovers(self, fit: Fit, row: Size) -> List<F64> {
   cells = @rows[row].cells()
   List.filled_by(cells.size, column => {
     if cells[column] is some(value) and not @is_vague(row, column) {
-      return positive_part(value - fit.estimate(row, column))
+      return @leftover(fit, row, column, value)
     }
 
     var total = 0.0, measured = 0
     for other, cell in @columns[column].cells() {
       value = cell else continue
       if @is_vague(other, column) { continue }
-      total += positive_part(value - fit.estimate(other, column))
+      total += @leftover(fit, other, column, value)
       measured += 1
     }
 
     if measured == 0 { 0.0 } else { total / F64(measured) }
   })
+}
+
+// An outlier only counts as far as the limit, or a spike would start a part of its own.
+fn Target.leftover(self, fit: Fit, row: Size, column: Size, value: F64) -> F64 {
+  left = positive_part(value - fit.estimate(row, column))
+  weighing = @weighing else return left
+  min(left, weighing.rows.limit / weighing.rows.own[row][column].sqrt())
 }
 
 fn Target.is_vague(self, row: Size, column: Size) -> Bool {

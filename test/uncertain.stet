@@ -1,0 +1,86 @@
+// Draws tables with columns in mixed units, and spectra with spikes, and counts how often the
+// default options find the parts that were planted.
+import math
+import nonneg { Row, Table, Uncertainties, WeightedFactors }
+import random
+
+const draws = 20
+
+fn factored(cells: [List<F64?>], given: Uncertainties, edit rng: random.Rng) -> WeightedFactors {
+  table = Table {
+    columns: cells[0].map(_ => "column"),
+    rows: cells.map(row => Row { label: "row", cells: row }),
+  }
+
+  nonneg.find_weighted_parts(table, given, [], edit rng)
+}
+
+// This is Jöhnk's method, for a shape under 1.
+fn gamma(shape: F64, edit rng: random.Rng) -> F64 {
+  loop {
+    (x, y) = (rng.float().pow(1.0 / shape), rng.float().pow(1.0 / (1.0 - shape)))
+    if 0.0 < x and x + y <= 1.0 { return -(1.0 - rng.float()).ln() * x / (x + y) }
+  }
+}
+
+fn between(low: F64, high: F64, edit rng: random.Rng) -> F64 { low + (high - low) * rng.float() }
+
+fn finds_mixed_units(edit rng: random.Rng) -> Bool {
+  columns = List.filled_by(20, _ => {
+    unit = (10.0).pow(between(-2.0, 3.0, edit rng))
+    List.filled_by(4, _ => unit * gamma(0.4, edit rng))
+  })
+
+  values = List.filled_by(120, _ => {
+    amounts = List.filled_by(4, _ => gamma(0.8, edit rng))
+    columns.map(weights => math.dot(amounts, weights) * (1.0 + 0.1 * rng.normal()))
+  })
+
+  cells = values.map(row => row.map(value => some(value)))
+  given = values.map(row => row.map(value => value / 10.0))
+  factored(cells, given, edit rng).factors.parts.size == 4
+}
+
+fn three_bells(edit rng: random.Rng) -> List<F64> {
+  var weights = List.filled(120, 0.0)
+  for _ in 0..3 {
+    (middle, spread) = (between(0.0, 119.0, edit rng), between(2.0, 6.0, edit rng))
+    height = between(0.3, 1.0, edit rng)
+    for column, edit weight in weights {
+      weight += height * (-((F64(column) - middle) / spread).powi(2) / 2.0).exp()
+    }
+  }
+
+  weights
+}
+
+fn finds_spikes(edit rng: random.Rng) -> Bool {
+  patterns = List.filled_by(3, _ => three_bells(edit rng))
+  var cells: List<List<F64?>> = List.filled_by(40, _ => {
+    amounts = List.filled_by(3, _ => rng.float())
+    List.filled_by(120, column => {
+      value = math.dot(amounts, patterns.map(weights => weights[column])) + 0.01 * rng.normal()
+      if rng.chance(0.05) { none } else { some(max(value, 0.0)) }
+    })
+  })
+
+  spikes = rng.sample(List.filled_by(40 * 120, at => at), 3)
+  for at in spikes { cells[at / 120][at % 120] = 30.0 }
+
+  found = factored(cells, List.filled(40, List.filled(120, 0.01)), edit rng)
+  first = found.quality.outliers.first_items(3).map(outlier => outlier.row * 120 + outlier.column)
+  found.factors.parts.size == 3 and first.sorted() == spikes.sorted()
+}
+
+fn main() -> u8 {
+  var rng = random.new(1), mixed = 0, spiked = 0
+  for _ in 0..draws {
+    if finds_mixed_units(edit rng) { mixed += 1 }
+    if finds_spikes(edit rng) { spiked += 1 }
+  }
+
+  Console.print(
+    "of {draws} tables each, {mixed} in mixed units and {spiked} with spikes were right"
+  )
+  if mixed >= 18 and spiked >= 16 { 0 } else { 1 }
+}
