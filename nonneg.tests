@@ -749,3 +749,25 @@ test "a very uncertain cell under a known peak doesn't let noise pass for a huge
   found = weighted(under_a_peak, given, floor_and_peak, Options { max_new_parts: 0 })
   expect amounts_of(found.factors, "peak").all(amount => amount < 5.0)
 }
+
+// What the ticket says that a row costs, if each of its cells is estimated as `level`.
+fn cost_at(level: F64, values: [F64], uncertainties: [F64]) -> F64 {
+  math.sum_of_pairs(values, uncertainties, (value, uncertainty) => {
+    size = ((value - level) / uncertainty).abs()
+    if size > 4.0 { 8.0 * size - 16.0 } else { size * size }
+  })
+}
+
+test "a row's amount has the lowest cost, however many of its cells are outliers" (seed: u32) {
+  var rng = random.new(seed)
+  given = List.filled_by(rng.between(2, 9), _ => (10.0).pow(2.0 * rng.float() - 1.0))
+  values = given.map(uncertainty => {
+    noise = if rng.chance(0.3) { 100.0 } else { uncertainty }
+    (50.0 + noise * rng.normal()).abs()
+  })
+
+  level = leveled([values.map(value => some(value))], [given]).factors.recipes[0].amounts[0]
+  for factor in [0.999, 1.001] {
+    expect cost_at(level, values, given) <= cost_at(level * factor, values, given) * (1.0 + 1e-6)
+  }
+}

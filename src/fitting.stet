@@ -16,7 +16,7 @@ import ./lines { Line, least_ridge }
 import ./matrix { Matrix }
 import ./precision { Precisions }
 import ./uncertainty { Noise }
-import ./weighted_lines
+import ./weighted_lines { Accuracy }
 
 // A fit has settled when a round lowers its cost by less than this, which is about that share of
 // its squared error.
@@ -336,7 +336,8 @@ fn Target.refit_rows(
   claim amounts.has_shape_of(old amounts)
 
   weighing = @weighing else return lines.refit(@rows, patterns, ridges, 0, edit amounts, charges)
-  weighted_lines.refit(@rows, weighing.rows, patterns, ridges, 0, edit amounts, charges)
+  accuracy: Accuracy = if patterns.width > @known.size { :rough } else { :fine }
+  weighted_lines.refit(@rows, weighing.rows, patterns, ridges, 0, edit amounts, charges, accuracy)
 }
 
 fn Target.refit_columns(self, amounts: Matrix, ridges: [F64], edit patterns: Matrix) -> List<F64> {

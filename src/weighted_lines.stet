@@ -6,8 +6,12 @@ import ./lines { Line, least_ridge }
 import ./matrix { Matrix }
 import ./precision { Precisions, cost_of }
 
-// A line with outliers is solved again until its weights move by less than this share.
-const tolerance = 1e-2
+// A line with outliers is solved again until its weights move by less than some share. A rough
+// answer will do if the other factor is about to move anyway.
+pub table Accuracy | share: F64 {
+  rough            | 1e-2
+  fine             | 1e-7
+}
 
 // Each pass takes a share off a spike's pull, so this is enough for one of almost any height.
 const most_passes = 200
@@ -25,6 +29,7 @@ pub simd fn refit(
   fixed: Size,
   edit weights: Matrix,
   charges: [List<F64>] = [],
+  accuracy: Accuracy = :rough,
 ) -> List<F64> {
   claim weights.starts_like(old weights, fixed)
 
@@ -63,7 +68,7 @@ pub simd fn refit(
       had_outliers = work.slack > 1.0
       work.measure(line, own, vectors, weights.row(at), precisions.limit)
       if not (had_outliers or work.slack > 1.0) { break }
-      if not has_moved(equations, fixed, before, weights.row(at)) { break }
+      if not has_moved(equations, fixed, before, weights.row(at), accuracy.share) { break }
     }
 
     errors.push(math.sum(work.costs))
@@ -72,14 +77,20 @@ pub simd fn refit(
   errors
 }
 
-fn has_moved(equations: Equations, fixed: Size, before: [F64], after: [Weight]) -> Bool {
+fn has_moved(
+  equations: Equations,
+  fixed: Size,
+  before: [F64],
+  after: [Weight],
+  share: F64,
+) -> Bool {
   var step = 0.0, length = 0.0
   for p in fixed..after.size {
     step += equations.gram[p][p] * (after[p] - before[p]).powi(2)
     length += equations.gram[p][p] * after[p].powi(2)
   }
 
-  step > tolerance * tolerance * length
+  step > share * share * length
 }
 
 // How one line's cells stand. It's filled in again for each line, so that nothing is allocated.
