@@ -771,3 +771,19 @@ test "a row's amount has the lowest cost, however many of its cells are outliers
     expect cost_at(level, values, given) <= cost_at(level * factor, values, given) * (1.0 + 1e-6)
   }
 }
+
+test "a spike in one row doesn't shrink a peak that another row's tails show" {
+  cells: Cells = under_a_peak.first_items(3).map(row => row)
+    + [[0.9, 2.1, none, 2.1, 1.0], [1.0, 1.0, 1.0, 1.0, each(1.0, 100.0, 1e6)]]
+  known = [floor_and_peak[0], Pattern { name: "peak", weights: [0.0, 0.01, 1.0, 0.01, 0.0] }]
+  found = weighted(cells, everywhere(cells, 0.1), known, Options { max_new_parts: 0 })
+  expect 90.0 < amounts_of(found.factors, "peak")[3] < 115.0
+}
+
+test "uncertainties that are far too small don't let noise pass for a missing peak" {
+  var cells = copy under_a_peak
+  cells[3][2] = none
+  given = everywhere(cells, each(1e-2, 1e-3, 1e-6))
+  found = weighted(cells, given, floor_and_peak, Options { max_new_parts: 0 })
+  expect amounts_of(found.factors, "peak")[3] < 5.0 and found.factors.trials[0].error < 0.2
+}

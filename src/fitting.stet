@@ -26,6 +26,10 @@ const tolerance = 1e-5
 // a logarithm, and rounding doesn't pass for a gain.
 const negligible = 1e-10
 
+// A column's error may be put down to spikes once it's this many times the upper quartile. The
+// median won't do, since a small table's fit can pass through most of its columns.
+const spike_ratio = 10.0
+
 // A table's rows, without their labels.
 pub type Cells = List<List<F64?>>
 
@@ -65,6 +69,10 @@ pub data Fit {
   unit: Unit,
   cost: Cost,
   next_ridge: F64,
+  // What the parts and the guesses add to the cost, before it's multiplied by `noise_share`.
+  penalty: F64 = 0.0,
+  // The share of the error that isn't put down to spikes.
+  noise_share: F64 = 1.0,
   is_settled: Bool = false,
 }
 
@@ -322,8 +330,37 @@ fn Target.round(self, take amounts: Matrix, take patterns: Matrix, ridge: F64) -
   for part, each in @guesswork { guessed += each.cost(amounts.column(part)) }
 
   // The next round lowers this cost if its ridge is the ratio of its slopes in bulk and in error.
-  cost = Cost.of(squared_error.ln() + price * bulk + guessed) else F64.infinity()
-  Fit { amounts, patterns, unit: @unit, cost, next_ridge: price * squared_error }
+  share = @noise_share(errors)
+  cost = squared_error.ln() + share * price * bulk + share * guessed
+  Fit {
+    amounts,
+    patterns,
+    unit: @unit,
+    cost: Cost.of(cost) else F64.infinity(),
+    next_ridge: share * price * squared_error,
+    penalty: price * bulk + guessed,
+    noise_share: share,
+  }
+}
+
+// The ridge, the charges and the tolerance all grow with the error, so through them one spike would
+// shrink amounts all over the table. They go by this share of it, in which no column counts for
+// more than its cells would at the limit, or else than a few typical columns.
+fn Target.noise_share(self, errors: [F64]) -> F64 {
+  weighing = @weighing else return 1.0
+  sorted = errors.filter(error => error > 0.0).sorted()
+  if sorted.is_empty() { return 1.0 }
+
+  at_limit = F64(@rows.size) * weighing.rows.limit.powi(2)
+  most = max(at_limit, spike_ratio * sorted[(sorted.size - 1) * 3 / 4])
+  (math.sum_of(sorted, error => min(error, most)) + @least_error)
+    / (math.sum(sorted) + @least_error)
+}
+
+// How much lower the next fit's cost is, beside the noise. A round only lowers the cost at the
+// share that it started with, so both are taken at this fit's.
+fn Fit.gain(self, next: Fit) -> F64 {
+  (@cost - next.cost + (next.noise_share - @noise_share) * next.penalty) / @noise_share
 }
 
 fn Target.refit_rows(
@@ -370,7 +407,7 @@ fn Target.refined(self, take fit: Fit, max_rounds: Positive) -> Fit {
     }
 
     next = @round(fit.amounts, patterns, fit.next_ridge)
-    gain = fit.cost - next.cost
+    gain = fit.gain(next)
     if gain > tolerance {
       earlier = replace(edit fit, next).patterns
       momentum = min(momentum * 1.1, 1.0)
