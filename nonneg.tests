@@ -787,3 +787,12 @@ test "uncertainties that are far too small don't let noise pass for a missing pe
   found = weighted(cells, given, floor_and_peak, Options { max_new_parts: 0 })
   expect amounts_of(found.factors, "peak")[3] < 5.0 and found.factors.trials[0].error < 0.2
 }
+
+test "a cell that's pinned to its value leaves the rest of its row to settle the amounts" {
+  cells: Cells = [[5.0, 2.0, 3.0, 8.0, 7.0], [5.0, 4.0, 1.0, 6.0, 9.0]]
+  var given = everywhere(cells, 0.1)
+  tiny = each(1e-9, 1e-200)
+  for row in 0..each(1, 2) { given[row][0] = tiny }
+  known = patterns([[1.0, 1.0, 0.0, 1.0, 2.0], [1.0, 0.0, 1.0, 2.0, 1.0]])
+  expect are_close(weighted(cells, given, known, Options { max_new_parts: 0 }).levels(), [2.0, 4.0])
+}

@@ -16,6 +16,10 @@ const widest_ratio = 1e40
 // For the same reason, the outlier limit is at least this, beside the largest cell.
 const least_limit = 1e-100
 
+// A cell is pinned if its uncertainty is this many times less than its value, and than what's usual
+// in its row or its column.
+const pinned = 1e6
+
 // An uncertainty that's this many times another is of a different order.
 const much_worse = 10.0
 
@@ -41,10 +45,12 @@ pub fn Precisions.new(cells: Cells, width: Size, noise: Noise, unit: Unit) -> Pr
   }))
 
   common = usual_uncertainty(raw.flat_map(line => line.filter_map(reading => reading)))
-  readings = raw.map(line => line.map(cell => cell.map(reading => Reading {
+  var readings = raw.map(line => line.map(cell => cell.map(reading => Reading {
     value: reading.value / common,
     uncertainty: (reading.uncertainty / common).clamp(1.0 / widest_ratio, widest_ratio),
   })))
+
+  soften(edit readings, width)
 
   // This is Tukey's median polish. The second pass undoes the bias that missing cells give the
   // first.
@@ -72,6 +78,23 @@ pub fn Precisions.new(cells: Cells, width: Size, noise: Noise, unit: Unit) -> Pr
     by_line: by_row.map(factor => precision_of(factor * scale)),
     by_position: by_column.map(precision_of),
     limit: limit else F64.infinity(),
+  }
+}
+
+// Rounding would lose the rest of a line beside a cell that's pinned to its value. Such a cell is
+// still fitted far more closely than they are.
+fn soften(edit readings: List<List<Reading?>>, width: Size) {
+  usual_of_columns =
+    List.filled_by(width, at => { usual_uncertainty(readings.filter_map(line => line[at])) })
+
+  for edit line in readings {
+    usual_of_row = usual_uncertainty(line.filter_map(cell => cell))
+    for column, edit cell in line {
+      if edit cell is some(reading) {
+        least = min(reading.value, max(usual_of_row, usual_of_columns[column])) / pinned
+        reading.uncertainty = max(reading.uncertainty, least)
+      }
+    }
   }
 }
 
