@@ -796,3 +796,20 @@ test "a cell that's pinned to its value leaves the rest of its row to settle the
   known = patterns([[1.0, 1.0, 0.0, 1.0, 2.0], [1.0, 0.0, 1.0, 2.0, 1.0]])
   expect are_close(weighted(cells, given, known, Options { max_new_parts: 0 }).levels(), [2.0, 4.0])
 }
+
+test "a very precise table is fitted as closely as it allows, even with a spike" {
+  var rng = random.new(each(0..3))
+  planted = Planted {
+    patterns: List.filled_by(3, _ => List.filled_by(16, _ => rng.float().powi(3))),
+    amounts: List.filled_by(20, _ => List.filled_by(3, _ => rng.float())),
+  }
+
+  var cells = planted.cells(0.1, 0.0, edit rng)
+  cells[7][7] = planted.value(7, 7) + 0.5
+  three = Options { min_new_parts: 3, max_new_parts: 3, folds: 2 }
+  found = weighted(cells, everywhere(cells, 1e-10), [], three)
+  expect found.factors.is_settled and found.outlier_cells()[0] == (7, 7)
+  for outlier in found.quality.outliers {
+    expect (outlier.estimate - planted.value(outlier.row, outlier.column)).abs() < 1e-5
+  }
+}

@@ -30,6 +30,12 @@ const negligible = 1e-10
 // median won't do, since a small table's fit can pass through most of its columns.
 const spike_ratio = 10.0
 
+// Refinement stalls if nearly every cell is far beyond the outlier limit, as at the start of a fit
+// to a very precise table. So the limit starts at no less than this share of the mean cell. Each
+// time that the fit settles, it's divided by `tightening`, until it's the one that was asked for.
+const first_limit = 1e-2
+const tightening = 100.0
+
 // A table's rows, without their labels.
 pub type Cells = List<List<F64?>>
 
@@ -56,6 +62,8 @@ pub type Target {
   sum_of_squares: F64,
   // What's added to each squared error.
   least_error: F64,
+  // What a start with new parts multiplies the outlier limit by.
+  first_looseness: F64,
   // This doesn't count lines that are all zero, missing or vague.
   longer_side: Size,
 }
@@ -73,6 +81,8 @@ pub data Fit {
   penalty: F64 = 0.0,
   // The share of the error that isn't put down to spikes.
   noise_share: F64 = 1.0,
+  // What the outlier limit was multiplied by. It's 1 once the fit has settled.
+  looseness: F64 = 1.0,
   is_settled: Bool = false,
 }
 
@@ -118,6 +128,14 @@ pub fn Target.new(cells: Cells, width: Size, known: [Pattern], noise: Noise? = n
   whole = weighing.map(each => each.rows.cost_of_zeros(rows, each.rows.limit)) else squares
   least_error = negligible * if whole > 0.0 { whole } else { 1.0 }
 
+  // Far beyond the limit, a cell costs about twice the limit times its size.
+  first_looseness = if weighing is some(each) and each.rows.limit.is_finite() {
+    mean_size = whole / (2.0 * each.rows.limit) / F64(cells.size * width)
+    max(first_limit * mean_size / each.rows.limit, 1.0)
+  } else {
+    1.0
+  }
+
   scaled = known.map(pattern => in_own_unit(pattern.weights))
   guesswork = scaled.map(pattern => {
     each = weighing else return Guesswork.new(rows, pattern)
@@ -133,6 +151,7 @@ pub fn Target.new(cells: Cells, width: Size, known: [Pattern], noise: Noise? = n
     guesswork,
     sum_of_squares,
     least_error,
+    first_looseness,
     longer_side,
   }
 }
@@ -248,14 +267,15 @@ fn Target.start(self, count: Size, seed: u64, index: Int) -> Fit {
   var rng = random.stream(seed, index)
   patterns = @known_patterns(count)
   spec first = patterns
-  var fit = @round(Matrix.filled_by(@rows.size, count, (_, _) => 0.0), patterns, 0.0)
+  looseness = if count > @known.size { @first_looseness } else { 1.0 }
+  var fit = @round(Matrix.filled_by(@rows.size, count, (_, _) => 0.0), patterns, 0.0, looseness)
   for part in @known.size..count {
     invariant fit.patterns.starts_like(first, @known.size) and @is_fitted_by(fit, count)
 
-    errors = @refit_rows(fit.patterns, List.filled(count, 0.0), edit fit.amounts)
+    errors = @refit_rows(fit.patterns, List.filled(count, 0.0), looseness, edit fit.amounts)
     row = rng.weighted(errors.map(positive_part)) else break
     weights = in_own_unit(@leftovers(fit, row))
-    fit = @round(fit.amounts, fit.patterns.with_column(part, weights), 0.0)
+    fit = @round(fit.amounts, fit.patterns.with_column(part, weights), 0.0, looseness)
   }
 
   fit
@@ -304,7 +324,13 @@ fn Target.is_vague(self, row: Size, column: Size) -> Bool {
 
 // Finds the best amounts for these patterns, and then the best patterns for those amounts. The
 // ridge is only for new parts, so known ones get plain least-squares amounts where they're seen.
-fn Target.round(self, take amounts: Matrix, take patterns: Matrix, ridge: F64) -> Fit {
+fn Target.round(
+  self,
+  take amounts: Matrix,
+  take patterns: Matrix,
+  ridge: F64,
+  looseness: F64 = 1.0,
+) -> Fit {
   claim result.patterns.starts_like(old patterns, @known.size)
     and result.amounts.has_shape_of(old amounts)
 
@@ -316,8 +342,8 @@ fn Target.round(self, take amounts: Matrix, take patterns: Matrix, ridge: F64) -
     @guesswork[part].charges(amounts.column(part), last_error)
   })
 
-  _ = @refit_rows(patterns, ridges, edit amounts, charges)
-  errors = @refit_columns(amounts, ridges, edit patterns)
+  _ = @refit_rows(patterns, ridges, looseness, edit amounts, charges)
+  errors = @refit_columns(amounts, ridges, looseness, edit patterns)
 
   // Each line's error is a difference, which rounding can take below zero.
   total = math.sum(errors)
@@ -340,6 +366,7 @@ fn Target.round(self, take amounts: Matrix, take patterns: Matrix, ridge: F64) -
     next_ridge: share * price * squared_error,
     penalty: price * bulk + guessed,
     noise_share: share,
+    looseness,
   }
 }
 
@@ -367,6 +394,7 @@ fn Target.refit_rows(
   self,
   patterns: Matrix,
   ridges: [F64],
+  looseness: F64,
   edit amounts: Matrix,
   charges: [List<F64>] = [],
 ) -> List<F64> {
@@ -374,15 +402,40 @@ fn Target.refit_rows(
 
   weighing = @weighing else return lines.refit(@rows, patterns, ridges, 0, edit amounts, charges)
   accuracy: Accuracy = if patterns.width > @known.size { :rough } else { :fine }
-  weighted_lines.refit(@rows, weighing.rows, patterns, ridges, 0, edit amounts, charges, accuracy)
+  weighted_lines.refit(
+    @rows,
+    weighing.rows,
+    patterns,
+    ridges,
+    0,
+    edit amounts,
+    charges,
+    looseness,
+    accuracy,
+  )
 }
 
-fn Target.refit_columns(self, amounts: Matrix, ridges: [F64], edit patterns: Matrix) -> List<F64> {
+fn Target.refit_columns(
+  self,
+  amounts: Matrix,
+  ridges: [F64],
+  looseness: F64,
+  edit patterns: Matrix,
+) -> List<F64> {
   claim patterns.starts_like(old patterns, @known.size)
 
   weighing =
     @weighing else return lines.refit(@columns, amounts, ridges, @known.size, edit patterns)
-  weighted_lines.refit(@columns, weighing.columns, amounts, ridges, @known.size, edit patterns)
+  weighted_lines.refit(
+    @columns,
+    weighing.columns,
+    amounts,
+    ridges,
+    @known.size,
+    edit patterns,
+    [],
+    looseness,
+  )
 }
 
 // The sum of the squares of what a part adds to each cell, whether it's measured or not.
@@ -398,7 +451,7 @@ fn Target.refined(self, take fit: Fit, max_rounds: Positive) -> Fit {
   claim result.patterns.starts_like(old fit.patterns, @known.size)
     and result.amounts.has_shape_of(old fit.amounts)
 
-  var earlier: Matrix? = none, momentum = 0.5
+  var earlier: Matrix? = none, momentum = 0.5, looseness = fit.looseness
   for _ in 1..max_rounds {
     patterns = if earlier is some(from) {
       ahead(from, fit.patterns, @known.size, momentum)
@@ -406,7 +459,12 @@ fn Target.refined(self, take fit: Fit, max_rounds: Positive) -> Fit {
       fit.patterns
     }
 
-    next = @round(fit.amounts, patterns, fit.next_ridge)
+    next = @round(fit.amounts, patterns, fit.next_ridge, looseness)
+    if looseness < fit.looseness {
+      fit = next
+      continue
+    }
+
     gain = fit.gain(next)
     if gain > tolerance {
       earlier = replace(edit fit, next).patterns
@@ -417,7 +475,11 @@ fn Target.refined(self, take fit: Fit, max_rounds: Positive) -> Fit {
     if gain > 0.0 { fit = next }
 
     // Only a plain round can show that there's nothing left to gain.
-    if earlier is none { return Fit { ..fit, is_settled: true } }
+    if earlier is none {
+      if looseness <= 1.0 { return Fit { ..fit, is_settled: true } }
+      looseness = max(looseness / tightening, 1.0)
+    }
+
     earlier = none
     momentum /= 1.5
   }

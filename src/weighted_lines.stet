@@ -17,7 +17,8 @@ pub table Accuracy | share: F64 {
 const most_passes = 200
 
 // This is like `lines.refit`, but a line's error is the total cost of its residuals, and what a
-// weight adds to a line is measured at the usual precisions.
+// weight adds to a line is measured at the usual precisions. The outlier limit is multiplied by
+// `looseness`.
 //
 // An outlier's cost isn't a square. So each pass takes as much off its precision as leaves it
 // pulling like a cell at the limit, and solves again, which can only lower the cost (Huber, 1981).
@@ -29,11 +30,13 @@ pub simd fn refit(
   fixed: Size,
   edit weights: Matrix,
   charges: [List<F64>] = [],
+  looseness: F64 = 1.0,
   accuracy: Accuracy = :rough,
 ) -> List<F64> {
   claim weights.starts_like(old weights, fixed)
 
   count = other.width
+  limit = looseness * precisions.limit
   vectors = other.transposed()
   ridge_costs = List.filled_by(count, p => ridges[p] * precisions.usual_length(vectors.row(p)))
 
@@ -49,13 +52,7 @@ pub simd fn refit(
 
     // A line that has no weights yet starts from plain least squares.
     is_new = weights.row(at).all(weight => weight == 0.0)
-    work.measure(
-      line,
-      own,
-      vectors,
-      weights.row(at),
-      if is_new { F64.infinity() } else { precisions.limit },
-    )
+    work.measure(line, own, vectors, weights.row(at), if is_new { F64.infinity() } else { limit })
     for _ in 0..most_passes {
       work.fill(edit equations, line, vectors)
       for p in 0..count {
@@ -66,7 +63,7 @@ pub simd fn refit(
 
       equations.solve(fixed, edit weights.row(at))
       had_outliers = work.slack > 1.0
-      work.measure(line, own, vectors, weights.row(at), precisions.limit)
+      work.measure(line, own, vectors, weights.row(at), limit)
       if not (had_outliers or work.slack > 1.0) { break }
       if not has_moved(equations, fixed, before, weights.row(at), accuracy.share) { break }
     }
