@@ -407,13 +407,20 @@ test "the errors and the parts are those that the claims describe" (seed: u32) {
     leading_columns: rng.below(7),
   }
 
+  drawn = table.rows.map(row => row.cells.map(_ => 0.01 + 0.1 * rng.float()))
+  given = if rng.chance(0.5) { some(of_measured(table, drawn)) } else { none }
   start = copy rng
-  factors = find_parts(table, known, edit rng, options)
-  for trial in factors.trials {
-    expect trial.error == held_out_error(table, none, known, start, options, trial.part_count)
+  factors = if given is none {
+    find_parts(table, known, edit rng, options)
+  } else {
+    find_weighted_parts(table, drawn, known, edit rng, options).factors
   }
 
-  fit = final_fit(table, none, known, start, options, factors.parts.size)
+  for trial in factors.trials {
+    expect trial.error == held_out_error(table, given, known, start, options, trial.part_count)
+  }
+
+  fit = final_fit(table, given, known, start, options, factors.parts.size)
   expect factors.is_settled == fit.is_settled
   for place, entry in report.entries(fit, table.columns, known, options.leading_columns) {
     expect factors.parts[place] == entry.part
@@ -545,8 +552,7 @@ test "the first pattern with under a tenth measured is refused, and no other siz
 
 const awkward = [0.0, 0.0, 1.0, 1.0, 2.0, 0.3, 5e-324, 1e-160, 1e-20, 1e20, 1e140]
 
-test "the rules hold on awkward little tables" (seed: u32) {
-  var rng = random.new(seed)
+fn awkward_input(edit rng: random.Rng) -> (Cells, List<Pattern>) {
   (height, width) = (rng.between(1, 5), rng.between(1, 5))
   kinds = rng.between(1, awkward.size)
   var cells: Cells = List.filled_by(height, _ => {
@@ -572,7 +578,19 @@ test "the rules hold on awkward little tables" (seed: u32) {
     }
   })
 
-  factors = factored(cells, known, Options { max_new_parts: 3, starts: 1, max_rounds: 30 })
+  (cells, known)
+}
+
+const hasty = Options { max_new_parts: 3, starts: 1, max_rounds: 30 }
+
+test "the rules hold on awkward little tables" (seed: u32) {
+  var rng = random.new(seed)
+  (cells, known) = awkward_input(edit rng)
+  expect_rules(factored(cells, known, hasty), cells, known)
+}
+
+fn expect_rules(factors: Factors, cells: Cells, known: [Pattern]) {
+  width = cells[0].size
   parts = factors.parts
   expect parts.all(part => part.pattern.all(weight => weight >= 0.0 and weight.is_finite()))
   expect parts.map(part => -part.size).is_sorted()
@@ -759,6 +777,14 @@ fn cost_at(level: F64, values: [F64], uncertainties: [F64]) -> F64 {
 }
 
 test "a row's amount has the lowest cost, however many of its cells are outliers" (seed: u32) {
+  expect_lowest_cost(seed)
+}
+
+test "a row's amount has the lowest cost, even if its outliers' pulls nearly cancel" {
+  expect_lowest_cost(2024446653)
+}
+
+fn expect_lowest_cost(seed: u32) {
   var rng = random.new(seed)
   given = List.filled_by(rng.between(2, 9), _ => (10.0).pow(2.0 * rng.float() - 1.0))
   values = given.map(uncertainty => {
@@ -812,4 +838,62 @@ test "a very precise table is fitted as closely as it allows, even with a spike"
   for outlier in found.quality.outliers {
     expect (outlier.estimate - planted.value(outlier.row, outlier.column)).abs() < 1e-5
   }
+}
+
+const awkward_uncertainties = [1.0, 0.1, 0.01, 3.0, 1e-6, 1e6, 1e-30, 1e30, 1e-140, 1e308]
+
+test "the rules hold on awkward little tables with awkward uncertainties" (seed: u32) {
+  var rng = random.new(seed)
+  (cells, known) = awkward_input(edit rng)
+  kinds = rng.between(1, awkward_uncertainties.size)
+  given = cells.map(row => row.map(_ => awkward_uncertainties[rng.below(kinds)]))
+  limits: List<Limit?> = [4.0, 4.0, 0.5, 5e-324, F64.infinity(), none]
+  options = Options { ..hasty, outlier_limit: limits[rng.below(limits.size)] }
+  found = weighted(cells, given, known, options)
+  expect_rules(found.factors, cells, known)
+
+  var beyond = List<(Size, Size)>(), ignored = copy given
+  for row, line in cells {
+    for column, cell in line {
+      residual = found.quality.residuals[row][column]
+      value = cell else {
+        expect residual is none
+        ignored[row][column] = [F64.nan(), -1.0, 1e-300][rng.below(3)]
+        continue
+      }
+
+      each = residual else panic("a measured cell has a residual")
+      estimate = rebuilt(found.factors, row, column)
+      expect (each - (value - estimate) / given[row][column]).abs()
+        <= 1e-14 * max(value, estimate) / given[row][column] + 1e-300
+      if options.outlier_limit is some(limit) and each.abs() > limit { beyond.push((row, column)) }
+    }
+  }
+
+  expect found.outlier_cells().sorted() == beyond
+  expect found.quality.outliers.map(outlier => -outlier.residual.abs()).is_sorted()
+  expect weighted(cells, ignored, known, options) == found
+}
+
+// No planted cell is over 3.
+test "however sharp a known peak is, junk in very uncertain cells gives no wild estimate" {
+  var rng = random.new(each(0..2))
+  (planted, peak) = with_peak(each(1e-2, 1e-4, 1e-9), edit rng)
+  var cells = planted.cells(0.0, 0.01, edit rng)
+  var given = everywhere(cells, 0.01)
+  vague = each(1e3, 1e9)
+  for row in 0..20 by 4 {
+    cells[row][8] = vague * rng.float()
+    given[row][8] = vague
+  }
+
+  factors = weighted(cells, given, [peak], Options { max_new_parts: 3, starts: 1 }).factors
+  expect factors.parts.size == 3 and factors.trials[2].error < 0.2
+  for row in 0..20 { expect rebuilt(factors, row, 8) < 3.0 }
+}
+
+test "a very uncertain column counts as measured" {
+  peak = patterns([[1000.0, 1.0, 1.0]])
+  found = weighted([[5.0, 2.0, 2.0]], [[1e30, 1.0, 1.0]], peak, Options { max_new_parts: 0 })
+  expect are_close(found.levels(), [2.0]) and found.quality.residuals[0][0] is not none
 }

@@ -1,7 +1,7 @@
 // One half of a round of refinement, for a table with uncertainties. Each line then needs its own
 // products of the parts, so this is slower than lines.stet, which shares them.
 import math
-import ./least_squares { Equations, Weight }
+import ./least_squares { Equations, Weight, positive_part }
 import ./lines { Line, least_ridge }
 import ./matrix { Matrix }
 import ./precision { Precisions, cost_of }
@@ -46,7 +46,7 @@ pub simd fn refit(
   least_costs = List.filled_by(count, p => least * math.dot(vectors.row(p), vectors.row(p)))
 
   var equations = Equations.new(count), errors = List<F64>(), before = List.filled(count, 0.0)
-  var work = Work.new(other.height)
+  var work = Work.new(other.height), prices = List.filled(count, 0.0)
   for at, line in lines {
     own = precisions.own[at]
 
@@ -57,7 +57,8 @@ pub simd fn refit(
       work.fill(edit equations, line, vectors)
       for p in 0..count {
         cost = (ridge_costs[p] + least_costs[p] / work.slack) * precisions.by_line[at]
-        equations.gram[p][p] += if p < charges.size { cost + charges[p][at] } else { cost }
+        prices[p] = if p < charges.size { cost + charges[p][at] } else { cost }
+        equations.gram[p][p] += prices[p]
         before[p] = weights.row(at)[p]
       }
 
@@ -65,6 +66,10 @@ pub simd fn refit(
       had_outliers = work.slack > 1.0
       work.measure(line, own, vectors, weights.row(at), limit)
       if not (had_outliers or work.slack > 1.0) { break }
+      if accuracy is :fine {
+        work.go_further(line, own, vectors, limit, prices, before, fixed, edit weights.row(at))
+      }
+
       if not has_moved(equations, fixed, before, weights.row(at), accuracy.share) { break }
     }
 
@@ -127,6 +132,36 @@ inline fn Work.measure(
   }
 
   @slack = math.sum(@scratch) / F64(@scratch.size)
+}
+
+// Where the outliers' pulls nearly cancel, a pass only creeps. So this doubles its step for as long
+// as that lowers the cost.
+inline fn Work.go_further(
+  edit self,
+  line: Line,
+  own: [F64],
+  vectors: Matrix,
+  limit: F64,
+  prices: [F64],
+  before: [F64],
+  fixed: Size,
+  edit weights: [Weight],
+) {
+  claim every p, weight in weights { p >= fixed or weight == (old weights)[p] }
+
+  loop {
+    cost = @total_cost(prices, weights)
+    further = List.filled_by(weights.size, p => positive_part(2.0 * weights[p] - before[p]))
+    @measure(line, own, vectors, further, limit)
+    if not (@total_cost(prices, further) < cost) { break }
+    for p in fixed..weights.size { weights[p] = further[p] }
+  }
+
+  @measure(line, own, vectors, weights, limit)
+}
+
+inline fn Work.total_cost(self, prices: [F64], weights: [Weight]) -> F64 {
+  math.sum(@costs) + math.sum_of_pairs(prices, weights, (price, weight) => price * weight * weight)
 }
 
 inline fn Work.fill(edit self, edit equations: Equations, line: Line, vectors: Matrix) {
