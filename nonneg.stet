@@ -88,6 +88,33 @@ pub fn find_weighted_parts(
   edit rng: random.Rng,
   options: Options = Options {},
 ) -> WeightedFactors fails Problem | UncertaintyProblem {
+  // All that holds without uncertainties holds with them.
+  claim if succeeds {
+    result.factors.answers(table, of_measured(table, uncertainties), known, old rng, options)
+  }
+
+  claim if succeeds {
+    Factors { parts, recipes, .. } = result.factors
+    Quality { residuals, outliers, .. } = result.quality
+    quality.are_residuals(residuals, table, uncertainties, parts, recipes)
+      and quality.are_outliers(outliers, table, parts, recipes, residuals, options.outlier_limit)
+      and quality.is_finite(result.quality)
+  }
+
+  // Bad uncertainties are always refused, after every other reason but too large an answer.
+  spec is_good = is_accepted(table, known, options) and uncertainty.are_valid(table, uncertainties)
+  claim if is_good { succeeds or fails Problem.too_large } else { fails }
+  claim if fails failure {
+    match failure {
+      Problem(problem) => {
+        is_reason(problem, table, known, options) and (problem != :too_large or is_good)
+      }
+      UncertaintyProblem(problem) => {
+        is_accepted(table, known, options) and problem.is_true_of(table, uncertainties)
+      }
+    }
+  }
+
   check(table, known, options)
   uncertainty.check(table, uncertainties)
   measured = of_measured(table, uncertainties)
@@ -397,4 +424,45 @@ fn held_out_error(
   _ = rng.next()
   folds = holdout.deal(holdout.measured_in(cells), plan.width, fold_count, edit rng)
   plan.error(cells, folds, fold_count, count)
+}
+
+fn weighted_answer(
+  table: Table,
+  uncertainties: Uncertainties,
+  known: [Pattern],
+  start: random.Rng,
+  options: Options,
+) -> (WeightedFactors, random.Rng)? {
+  var rng = copy start
+  answer = find_weighted_parts(table, uncertainties, known, edit rng, options) catch _ {
+    return none
+  }
+
+  (answer, rng)
+}
+
+// Two sets of uncertainties that differ only in missing cells get the same answer.
+pub proof fn missing_uncertainties_have_no_influence(
+  table: Table,
+  a: Uncertainties,
+  b: Uncertainties,
+  known: [Pattern],
+  start: random.Rng,
+  options: Options,
+) {
+  require table.is_valid(), uncertainty.has_shape_of(table, a), uncertainty.has_shape_of(table, b)
+  require every row, line in table.rows {
+    every column, cell in line.cells { cell is none or identical(a[row][column], b[row][column]) }
+  }
+
+  claim uncertainty.are_valid(table, a) == uncertainty.are_valid(table, b)
+  claim if weighted_answer(table, a, known, start, options) returns x
+      and weighted_answer(table, b, known, start, options) returns y {
+    identical(x, y)
+  }
+
+  if of_measured(table, a) returns left and of_measured(table, b) returns right {
+    prove every row in 0..table.rows.size { identical(left[row], right[row]) }
+    prove identical(left, right)
+  }
 }

@@ -187,6 +187,44 @@ pub proof fn hidden_cells_have_no_influence(
   }
 }
 
+// Nor do the uncertainties of one fold's cells, or of the missing ones, change its trial fits.
+pub proof fn hidden_uncertainties_have_no_influence(
+  cells: Cells,
+  folds: Folds,
+  fold: Size,
+  plan: Plan,
+  a: Noise,
+  b: Noise,
+  count: Size,
+) {
+  require identical(a.outlier_limit, b.outlier_limit)
+  require cells.size == folds.size,
+    a.uncertainties.size == folds.size,
+    b.uncertainties.size == folds.size
+  require every row, line in folds {
+    (left, right) = (a.uncertainties[row], b.uncertainties[row])
+    cells[row].size == line.size
+      and left.size == line.size
+      and right.size == line.size
+      and every column, own in line {
+        own == fold or cells[row][column] is none or identical(left[column], right[column])
+      }
+  }
+
+  claim if Plan { ..plan, noise: a }.fit(hide(cells, folds, fold), count) returns x
+      and Plan { ..plan, noise: b }.fit(hide(cells, folds, fold), count) returns y {
+    identical(x, y)
+  }
+
+  if hide(cells, folds, fold) returns seen
+      and a.of_measured(seen) returns left
+      and b.of_measured(seen) returns right {
+    prove every row in 0..folds.size {
+      identical(left.uncertainties[row], right.uncertainties[row])
+    }
+  }
+}
+
 // Puts the misses and the cells on one scale, where the largest cell is about 1.
 type Ruler {
   unit: F64,
