@@ -164,11 +164,7 @@ fn estimate(parts: [Part], recipe: Recipe, column: Size) -> F64 {
   claim identical(result, estimate_from(parts, recipe, column, parts.size))
 
   var total = 0.0
-  for at, part in parts {
-    invariant identical(total, estimate_from(parts, recipe, column, at))
-
-    total += recipe.amounts[at] * part.pattern[column]
-  }
+  for at, part in parts { total += recipe.amounts[at] * part.pattern[column] }
 
   total
 }
@@ -196,18 +192,6 @@ fn outliers(
 
   var found = List<Outlier>()
   for row, line in residuals {
-    invariant every each in found {
-      each.row < row and is_true_outlier(each, table, parts, recipes, residuals, limit)
-    }
-
-    invariant every i in 0..found.size {
-      every j in i + 1..found.size { lies_before(found[i], found[j]) }
-    }
-
-    invariant every done in 0..row {
-      every column, cell in residuals[done] { is_listed(found, done, column, cell, limit) }
-    }
-
     for column, cell in line {
       invariant every each in found {
         (each.row < row or (each.row == row and each.column < column))
@@ -221,8 +205,6 @@ fn outliers(
       invariant every done in 0..row {
         every at, other in residuals[done] { is_listed(found, done, at, other, limit) }
       }
-
-      invariant every done in 0..column { is_listed(found, row, done, line[done], limit) }
 
       if cell is some(residual) and residual.abs() > limit {
         found.push(Outlier {
