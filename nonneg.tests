@@ -897,3 +897,19 @@ test "a very uncertain column counts as measured" {
   found = weighted([[5.0, 2.0, 2.0]], [[1e30, 1.0, 1.0]], peak, Options { max_new_parts: 0 })
   expect are_close(found.levels(), [2.0]) and found.quality.residuals[0][0] is not none
 }
+
+// This stops building if `Factors` gains a field, or `find_parts` a way to fail.
+test "a program that names every field and every problem still builds" {
+  count = {
+    Factors { parts, recipes: _, trials: _, is_settled: _ } = factored([[1.0]])
+    parts.size
+  } catch problem {
+    match problem {
+      :nothing_measured | :no_part_count | :too_large => -1
+      :row_size(at) | :pattern_size(at) | :barely_measured(at) => -at
+      :bad_cell(at, _) | :bad_weight(at, _) => -at
+    }
+  }
+
+  expect count == 1
+}

@@ -1,5 +1,5 @@
 // Draws tables with columns in mixed units, and spectra with spikes, and counts how often the
-// default options find the parts that were planted.
+// default options find the parts that were planted. Then it factors one large table.
 import math
 import nonneg { Row, Table, Uncertainties, WeightedFactors }
 import random
@@ -72,6 +72,25 @@ fn finds_spikes(edit rng: random.Rng) -> Bool {
   found.factors.parts.size == 3 and first.sorted() == spikes.sorted()
 }
 
+// There are 60,000 cells, some a hundred times as noisy as others, and every tenth row has a spike.
+fn finds_large(edit rng: random.Rng) -> Bool {
+  columns = List.filled_by(200, _ => List.filled_by(5, _ => rng.float().powi(3)))
+  given = List.filled_by(300, _ => columns.map(_ => (10.0).pow(between(-3.0, -1.0, edit rng))))
+  cells: List<List<F64?>> = List.filled_by(300, row => {
+    amounts = List.filled_by(5, _ => rng.float())
+    List.filled_by(200, column => {
+      if row == 10 * column { return 20.0 }
+      value = math.dot(amounts, columns[column]) + given[row][column] * rng.normal()
+      if rng.chance(0.1) { none } else { some(max(value, 0.0)) }
+    })
+  })
+
+  found = factored(cells, given, edit rng)
+  found.factors.parts.size == 5
+    and found.quality.outliers.first_items(30).count(outlier => outlier.value == 20.0) == 30
+    and found.quality.column_misfits[30..].all(misfit => misfit is some(each) and 0.7 < each < 1.3)
+}
+
 fn main() -> u8 {
   var rng = random.new(1), mixed = 0, spiked = 0
   for _ in 0..draws {
@@ -82,5 +101,7 @@ fn main() -> u8 {
   Console.print(
     "of {draws} tables each, {mixed} in mixed units and {spiked} with spikes were right"
   )
-  if mixed >= 18 and spiked >= 16 { 0 } else { 1 }
+  is_large_right = finds_large(edit rng)
+  Console.print("the large table was {if is_large_right { "right" } else { "wrong" }}")
+  if mixed >= 18 and spiked >= 16 and is_large_right { 0 } else { 1 }
 }
