@@ -37,13 +37,16 @@ None.
 - An amount that's too small for a float becomes zero.
 - A tenth is judged exactly, on the floats. With the first column blank, [0.9, 0.1] is accepted, and
   [2.7, 0.3] is refused.
-- A measured cell's uncertainty must be finite and above zero. The wrong shape is refused first, and
-  then the first bad one, row by row. Both come after every other refusal but `:too_large`.
-- With uncertainties, a cell costs its residual squared in every fit. Beyond the outlier limit, which
-  is 4 unless it's changed or turned off, it costs 2 × limit × |residual| − limit².
 - A very uncertain cell under a known peak doesn't let noise pass for a huge amount, where a missing
-  one wouldn't.
-- With uncertainties, a trial's error is the total of the hidden cells' absolute residuals, over the
-  total of each one's value divided by its uncertainty. Outliers count in full.
-- The outliers come furthest from zero first, with ties by row and then by column.
-- A residual or a misfit that would overflow is refused as too large.
+  one wouldn't. A row that's noisier all over isn't guessing, so its amounts aren't shrunk.
+- A spike doesn't shrink other rows' guessed amounts much, unless over a quarter of the columns have
+  one.
+- A fit keeps within what floats can do, though residuals and trial errors use the uncertainties as
+  they were given:
+  - An uncertainty that's under a millionth of its cell's value, and also of what's usual for its
+    row or its column, is raised until it isn't.
+  - It counts as within 1e40 times the table's usual one.
+  - A spike of over 1e100 times the limit pulls harder than the limit.
+- If the cells are hundreds of times their uncertainties, a fit with new parts starts with a wider
+  outlier limit. It's only settled at the one that I asked for.
+- A measured cell whose estimate would overflow is refused as too large, as its residual would be.

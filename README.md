@@ -4,6 +4,7 @@ Factors a nonnegative table into a few additive parts and their amounts. Spectra
 usage tables are often sums of a few patterns that can't be negative. This Stet package finds those
 patterns and each row's recipe. It ignores missing cells, keeps the patterns that you already know,
 and chooses the number of parts by how well each number estimates cells that were hidden from it.
+If you know each cell's uncertainty, it weighs the cells by that and lists the outliers.
 
 ## Using it
 
@@ -67,6 +68,7 @@ A fourth argument, such as `nonneg.Options { max_new_parts: 12 }`, changes the s
 | `starts` | 3 | Each fit keeps the best of this many random starts. |
 | `max_rounds` | 500 | The most rounds of refinement for one start. |
 | `leading_columns` | 5 | The most leading columns to list for a part. |
+| `outlier_limit` | 4 | How far from zero a residual can be before its cell is an outlier. It's above zero, or `none` to turn it off. It does nothing without uncertainties. |
 
 `find_parts` fails with a `Problem`, which prints as a sentence:
 
@@ -88,18 +90,89 @@ If you trust a refused pattern's tails, as with a peak that saturated the detect
 its weights in the unmeasured columns to zero. Its amounts then come from the tails, and its size
 leaves out the peak.
 
+## Uncertainties and outliers
+
+`find_weighted_parts` also takes each cell's standard deviation, in the cell's own units. A missing
+cell's is ignored, even if it's NaN.
+
+```stet
+table = Table {
+  columns: ["red", "orange", "yellow", "green", "blue"],
+  rows: [
+    Row { label: "hall", cells: [10.5, 9.0, 10.0, 11.0, 100.0] },
+    Row { label: "desk", cells: [20.0, 21.5, none, 19.0, 26.0] },
+  ],
+}
+
+uncertainties: nonneg.Uncertainties = [[1.0, 1.0, 1.0, 1.0, 1.0], [1.0, 1.0, 0.0, 1.0, 5.0]]
+daylight = Pattern { name: "daylight", weights: [1.0, 1.0, 1.0, 1.0, 1.0] }
+options = nonneg.Options { max_new_parts: 0 }
+var rng = random.new(1)
+found = nonneg.find_weighted_parts(table, uncertainties, [daylight], edit rng, options)
+
+for row, recipe in found.factors.recipes {
+  misfit = found.quality.row_misfits[row] else continue
+  Console.print("{recipe.label}: {recipe.amounts[0].to_fixed(1)}, misfit {misfit.to_fixed(1)}")
+}
+
+for outlier in found.quality.outliers {
+  Console.print("{outlier.row_label}, {outlier.column_label}: residual {outlier.residual.round()}")
+}
+```
+
+```text
+hall: 11.1, misfit 39.8
+desk: 20.2, misfit 1.1
+hall, blue: residual 89
+```
+
+A cell's residual is its value less its estimate, divided by its uncertainty. In every fit it costs
+its residual squared. Beyond the limit it's an outlier, and costs 2 × limit × |residual| − limit², so
+it pulls no harder than a cell at the limit. A trial's `error` is the total of the hidden cells'
+absolute residuals, outliers in full, over the total of each one's value divided by its uncertainty.
+
+| In the result | What it holds |
+|-|-|
+| `factors` | All that `find_parts` returns, still in the table's own units. |
+| `quality.residuals` | Each cell's residual, by row and column, or `none` if it's missing. |
+| `quality.row_misfits`, `quality.column_misfits` | The root mean square of each one's residuals, or `none` if it has no measured cell. |
+| `quality.outliers` | Furthest from zero first, with ties by row and then by column. Each has its `row`, `column`, `row_label`, `column_label`, `value`, `estimate` and `residual`. |
+
+**Reading a misfit.** About 1 means that the row or column is fitted as well as its uncertainties
+allow. Well above 1, it holds something that the parts don't explain, or its uncertainties are too
+small. One spike is enough, as in the hall, so look at its outliers first. Well below 1, its
+uncertainties are too large, or it has so few cells that the parts follow their noise.
+
+It fails with a `Problem` as above, and `:too_large` then covers a residual that would overflow. It
+can also fail with an `UncertaintyProblem`, which comes after every `Problem` but `:too_large`:
+
+| UncertaintyProblem | When |
+|-|-|
+| `:uncertainty_shape` | There isn't one uncertainty for each cell. |
+| `:bad_uncertainty(row, column)` | It's the first measured cell, row by row, whose uncertainty is zero, negative, infinite or NaN. |
+
+- A spike that outweighs a whole part may still get a part of its own. It's then fitted well, and
+  isn't an outlier. Look for a part that's all in one row and one column, and mark that cell missing.
+- A band that's very uncertain in every row should be marked missing. A cell counts as measured,
+  however uncertain it is, so a known peak there isn't refused, and noise can pass for a huge amount.
+- With the defaults on four cores, 100 by 100 cells took 0.8 s, 1,000 by 1,000 took 46 s and 420 MB,
+  and 20,000 by 50 took 76 s. It takes about four times as long if nearly every cell is an outlier.
+
 ## How it works, and its limits
 
 Each round solves for the amounts and then for the patterns, by nonnegative least squares on the
 measured cells. New parts pay a small ridge, which fades as the fit gets closer, so that they can't
 grow without bound where cells are missing. A known part pays likewise in a row that shows much less
 of it than another row does. The winning number of parts is then fitted again, with nothing hidden.
+With uncertainties, both safeguards go by the uncertainty that's usual for a cell's row and column,
+so they treat a very uncertain cell as they do a missing one.
 
 - A table can often be factored in several ways that fit equally well. If a part never appears
   without another, their patterns may come back mixed. Known patterns get all the credit they can.
 - The number of parts is a statistical estimate. It can be off on a very small table, on counts that
   are mostly 0 and 1, or when a part covers only two or three columns. Look at `trials`.
-- Columns with large numbers count for more, so scale columns that are in different units.
+- Columns with large numbers count for more, so give uncertainties for columns that are in
+  different units, or scale them.
 - A part that's under about a hundred-thousandth of the table's total isn't found, since the errors
   are rounded. Subtract most of a very high floor first.
 - If a known pattern's peak is missing from a row, the amount comes from its tails, and shrinks
@@ -109,15 +182,15 @@ of it than another row does. The winning number of parts is then fitted again, w
   times what it adds to the measured columns. That counts their missing cells too, and one cell is
   enough to make a column measured.
 - A row with no measured cell gets amounts of zero, and such a column gets no weight in a new pattern.
-- The trials run on all cores. With the defaults on four, 100 by 100 cells took 0.3 s, 1,000 by 1,000
-  took 10 s and 190 MB, and 20,000 by 50 took 33 s.
+- The trials run on all cores. With the defaults on four and no uncertainties, 100 by 100 cells took
+  0.3 s, 1,000 by 1,000 took 10 s and 190 MB, and 20,000 by 50 took 33 s.
 
 ## What's proved
 
-For every call of `find_parts` that returns:
+For every call of `find_parts` or `find_weighted_parts` that returns:
 
-- No number in the answer is negative or NaN. No weight, amount or size is infinite. That those
-  three are finite is checked on every call.
+- No number in the parts, recipes or trials is negative or NaN. No weight, amount or size is
+  infinite. That those three are finite is checked on every call.
 - Each known pattern comes back under its name, bit for bit, and the fit that gave its amounts held
   it still.
 - The numbers of parts that have a trial are just those that the options allow. The number returned
@@ -134,8 +207,18 @@ For every call of `find_parts` that returns:
   row has a recipe under its label, whose amounts are in the order of the parts.
 - No answer has a known pattern with under a tenth of its weight in measured columns.
 - Bad input is always refused, for a reason and at a position that are true of it. Otherwise the
-  first barely measured pattern is refused, if there is one. Any other input is refused only as
-  `:too_large`.
+  first barely measured pattern is refused, if there is one. Next come uncertainties of the wrong
+  shape, and then the first bad one. Any other input is refused only as `:too_large`.
+
+And with uncertainties:
+
+- Every fit is given your outlier limit, and the uncertainties of the cells that it sees.
+- Each measured cell's residual is that of the parts and recipes that you get, and a missing cell
+  has none. That no residual or misfit is infinite or NaN is checked on every call.
+- The outliers are exactly the measured cells whose residuals are beyond the limit. Each is listed
+  once, in order, with its own labels and numbers. With the limit off, there are none.
+- A missing cell's uncertainty changes neither the answer, bit for bit, nor whether there is one.
+- A fold's trial fits are the same, bit for bit, whatever its hidden cells' uncertainties are.
 
 The claims on errors and on the final fit compare the answer with plain functions at the end of
 nonneg.stet and the top of src/holdout.stet. They hold wherever those return, which is tested. Both
@@ -157,7 +240,10 @@ which is only tested.
 - That each known pattern pays for its own guessed amounts, wherever it comes in the list.
 - That a part's size is at most ten times what it adds to the measured columns.
 - That noise doesn't give a huge amount to a row that's missing a peak which other rows show.
-- That the held-out errors, sizes, shares and leading columns are worked out as described, and that
-  the shares are in the order of the parts.
+- That it doesn't where that peak is very uncertain either.
+- That a fit weighs each cell by its uncertainty, and that an outlier pulls no harder than a cell at
+  the limit. bench/uncertain.stet tries that on drawn tables in mixed units and with spikes.
+- That the held-out errors, sizes, shares, leading columns and misfits are worked out as described,
+  and that the shares are in the order of the parts.
 - That `:too_large` is only reported for a real overflow, and that no input causes a panic. Indexes
   are checked at run time.
