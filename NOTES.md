@@ -1,7 +1,9 @@
 # Notes
 
 ## Open questions about the spec
-None.
+- With a share, should the trials match those of a table of uncertainties that's built by hand? They
+  don't today. A column's mean takes in its hidden cells, so rule 3 has each trial fit work out its
+  own uncertainties. The errors can then differ, and so can a close choice of the number of parts.
 
 ## Rules that must always hold
 1. No weight in a pattern and no amount in a recipe is ever negative.
@@ -19,6 +21,9 @@ None.
 10. A missing cell's uncertainty has no influence on anything. A hidden cell's has none on the trial
     fit that it judges.
 11. Rules 1 to 8 also hold with uncertainties. A cell counts as measured, however uncertain it is.
+12. With a share, the uncertainties that I get are those of my whole table, and each residual is
+    worked out from its column's. Rules 1 to 9 hold too, so no hidden cell reaches a trial fit
+    through a mean.
 
 ## Other rules that a user would notice
 - Held-out errors are relative to the table's total, and tie if they're equal to five decimal
@@ -50,3 +55,8 @@ None.
 - If the cells are hundreds of times their uncertainties, a fit with new parts starts with a wider
   outlier limit. It's only settled at the one that I asked for.
 - A measured cell whose estimate would overflow is refused as too large, as its residual would be.
+- With a share, a trial fit's uncertainties come from the cells that it sees, by the same rules. Its
+  misses are judged by the whole table's.
+- An uncertainty that overflows only in a trial counts as the largest float there, and isn't refused.
+- Only the share times the mean has to fit in a float, and not the column's total or its mean. If
+  it's too small for one, it comes to zero, as for a column of zeros.
