@@ -10,7 +10,7 @@ import ./src/holdout { Folds, Plan }
 import ./src/input { are_quantities }
 import ./src/quality
 import ./src/report { Entry }
-import ./src/uncertainty { Noise }
+import ./src/uncertainty { Noise, Source }
 
 pub type Table = input.Table
 pub type Row = input.Row
@@ -90,7 +90,13 @@ pub fn find_weighted_parts(
 ) -> WeightedFactors fails Problem | UncertaintyProblem {
   // All that holds without uncertainties holds with them.
   claim if succeeds {
-    result.factors.answers(table, of_measured(table, uncertainties), known, old rng, options)
+    result.factors.answers(
+      table,
+      Source.given(of_measured(table, uncertainties)),
+      known,
+      old rng,
+      options,
+    )
   }
 
   claim if succeeds {
@@ -118,7 +124,7 @@ pub fn find_weighted_parts(
   check(table, known, options)
   uncertainty.check(table, uncertainties)
   measured = of_measured(table, uncertainties)
-  factors = search(table, measured, known, edit rng, options)
+  factors = search(table, Source.given(measured), known, edit rng, options)
   noise = Noise { uncertainties: measured, outlier_limit: options.outlier_limit }
   WeightedFactors { quality: quality.assess(table, noise, factors.parts, factors.recipes), factors }
 }
@@ -145,16 +151,14 @@ fn check(table: Table, known: [Pattern], options: Options) fails Problem {
 
 fn search(
   table: Table,
-  uncertainties: Uncertainties?,
+  source: Source?,
   known: [Pattern],
   edit rng: random.Rng,
   options: Options,
 ) -> Factors fails Problem {
   proved require is_accepted(table, known, options)
 
-  claim if succeeds {
-    result.answers(table, uncertainties, known, old rng, options)
-  }
+  claim if succeeds { result.answers(table, source, known, old rng, options) }
 
   claim succeeds or fails Problem.too_large
 
@@ -167,10 +171,8 @@ fn search(
     seed: rng.next(),
     starts: options.starts,
     max_rounds: options.max_rounds,
-    noise: uncertainties.map(all => Noise {
-      uncertainties: all,
-      outlier_limit: options.outlier_limit,
-    }),
+    source,
+    outlier_limit: options.outlier_limit,
   }
 
   // With a fold for each measured cell, any further ones would be empty.
@@ -251,7 +253,7 @@ spec fn is_reason(problem: Problem, table: Table, known: [Pattern], options: Opt
 spec fn Factors.answers(
   self,
   table: Table,
-  uncertainties: Uncertainties?,
+  source: Source?,
   known: [Pattern],
   start: random.Rng,
   options: Options,
@@ -263,8 +265,8 @@ spec fn Factors.answers(
     and @comes_largest_first()
     and @has_best_count()
     and @has_allowed_trials(table, known, options)
-    and @has_held_out_errors(table, uncertainties, known, start, options)
-    and @describes_final_fit(table, uncertainties, known, start, options)
+    and @has_held_out_errors(table, source, known, start, options)
+    and @describes_final_fit(table, source, known, start, options)
 }
 
 // No entry of either factor is negative, infinite or NaN.
@@ -334,13 +336,13 @@ spec fn Factors.has_allowed_trials(self, table: Table, known: [Pattern], options
 spec fn Factors.has_held_out_errors(
   self,
   table: Table,
-  uncertainties: Uncertainties?,
+  source: Source?,
   known: [Pattern],
   start: random.Rng,
   options: Options,
 ) -> Bool {
   every trial in @trials {
-    if held_out_error(table, uncertainties, known, start, options, trial.part_count) returns error {
+    if held_out_error(table, source, known, start, options, trial.part_count) returns error {
       identical(trial.error, error)
     }
   }
@@ -351,12 +353,12 @@ spec fn Factors.has_held_out_errors(
 spec fn Factors.describes_final_fit(
   self,
   table: Table,
-  uncertainties: Uncertainties?,
+  source: Source?,
   known: [Pattern],
   start: random.Rng,
   options: Options,
 ) -> Bool {
-  if final_fit(table, uncertainties, known, start, options, @parts.size) returns fit {
+  if final_fit(table, source, known, start, options, @parts.size) returns fit {
     @is_settled == fit.is_settled
       and if report.entries(fit, table.columns, known, options.leading_columns) returns entries {
         entries.size == @parts.size and every place, entry in entries { @lists(entry, place) }
@@ -375,7 +377,7 @@ spec fn Factors.lists(self, entry: Entry, place: Int) -> Bool {
 
 fn plan_for(
   table: Table,
-  uncertainties: Uncertainties?,
+  source: Source?,
   known: [Pattern],
   start: random.Rng,
   options: Options,
@@ -387,27 +389,25 @@ fn plan_for(
     seed: rng.next(),
     starts: options.starts,
     max_rounds: options.max_rounds,
-    noise: uncertainties.map(all => Noise {
-      uncertainties: all,
-      outlier_limit: options.outlier_limit,
-    }),
+    source,
+    outlier_limit: options.outlier_limit,
   }
 }
 
 fn final_fit(
   table: Table,
-  uncertainties: Uncertainties?,
+  source: Source?,
   known: [Pattern],
   start: random.Rng,
   options: Options,
   count: Size,
 ) -> Fit {
-  plan_for(table, uncertainties, known, start, options).fit(table.rows.map(row => row.cells), count)
+  plan_for(table, source, known, start, options).fit(table.rows.map(row => row.cells), count)
 }
 
 fn held_out_error(
   table: Table,
-  uncertainties: Uncertainties?,
+  source: Source?,
   known: [Pattern],
   start: random.Rng,
   options: Options,
@@ -415,7 +415,7 @@ fn held_out_error(
 ) -> F64 {
   require table.rows.all(row => row.cells.size == table.columns.size)
 
-  plan = plan_for(table, uncertainties, known, start, options)
+  plan = plan_for(table, source, known, start, options)
   cells = table.rows.map(row => row.cells)
   fold_count = min(options.folds, cells.sum(row => row.count(cell => cell is not none)))
 

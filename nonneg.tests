@@ -408,7 +408,7 @@ test "the errors and the parts are those that the claims describe" (seed: u32) {
   }
 
   drawn = table.rows.map(row => row.cells.map(_ => 0.01 + 0.1 * rng.float()))
-  given = if rng.chance(0.5) { some(of_measured(table, drawn)) } else { none }
+  given = if rng.chance(0.5) { some(Source.given(of_measured(table, drawn))) } else { none }
   start = copy rng
   factors = if given is none {
     find_parts(table, known, edit rng, options)

@@ -5,7 +5,7 @@ import parallel
 import random
 import ./fitting { Cells, Fit, Positive, Target, unit_of_cells }
 import ./input { Pattern }
-import ./uncertainty { Noise }
+import ./uncertainty { Limit, Noise, Source, Uncertainties }
 
 // Refinement stops before it's exact, so the digits past these would break ties by accident.
 const error_places = 5
@@ -25,22 +25,27 @@ pub data Plan {
   seed: u64,
   starts: Positive,
   max_rounds: Positive,
-  noise: Noise? = none,
+  source: Source? = none,
+  outlier_limit: Limit? = none,
 }
 
 // These three say plainly what a plan's fits and errors are. Only claims and tests call them, so
 // that a slip in the code can't change them too.
 pub fn Plan.fit(self, cells: Cells, count: Size) -> Fit {
-  noise = @noise.map(all => all.of_measured(cells))
+  noise = @source.map(source => Noise {
+    uncertainties: source.of_measured(cells, @width),
+    outlier_limit: @outlier_limit,
+  })
+
   Target.new(cells, @width, @known, noise).best_fit(count, @seed, @starts, @max_rounds)
 }
 
 fn Plan.miss(self, cells: Cells, folds: Folds, fold: Size, count: Size) -> F64 {
-  total_miss(@fit(hide(cells, folds, fold), count), cells, folds, fold, Ruler.new(cells, @noise))
+  total_miss(@fit(hide(cells, folds, fold), count), cells, folds, fold, Ruler.new(cells, self))
 }
 
 pub fn Plan.error(self, cells: Cells, folds: Folds, fold_count: Size, count: Size) -> F64 {
-  error_of(List.filled_by(fold_count, fold => @miss(cells, folds, fold, count)), cells, @noise)
+  error_of(List.filled_by(fold_count, fold => @miss(cells, folds, fold, count)), cells, self)
 }
 
 // Which cells are measured. It's all that `deal` is told, so no value can affect the folds.
@@ -143,9 +148,16 @@ fn trial_fits(cells: Cells, folds: Folds, fold: Size, plan: Plan, counts: [Size]
   fits_of(hide(cells, folds, fold), plan, counts)
 }
 
-// A cell that's missing here loses its uncertainty too, since it may be a hidden one.
+// A cell that's missing here may be a hidden one, so the uncertainties are those of the rest.
 pub fn Plan.target(self, cells: Cells) -> Target {
-  Target.new(cells, @width, @known, @noise.map(all => all.of_measured(cells)))
+  noise =
+    @uncertainties(cells).map(all => Noise { uncertainties: all, outlier_limit: @outlier_limit })
+
+  Target.new(cells, @width, @known, noise)
+}
+
+fn Plan.uncertainties(self, cells: Cells) -> Uncertainties? {
+  @source.map(source => source.of_measured(cells, @width))
 }
 
 fn fits_of(cells: Cells, plan: Plan, counts: [Size]) -> List<Fit> {
@@ -193,16 +205,13 @@ pub proof fn hidden_uncertainties_have_no_influence(
   folds: Folds,
   fold: Size,
   plan: Plan,
-  a: Noise,
-  b: Noise,
+  a: Uncertainties,
+  b: Uncertainties,
   count: Size,
 ) {
-  require identical(a.outlier_limit, b.outlier_limit)
-  require cells.size == folds.size,
-    a.uncertainties.size == folds.size,
-    b.uncertainties.size == folds.size
+  require cells.size == folds.size, a.size == folds.size, b.size == folds.size
   require every row, line in folds {
-    (left, right) = (a.uncertainties[row], b.uncertainties[row])
+    (left, right) = (a[row], b[row])
     cells[row].size == line.size
       and left.size == line.size
       and right.size == line.size
@@ -211,48 +220,47 @@ pub proof fn hidden_uncertainties_have_no_influence(
       }
   }
 
-  claim if Plan { ..plan, noise: a }.fit(hide(cells, folds, fold), count) returns x
-      and Plan { ..plan, noise: b }.fit(hide(cells, folds, fold), count) returns y {
+  claim if Plan { ..plan, source: :given(a) }.fit(hide(cells, folds, fold), count) returns x
+      and Plan { ..plan, source: :given(b) }.fit(hide(cells, folds, fold), count) returns y {
     identical(x, y)
   }
 
   if hide(cells, folds, fold) returns seen
-      and a.of_measured(seen) returns left
-      and b.of_measured(seen) returns right {
-    prove every row in 0..folds.size {
-      identical(left.uncertainties[row], right.uncertainties[row])
-    }
+      and uncertainty.of_measured(a, seen) returns left
+      and uncertainty.of_measured(b, seen) returns right {
+    prove every row in 0..folds.size { identical(left[row], right[row]) }
   }
 }
 
 // Puts the misses and the cells on one scale, where the largest cell is about 1.
 type Ruler {
   unit: F64,
-  noise: read Noise?,
+  // These are the whole table's, whatever a trial fit was given.
+  uncertainties: Uncertainties?,
   // The highest power of two in any cell over its uncertainty. That ratio may not fit in a float.
   exponent: Int,
 }
 
-fn Ruler.new(cells: Cells, noise: Noise?) -> Ruler {
+fn Ruler.new(cells: Cells, plan: Plan) -> Ruler {
   unit = unit_of_cells(cells)
-  given = noise else return Ruler { unit, noise: none, exponent: 0 }
+  given = plan.uncertainties(cells) else return Ruler { unit, uncertainties: none, exponent: 0 }
   var exponents = List<Int>()
   for row, line in cells {
     for column, cell in line {
       length = (cell else 0.0) / unit
       if length > 0.0 {
-        exponents.push(length.frexp().1 - given.uncertainties[row][column].frexp().1)
+        exponents.push(length.frexp().1 - given[row][column].frexp().1)
       }
     }
   }
 
-  Ruler { unit, noise: given, exponent: exponents.max() else 0 }
+  Ruler { unit, uncertainties: given, exponent: exponents.max() else 0 }
 }
 
 // What a length counts for in a measured cell. It's already divided by `unit`.
 fn Ruler.weigh(self, length: F64, row: Size, column: Size) -> F64 {
-  noise = @noise else return length
-  (digits, exponent) = noise.uncertainties[row][column].frexp()
+  given = @uncertainties else return length
+  (digits, exponent) = given[row][column].frexp()
   (length / digits).ldexp(-exponent - @exponent)
 }
 
@@ -274,10 +282,10 @@ fn total_miss(fit: Fit, cells: Cells, folds: Folds, fold: Size, ruler: Ruler) ->
 }
 
 // The sum of the folds' misses, as a share of the table's total.
-fn error_of(misses: [F64], cells: Cells, noise: Noise?) -> F64 {
+fn error_of(misses: [F64], cells: Cells, plan: Plan) -> F64 {
   claim result >= 0.0
 
-  ruler = Ruler.new(cells, noise)
+  ruler = Ruler.new(cells, plan)
   totals = List.filled_by(cells.size, row => {
     math.sum(List.filled_by(cells[row].size, column => {
       value = cells[row][column] else return 0.0
@@ -295,9 +303,9 @@ fn fold_misses(cells: Cells, folds: Folds, fold: Size, plan: Plan, counts: [Size
     if plan.miss(cells, folds, fold, count) returns miss { identical(result[at], miss) }
   }
 
-  ruler = Ruler.new(cells, plan.noise)
-  trial_fits(cells, folds, fold, plan, counts)
-    .map(fit => total_miss(fit, cells, folds, fold, ruler))
+  fits = trial_fits(cells, folds, fold, plan, counts)
+  ruler = Ruler.new(cells, plan)
+  fits.map(fit => total_miss(fit, cells, folds, fold, ruler))
 }
 
 // Returns a trial for each number of parts in `counts`.
@@ -320,7 +328,7 @@ pub fn judge(
   misses = parallel.filled_by(fold_count, fold => fold_misses(cells, folds, fold, plan, counts))
   List.filled_by(counts.size, at => {
     by_fold = misses.map(by_count => by_count[at])
-    Trial { part_count: counts[at], error: error_of(by_fold, cells, plan.noise) }
+    Trial { part_count: counts[at], error: error_of(by_fold, cells, plan) }
   })
 }
 

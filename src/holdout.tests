@@ -118,8 +118,8 @@ test "a trial fit is the same, bit for bit, whatever its hidden cells' uncertain
     }
   }
 
-  a = Plan { ..plan_for(5), max_rounds: 20, noise: Noise { uncertainties: given } }
-  b = Plan { ..a, noise: Noise { uncertainties: changed } }
+  a = Plan { ..plan_for(5), max_rounds: 20, source: :given(given) }
+  b = Plan { ..a, source: :given(changed) }
   expect trial_fits(cells, folds, 1, a, [1, 2]) == trial_fits(cells, folds, 1, b, [1, 2])
   expect trial_fits(cells, folds, 0, a, [1, 2]) != trial_fits(cells, folds, 0, b, [1, 2])
 }
@@ -132,10 +132,46 @@ test "with uncertainties, the error is the hidden residuals' total over the cell
   folds: Folds = [[0, 1, none, 2]]
   plan = Plan {
     ..plan_for(4, [Pattern { name: "flat", weights: [1.0, 1.0, 1.0, 1.0] }]),
-    noise: Noise { uncertainties: [[spread, 2.0 * spread, F64.nan(), 2.0 * spread]] },
+    source: :given([[spread, 2.0 * spread, F64.nan(), 2.0 * spread]]),
   }
 
   expected = ((14.0 + 6.4 / 2.0 + 16.0 / 2.0) / (10.0 + 10.0 + 14.0)).round_to(5)
   expect judge(cells, folds, 3, plan, [1]) == [Trial { part_count: 1, error: expected }]
   expect plan.error(cells, folds, 3, 1) == expected
+}
+
+test "with a share, no hidden cell reaches a trial fit through its column's mean" (seed: u32) {
+  var rng = random.new(seed)
+  cells = Planted.new(6, 5, 2, edit rng).cells(0.1, 0.1, edit rng)
+  folds = deal(measured_in(cells), 5, 3, edit rng)
+  var changed = copy cells
+  for row, line in folds {
+    for column, fold in line {
+      if fold == 1 {
+        changed[row][column] = [some(0.0), some(9.0), some(1e200), none][rng.below(4)]
+      }
+    }
+  }
+
+  plan = Plan { ..plan_for(5), max_rounds: 20, source: :share(0.1), outlier_limit: 4.0 }
+  expect trial_fits(cells, folds, 1, plan, [1, 2]) == trial_fits(changed, folds, 1, plan, [1, 2])
+  expect trial_fits(cells, folds, 0, plan, [1, 2]) != trial_fits(changed, folds, 0, plan, [1, 2])
+}
+
+// The first fold leaves means of 10, 20 and 40, so it estimates the 30 as the weighted mean
+// (4 * 20 + 50) / 5, and the 0 as (16 * 10 + 30) / 17. The second leaves one cell in each row. The
+// whole table's means are 20, 10 and 40.
+test "with a share, a trial is fitted by the means that it sees, and judged by the whole table's" {
+  cells: Cells = [[30.0, 20.0, 50.0], [10.0, 0.0, 30.0]]
+  folds: Folds = [[0, 1, 1], [1, 0, 1]]
+  plan = Plan {
+    ..plan_for(3, [Pattern { name: "flat", weights: [1.0, 1.0, 1.0] }]),
+    source: :share(0.5),
+  }
+
+  first = (30.0 - 26.0) / 20.0 + 190.0 / 17.0 / 10.0
+  second = 10.0 / 10.0 + 20.0 / 40.0 + 10.0 / 20.0 + 30.0 / 40.0
+  expected = ((first + second) / 6.0).round_to(5)
+  expect judge(cells, folds, 2, plan, [1]) == [Trial { part_count: 1, error: expected }]
+  expect plan.error(cells, folds, 2, 1) == expected
 }

@@ -1,4 +1,5 @@
 // The uncertainties that a caller may give, and the reasons that they can be refused.
+import ./column_means { Share }
 import ./fitting { Cells }
 import ./input { Table }
 
@@ -27,8 +28,29 @@ pub fn of_measured(given: Uncertainties, cells: Cells) -> Uncertainties {
   })
 }
 
-pub fn Noise.of_measured(self, cells: Cells) -> Noise {
-  Noise { uncertainties: of_measured(@uncertainties, cells), outlier_limit: @outlier_limit }
+// Where the uncertainties come from. A share is kept as it is, and not as the whole table's
+// uncertainties, since those would carry the hidden cells into a trial fit.
+pub type Source = given(Uncertainties) | share(Share)
+
+// The uncertainties of these cells, in which no missing cell has any part.
+pub fn Source.of_measured(self, cells: Cells, width: Size) -> Uncertainties {
+  match self {
+    :given(all) => of_measured(all, cells)
+    :share(share) => {
+      // Hiding cells can raise a mean until its share overflows, and a trial can't refuse.
+      columns = column_means.uncertainties(cells, width, share)
+        .map(column => column.map(each => min(each, F64.max_value())))
+      of_columns(columns, cells)
+    }
+  }
+}
+
+// Gives each measured cell its column's uncertainty, and each missing one 1.
+pub fn of_columns(columns: [F64?], cells: Cells) -> Uncertainties {
+  cells.map(row => List.filled_by(row.size, column => {
+    if row[column] is none { return 1.0 }
+    columns[column] else panic("a measured column has an uncertainty")
+  }))
 }
 
 // These aren't cases of `Problem`, so that a program which matches all of those still builds.
