@@ -4,6 +4,7 @@
 pub module
 
 import random
+import ./src/column_means { Share }
 import ./src/coverage
 import ./src/fitting { Cells, Fit }
 import ./src/holdout { Folds, Plan }
@@ -22,6 +23,7 @@ pub type Recipe = report.Recipe
 pub type Trial = holdout.Trial
 pub type Uncertainties = uncertainty.Uncertainties
 pub type UncertaintyProblem = uncertainty.UncertaintyProblem
+pub type ShareProblem = column_means.ShareProblem
 pub type Quality = quality.Quality
 pub type Outlier = quality.Outlier
 
@@ -59,6 +61,13 @@ pub data Factors {
 
 // `quality` says how well `factors` fits each cell.
 pub data WeightedFactors { factors: Factors, quality: Quality }
+
+pub data ShareFactors {
+  factors: Factors,
+  quality: Quality,
+  // The uncertainty of each column's cells, or none if it has no measured cell.
+  column_uncertainties: List<F64?>,
+}
 
 // Chooses the number of parts, and then fits that many to all of the measured cells. Every known
 // pattern is one of the parts. The same arguments give the same answer, on any number of cores.
@@ -127,6 +136,34 @@ pub fn find_weighted_parts(
   factors = search(table, Source.given(measured), known, edit rng, options)
   noise = Noise { uncertainties: measured, outlier_limit: options.outlier_limit }
   WeightedFactors { quality: quality.assess(table, noise, factors.parts, factors.recipes), factors }
+}
+
+// This is like `find_weighted_parts`, but each cell's uncertainty is `share` times the mean of its
+// column's measured cells. If that's zero, it's the smallest of the others that isn't, or else 1.
+pub fn find_parts_with_share(
+  table: Table,
+  share: F64,
+  known: [Pattern],
+  edit rng: random.Rng,
+  options: Options = Options {},
+) -> ShareFactors fails Problem | ShareProblem {
+  check(table, known, options)
+  valid_share = Share.of(share) else fail ShareProblem.bad_share
+  cells = table.rows.map(row => row.cells)
+  column_uncertainties = column_means.uncertainties(cells, table.columns.size, valid_share)
+  if quality.overflows(column_uncertainties) { fail Problem.too_large }
+
+  factors = search(table, Source.share(valid_share), known, edit rng, options)
+  noise = Noise {
+    uncertainties: uncertainty.of_columns(column_uncertainties, cells),
+    outlier_limit: options.outlier_limit,
+  }
+
+  ShareFactors {
+    quality: quality.assess(table, noise, factors.parts, factors.recipes),
+    factors,
+    column_uncertainties,
+  }
 }
 
 fn of_measured(table: Table, uncertainties: Uncertainties) -> Uncertainties {

@@ -408,12 +408,13 @@ test "the errors and the parts are those that the claims describe" (seed: u32) {
   }
 
   drawn = table.rows.map(row => row.cells.map(_ => 0.01 + 0.1 * rng.float()))
-  given = if rng.chance(0.5) { some(Source.given(of_measured(table, drawn))) } else { none }
+  sources: List<Source?> = [none, Source.given(of_measured(table, drawn)), Source.share(0.1)]
+  given = sources[rng.below(3)]
   start = copy rng
-  factors = if given is none {
-    find_parts(table, known, edit rng, options)
-  } else {
-    find_weighted_parts(table, drawn, known, edit rng, options).factors
+  factors = match given {
+    none => find_parts(table, known, edit rng, options)
+    some(:given(_)) => find_weighted_parts(table, drawn, known, edit rng, options).factors
+    some(:share(share)) => find_parts_with_share(table, share, known, edit rng, options).factors
   }
 
   for trial in factors.trials {
@@ -912,4 +913,137 @@ test "a program that names every field and every problem still builds" {
   }
 
   expect count == 1
+}
+
+// This stops building if `WeightedFactors` gains a field, or `find_weighted_parts` a way to fail.
+test "a program that names all that comes with its own uncertainties still builds" {
+  count = {
+    WeightedFactors { factors, quality: found } = weighted([[1.0]], [[1.0]])
+    Quality { residuals: _, row_misfits: _, column_misfits: _, outliers: _ } = found
+    factors.parts.size
+  } catch failure {
+    match failure {
+      Problem(_) | UncertaintyProblem(:uncertainty_shape) => -1
+      UncertaintyProblem(:bad_uncertainty(at, _)) => -at
+    }
+  }
+
+  expect count == 1
+}
+
+fn with_share(
+  cells: Cells,
+  share: F64,
+  known: [Pattern] = [],
+  options: Options = Options {},
+) -> ShareFactors {
+  var rng = random.new(1)
+  find_parts_with_share(labeled(cells), share, known, edit rng, options)
+}
+
+fn leveled_with_share(cells: Cells, share: F64, limit: Limit? = 4.0) -> ShareFactors {
+  flat = patterns([List.filled(cells[0].size, 1.0)])
+  with_share(cells, share, flat, Options { max_new_parts: 0, outlier_limit: limit })
+}
+
+fn ShareFactors.levels(self) -> List<F64?> {
+  @factors.recipes.map(recipe => some(recipe.amounts[0]))
+}
+
+test "a column's uncertainty is the share times its mean, on any scale" {
+  scale = each(1.0, 1e200, 1e-200)
+  found = leveled_with_share([[10.0 * scale, 20.0 * scale], [10.0 * scale, 40.0 * scale]], 0.5)
+  expect are_close(found.column_uncertainties, [5.0 * scale, 15.0 * scale])
+  expect are_close(found.levels(), [11.0 * scale, 13.0 * scale])
+  expect is_about(found.factors.parts[0].size, 48.0 * scale)
+  expect are_close(found.quality.residuals[0], [-0.2, 0.6])
+  expect are_close(found.quality.residuals[1], [-0.6, 1.8])
+  expect found.quality.outliers.is_empty()
+}
+
+test "the outlier limit works with a share, and can be turned off" {
+  cells: Cells = [[10.0, 20.0], [10.0, 40.0]]
+  found = leveled_with_share(cells, 0.1)
+  expect are_close(found.column_uncertainties, [1.0, 3.0])
+  expect are_close(found.levels(), [11.0, 11.333])
+  [outlier] = found.quality.outliers else panic("there's one outlier")
+  expect outlier.row == 1 and outlier.column == 1 and outlier.value == 40.0
+  expect are_close([outlier.estimate, outlier.residual], [11.333, 9.556])
+
+  off = leveled_with_share(cells, 0.1, none)
+  expect are_close(off.levels(), [11.0, 13.0]) and off.quality.outliers.is_empty()
+}
+
+test "a column with no measured cell has no uncertainty" {
+  found = leveled_with_share([[10.0, none, 20.0], [none, none, none], [10.0, none, 40.0]], 0.5)
+  expect found.column_uncertainties == [5.0, none, 15.0]
+  expect are_close(found.levels(), [11.0, 0.0, 13.0])
+    and is_about(found.factors.parts[0].size, 72.0)
+}
+
+test "a zero counts in its column's mean" {
+  found = leveled_with_share([[0.0, 30.0], [20.0, 30.0]], 0.5)
+  expect found.column_uncertainties == [5.0, 15.0] and are_close(found.levels(), [3.0, 21.0])
+}
+
+test "a column of zeros takes the smallest of the other uncertainties" {
+  found = leveled_with_share([[10.0, 0.0, 20.0], [10.0, 0.0, 40.0]], 0.5)
+  expect found.column_uncertainties == [5.0, 5.0, 15.0]
+  expect are_close(found.levels(), [5.789, 6.842])
+}
+
+test "a table of zeros has uncertainties of 1" {
+  found = leveled_with_share([[0.0, 0.0], [0.0, 0.0]], 0.5)
+  expect found.column_uncertainties == [1.0, 1.0] and found.levels() == [0.0, 0.0]
+  expect found.quality.residuals == [[0.0, 0.0], [0.0, 0.0]]
+}
+
+test "a bad share is refused, after every other reason but too large an answer" {
+  share = each(0.0, -0.0, -0.1, F64.nan(), F64.infinity())
+  cells: Cells = [[1.0, 2.0], [3.0, 4.0]]
+  expect leveled_with_share(cells, share) fails :bad_share
+  expect leveled_with_share([[1.0, 2.0], [3.0, -4.0]], share) fails :bad_cell(1, 1)
+  expect with_share(cells, share, patterns([[1.0]])) fails :pattern_size(0)
+  expect with_share(cells, share, [], Options { min_new_parts: 3 }) fails :no_part_count
+  expect with_share(first_column_blank, share, patterns([[1.0, 0.0, 0.0]])) fails :barely_measured(
+    0
+  )
+  expect leveled_with_share([[1e308, 1e308]], share) fails :bad_share
+  expect leveled_with_share([[1e308, 1e308]], 0.1) fails :too_large
+}
+
+expect "{ShareProblem.bad_share}" == "the share is zero, negative, infinite or NaN"
+
+test "a share may be over 1, unless an uncertainty would overflow" {
+  expect leveled_with_share([[1.0, 2.0], [3.0, 4.0]], 2.0).column_uncertainties == [4.0, 6.0]
+  expect leveled_with_share([[1e300, 1e300]], 1e10) fails :too_large
+}
+
+// The trial that hides the zero sees a mean of 1e300, and the whole table has half of that.
+test "an uncertainty that overflows only in a trial isn't refused" {
+  found = leveled_with_share([[1e300, 1e299], [0.0, 1e299]], 3e8)
+  expect are_close(found.column_uncertainties, [1.5e308, 3e307])
+  expect found.factors.trials[0].error
+    == leveled_with_share([[10.0, 1.0], [0.0, 1.0]], 3e8).factors.trials[0].error
+}
+
+const awkward_shares = [0.1, 0.1, 0.5, 2.0, 1e-6, 1e6, 1e-140, 1e160]
+
+test "with a share, the rules hold and the fit is that of the uncertainties that are listed" (
+  seed: u32,
+) {
+  var rng = random.new(seed)
+  (cells, known) = awkward_input(edit rng)
+  share = awkward_shares[rng.below(awkward_shares.size)]
+  limits: List<Limit?> = [4.0, 0.5, none]
+  options = Options { ..hasty, outlier_limit: limits[rng.below(limits.size)] }
+  found = with_share(cells, share, known, options)
+  expect_rules(found.factors, cells, known)
+
+  // The trials may differ, so the number of parts is fixed.
+  new = found.factors.parts.size - known.size
+  given = cells.map(_ => found.column_uncertainties.map(each => each else F64.nan()))
+  own = weighted(cells, given, known, Options { ..options, min_new_parts: new, max_new_parts: new })
+  expect own.factors == Factors { ..found.factors, trials: own.factors.trials }
+  expect own.quality == found.quality
 }

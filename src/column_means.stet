@@ -4,6 +4,13 @@ import ./fitting { Cells }
 
 pub type Share = F64 where 0.0 < it < F64.infinity()
 
+// This is a type of its own, so that a program which matches all the other problems still builds.
+pub type ShareProblem = bad_share
+
+ShareProblem is Shown {
+  fn text(self) -> Text { "the share is zero, negative, infinite or NaN" }
+}
+
 // A column with no measured cell has none, and one that overflows is infinite.
 pub fn uncertainties(cells: Cells, width: Size, share: Share) -> List<F64?> {
   own = List.filled_by(width, column => share_of_mean(cells.map(row => row[column]), share))

@@ -156,7 +156,7 @@ pub fn assess(table: Table, noise: Noise, parts: [Part], recipes: [Recipe]) -> Q
   }
 }
 
-fn overflows(numbers: [F64?]) -> Bool {
+pub fn overflows(numbers: [F64?]) -> Bool {
   numbers.any(number => number is some(each) and not each.is_finite())
 }
 
