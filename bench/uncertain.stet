@@ -1,41 +1,18 @@
 // Draws tables with columns in mixed units, and spectra with spikes, and counts how often the
 // default options find the parts that were planted. Then it factors one large table.
 import math
-import nonneg { Row, Table, Uncertainties, WeightedFactors }
+import nonneg { Uncertainties, WeightedFactors }
 import random
+import ./drawn { between, labeled, mixed_units }
 
 const draws = 20
 
 fn factored(cells: [List<F64?>], given: Uncertainties, edit rng: random.Rng) -> WeightedFactors {
-  table = Table {
-    columns: cells[0].map(_ => "column"),
-    rows: cells.map(row => Row { label: "row", cells: row }),
-  }
-
-  nonneg.find_weighted_parts(table, given, [], edit rng)
+  nonneg.find_weighted_parts(labeled(cells), given, [], edit rng)
 }
-
-// This is Jöhnk's method, for a shape under 1.
-fn gamma(shape: F64, edit rng: random.Rng) -> F64 {
-  loop {
-    (x, y) = (rng.float().pow(1.0 / shape), rng.float().pow(1.0 / (1.0 - shape)))
-    if 0.0 < x and x + y <= 1.0 { return -(1.0 - rng.float()).ln() * x / (x + y) }
-  }
-}
-
-fn between(low: F64, high: F64, edit rng: random.Rng) -> F64 { low + (high - low) * rng.float() }
 
 fn finds_mixed_units(edit rng: random.Rng) -> Bool {
-  columns = List.filled_by(20, _ => {
-    unit = (10.0).pow(between(-2.0, 3.0, edit rng))
-    List.filled_by(4, _ => unit * gamma(0.4, edit rng))
-  })
-
-  values = List.filled_by(120, _ => {
-    amounts = List.filled_by(4, _ => gamma(0.8, edit rng))
-    columns.map(weights => math.dot(amounts, weights) * (1.0 + 0.1 * rng.normal()))
-  })
-
+  values = mixed_units(edit rng)
   cells = values.map(row => row.map(value => some(value)))
   given = values.map(row => row.map(value => value / 10.0))
   factored(cells, given, edit rng).factors.parts.size == 4
