@@ -147,18 +147,58 @@ pub fn find_parts_with_share(
   edit rng: random.Rng,
   options: Options = Options {},
 ) -> ShareFactors fails Problem | ShareProblem {
+  // All that holds without uncertainties holds with a share.
+  claim if succeeds {
+    Share.of(share) is some(valid)
+      and result.factors.answers(table, Source.share(valid), known, old rng, options)
+  }
+
+  // The uncertainties that are listed are the whole table's.
+  claim if succeeds {
+    listed = result.column_uncertainties
+    Share.of(share) is some(valid)
+      and column_means.are_uncertainties(listed, cells_of(table), table.columns.size, valid)
+      and quality.has_finite(listed)
+  }
+
+  // The final fit and the residuals go by those, as they would by the caller's own.
+  claim if succeeds {
+    given = uncertainty.of_columns(result.column_uncertainties, cells_of(table))
+    Factors { parts, recipes, .. } = result.factors
+    Quality { residuals, outliers, .. } = result.quality
+    result.factors.describes_final_fit(table, Source.given(given), known, old rng, options)
+      and quality.are_residuals(residuals, table, given, parts, recipes)
+      and quality.are_outliers(outliers, table, parts, recipes, residuals, options.outlier_limit)
+      and quality.is_finite(result.quality)
+  }
+
+  // A bad share is always refused, after every other reason but too large an answer.
+  spec is_good = is_accepted(table, known, options) and 0.0 < share < F64.infinity()
+  claim if is_good { succeeds or fails Problem.too_large } else { fails }
+  claim if fails failure {
+    match failure {
+      Problem(problem) => {
+        is_reason(problem, table, known, options) and (problem != :too_large or is_good)
+      }
+      ShareProblem(_) => is_accepted(table, known, options) and not is_good
+    }
+  }
+
   check(table, known, options)
   valid_share = Share.of(share) else fail ShareProblem.bad_share
   cells = table.rows.map(row => row.cells)
-  column_uncertainties = column_means.uncertainties(cells, table.columns.size, valid_share)
+  width = table.columns.size
+  column_uncertainties = column_means.uncertainties(cells, width, valid_share)
   if quality.overflows(column_uncertainties) { fail Problem.too_large }
 
   factors = search(table, Source.share(valid_share), known, edit rng, options)
-  noise = Noise {
-    uncertainties: uncertainty.of_columns(column_uncertainties, cells),
-    outlier_limit: options.outlier_limit,
+  by_cell = uncertainty.of_columns(column_uncertainties, cells)
+  prove if Source.share(valid_share).of_measured(cells, width) returns fitted
+      and Source.given(by_cell).of_measured(cells, width) returns own {
+    (every row in 0..cells.size { identical(fitted[row], own[row]) }) and identical(fitted, own)
   }
 
+  noise = Noise { uncertainties: by_cell, outlier_limit: options.outlier_limit }
   ShareFactors {
     quality: quality.assess(table, noise, factors.parts, factors.recipes),
     factors,
@@ -256,6 +296,8 @@ fn counts_to_try(known_count: Size, shorter_side: Size, options: Options) -> Lis
 
 // The rest is only for claims and tests. It says what a search is made of, apart from the code that
 // runs one, so that a slip there can't change this too.
+
+fn cells_of(table: Table) -> Cells { table.rows.map(row => row.cells) }
 
 spec fn most_new_parts(table: Table, options: Options) -> Int {
   min(options.max_new_parts, min(table.rows.size, table.columns.size))

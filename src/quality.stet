@@ -114,7 +114,7 @@ pub spec fn is_finite(quality: Quality) -> Bool {
     and has_finite(quality.column_misfits)
 }
 
-spec fn has_finite(numbers: [F64?]) -> Bool {
+pub spec fn has_finite(numbers: [F64?]) -> Bool {
   every number in numbers {
     if number is some(each) { each.is_finite() }
   }

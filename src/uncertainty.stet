@@ -47,6 +47,13 @@ pub fn Source.of_measured(self, cells: Cells, width: Size) -> Uncertainties {
 
 // Gives each measured cell its column's uncertainty, and each missing one 1.
 pub fn of_columns(columns: [F64?], cells: Cells) -> Uncertainties {
+  claim result.size == cells.size
+  claim every row, line in result {
+    line.size == cells[row].size and every column, each in line {
+      identical(some(each), if cells[row][column] is none { some(1.0) } else { columns[column] })
+    }
+  }
+
   cells.map(row => List.filled_by(row.size, column => {
     if row[column] is none { return 1.0 }
     columns[column] else panic("a measured column has an uncertainty")
