@@ -4,7 +4,8 @@ Factors a nonnegative table into a few additive parts and their amounts. Spectra
 usage tables are often sums of a few patterns that can't be negative. This Stet package finds those
 patterns and each row's recipe. It ignores missing cells, keeps the patterns that you already know,
 and chooses the number of parts by how well each number estimates cells that were hidden from it.
-If you know each cell's uncertainty, it weighs the cells by that and lists the outliers.
+If you know each cell's uncertainty, or just that each column is good to about a tenth, it weighs the
+cells by that and lists the outliers.
 
 ## Using it
 
@@ -68,7 +69,7 @@ A fourth argument, such as `nonneg.Options { max_new_parts: 12 }`, changes the s
 | `starts` | 3 | Each fit keeps the best of this many random starts. |
 | `max_rounds` | 500 | The most rounds of refinement for one start. |
 | `leading_columns` | 5 | The most leading columns to list for a part. |
-| `outlier_limit` | 4 | How far from zero a residual can be before its cell is an outlier. It's above zero, or `none` to turn it off. It does nothing without uncertainties. |
+| `outlier_limit` | 4 | How far from zero a residual can be before its cell is an outlier. It's above zero, or `none` to turn it off. It does nothing without uncertainties or a share. |
 
 `find_parts` fails with a `Problem`, which prints as a sentence:
 
@@ -158,6 +159,56 @@ can also fail with an `UncertaintyProblem`, which comes after every `Problem` bu
 - With the defaults on four cores, 100 by 100 cells took 0.8 s, 1,000 by 1,000 took 46 s and 420 MB,
   and 20,000 by 50 took 76 s. It takes about four times as long if nearly every cell is an outlier.
 
+## Uncertainties from each column's mean
+
+`find_parts_with_share` takes one number in place of the uncertainties. Each measured cell's is then
+that share of the mean of its column's measured cells, and a zero counts in the mean. If that comes
+to zero, the column takes the smallest of the others that's above zero, or 1 if there's none.
+
+```stet
+table = Table {
+  columns: ["kWh", "liters", "visits"],
+  rows: [
+    Row { label: "hall", cells: [2.1, 390.0, 21.0] },
+    Row { label: "desk", cells: [3.9, 820.0, none] },
+    Row { label: "loft", cells: [6.0, 1190.0, 59.0] },
+  ],
+}
+
+var rng = random.new(1)
+found = nonneg.find_parts_with_share(table, 0.1, [], edit rng)
+Console.print("parts: {found.factors.parts.size}, outliers: {found.quality.outliers.size}")
+
+for column, label in table.columns {
+  uncertainty = found.column_uncertainties[column] else continue
+  Console.print("{label}: ±{uncertainty.to_fixed(1)}")
+}
+```
+
+```text
+parts: 1, outliers: 0
+kWh: ±0.4
+liters: ±80.0
+visits: ±4.0
+```
+
+The result has `factors` and `quality` as above, and `column_uncertainties`, in which a column with
+no measured cell has `none`. The share is finite and above zero, and may be over 1. Any other fails
+with the `ShareProblem` `:bad_share`, which comes after every `Problem` but `:too_large`. That also
+covers a column's uncertainty that would overflow.
+
+**On sparse counts, or spectra with empty stretches, many ordinary cells will be listed as
+outliers.** A column that's mostly empty has a small mean, and so an uncertainty that's far below
+its noise. With a tenth, about 4,800 of 20,000 word counts were listed. Those columns' noise can also
+hide a real part, so give such tables uncertainties of your own.
+
+- A trial fit takes its means from the cells that it sees, so that the hidden ones can't sway it. Its
+  misses are judged by the whole table's uncertainties. If you pass those to `find_weighted_parts`,
+  `trials` can differ, and so can a close choice of the number of parts. For the same number, the
+  answer is the same.
+- A spike raises its column's mean, so that whole column counts for less. Mark it missing.
+- With the defaults on four cores, 1,000 by 1,000 cells took 30 s and 410 MB.
+
 ## How it works, and its limits
 
 Each round solves for the amounts and then for the patterns, by nonnegative least squares on the
@@ -171,8 +222,8 @@ so they treat a very uncertain cell as they do a missing one.
   without another, their patterns may come back mixed. Known patterns get all the credit they can.
 - The number of parts is a statistical estimate. It can be off on a very small table, on counts that
   are mostly 0 and 1, or when a part covers only two or three columns. Look at `trials`.
-- Columns with large numbers count for more, so give uncertainties for columns that are in
-  different units, or scale them.
+- Columns with large numbers count for more, so give uncertainties or a share for columns that are
+  in different units, or scale them.
 - A part that's under about a hundred-thousandth of the table's total isn't found, since the errors
   are rounded. Subtract most of a very high floor first.
 - If a known pattern's peak is missing from a row, the amount comes from its tails, and shrinks
@@ -187,7 +238,7 @@ so they treat a very uncertain cell as they do a missing one.
 
 ## What's proved
 
-For every call of `find_parts` or `find_weighted_parts` that returns:
+For every call of `find_parts`, `find_weighted_parts` or `find_parts_with_share` that returns:
 
 - No number in the parts, recipes or trials is negative or NaN. No weight, amount or size is
   infinite. That those three are finite is checked on every call.
@@ -208,17 +259,23 @@ For every call of `find_parts` or `find_weighted_parts` that returns:
 - No answer has a known pattern with under a tenth of its weight in measured columns.
 - Bad input is always refused, for a reason and at a position that are true of it. Otherwise the
   first barely measured pattern is refused, if there is one. Next come uncertainties of the wrong
-  shape, and then the first bad one. Any other input is refused only as `:too_large`.
+  shape, and then the first bad one, or else a bad share. Any other input is refused only as
+  `:too_large`.
 
-And with uncertainties:
+And with uncertainties or a share:
 
 - Every fit is given your outlier limit, and the uncertainties of the cells that it sees.
 - Each measured cell's residual is that of the parts and recipes that you get, and a missing cell
   has none. That no residual or misfit is infinite or NaN is checked on every call.
 - The outliers are exactly the measured cells whose residuals are beyond the limit. Each is listed
   once, in order, with its own labels and numbers. With the limit off, there are none.
-- A missing cell's uncertainty changes neither the answer, bit for bit, nor whether there is one.
-- A fold's trial fits are the same, bit for bit, whatever its hidden cells' uncertainties are.
+- With your own, a missing cell's uncertainty changes neither the answer, bit for bit, nor whether
+  there is one. A fold's trial fits are the same, bit for bit, whatever its hidden cells' are.
+- With a share, just the measured columns have an uncertainty. It's above zero, and comes from that
+  column of the whole table, or by the rule for a zero. That it's finite is checked on every call.
+  Working out the share of a mean is only tested.
+- With a share, each residual is worked out from its column's listed uncertainty, and the final fit
+  is the one that you'd get by giving those yourself.
 
 The claims on errors and on the final fit compare the answer with plain functions at the end of
 nonneg.stet and the top of src/holdout.stet. They hold wherever those return, which is tested. Both
@@ -243,6 +300,8 @@ which is only tested.
 - That it doesn't where that peak is very uncertain either.
 - That a fit weighs each cell by its uncertainty, and that an outlier pulls no harder than a cell at
   the limit. bench/uncertain.stet tries that on drawn tables in mixed units and with spikes.
+- That the share of a mean matches exact arithmetic on any scale, and that a trial is judged by the
+  whole table's uncertainties. bench/share.stet tries a share on drawn tables in mixed units.
 - That the held-out errors, sizes, shares, leading columns and misfits are worked out as described,
   and that the shares are in the order of the parts.
 - That `:too_large` is only reported for a real overflow, and that no input causes a panic. Indexes

@@ -44,7 +44,7 @@ pub data Options {
   // The most leading columns to list for a part.
   leading_columns: Size = 5,
   // A cell is an outlier if its residual is further from zero than this, and none turns that off.
-  // It does nothing without uncertainties.
+  // It does nothing without uncertainties or a share.
   outlier_limit: Limit? = 4.0,
 }
 
@@ -193,6 +193,8 @@ pub fn find_parts_with_share(
 
   factors = search(table, Source.share(valid_share), known, edit rng, options)
   by_cell = uncertainty.of_columns(column_uncertainties, cells)
+
+  // With nothing hidden, a fit works out the same uncertainties from the share.
   prove if Source.share(valid_share).of_measured(cells, width) returns fitted
       and Source.given(by_cell).of_measured(cells, width) returns own {
     (every row in 0..cells.size { identical(fitted[row], own[row]) }) and identical(fitted, own)
