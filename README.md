@@ -207,6 +207,8 @@ hide a real part, so give such tables uncertainties of your own.
   `trials` can differ, and so can a close choice of the number of parts. For the same number, the
   answer is the same.
 - A spike raises its column's mean, so that whole column counts for less. Mark it missing.
+- A fit keeps uncertainties within 1e40 times the usual one, as it does your own. A column that's
+  further off can be fitted badly, and if a residual then overflows, the answer is `:too_large`.
 - With the defaults on four cores, 1,000 by 1,000 cells took 30 s and 410 MB.
 
 ## How it works, and its limits

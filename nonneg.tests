@@ -1027,7 +1027,37 @@ test "an uncertainty that overflows only in a trial isn't refused" {
     == leveled_with_share([[10.0, 1.0], [0.0, 1.0]], 3e8).factors.trials[0].error
 }
 
-const awkward_shares = [0.1, 0.1, 0.5, 2.0, 1e-6, 1e6, 1e-140, 1e160]
+// This goes by the parts that the search finds, before they're assessed.
+fn has_overflowing_residual(
+  cells: Cells,
+  share: Share,
+  known: [Pattern],
+  options: Options,
+) -> Bool {
+  var rng = random.new(1)
+  factors = search(labeled(cells), Source.share(share), known, edit rng, options)
+  for column, listed in column_means.uncertainties(cells, cells[0].size, share) {
+    spread = listed else continue
+    for row, line in cells {
+      value = line[column] else continue
+      if not ((value - rebuilt(factors, row, column)) / spread).is_finite() { return true }
+    }
+  }
+
+  false
+}
+
+// A fit takes these uncertainties to be far closer than they are, and so misses the second cell.
+test "with a share, a residual that would overflow is refused as it is with one's own" {
+  cells: Cells = [[1e140, 5e-324]]
+  known = patterns([[0.3, 1.0]])
+  options = Options { max_new_parts: 0, outlier_limit: none }
+  expect has_overflowing_residual(cells, 1e6, known, options)
+  expect with_share(cells, 1e6, known, options) fails :too_large
+  expect weighted(cells, [[1e146, 5e-318]], known, options) fails :too_large
+}
+
+const awkward_shares: List<Share> = [0.1, 0.1, 0.5, 2.0, 1e-6, 1e6, 1e-140, 1e160]
 
 test "with a share, the rules hold and the fit is that of the uncertainties that are listed" (
   seed: u32,
@@ -1037,6 +1067,11 @@ test "with a share, the rules hold and the fit is that of the uncertainties that
   share = awkward_shares[rng.below(awkward_shares.size)]
   limits: List<Limit?> = [4.0, 0.5, none]
   options = Options { ..hasty, outlier_limit: limits[rng.below(limits.size)] }
+  if has_overflowing_residual(cells, share, known, options) {
+    expect with_share(cells, share, known, options) fails :too_large
+    return
+  }
+
   found = with_share(cells, share, known, options)
   expect_rules(found.factors, cells, known)
 
