@@ -240,17 +240,20 @@ so they treat a very uncertain cell as they do a missing one.
 
 ## What's proved
 
-For every call of `find_parts`, `find_weighted_parts` or `find_parts_with_share` that returns:
+The proofs say which fits are made and how they're reported. They don't say that a fit is close to
+your table, or that the number of parts is the true one. REVIEWS.md has tables where neither is so.
 
-- No number in the parts, recipes or trials is negative or NaN. No weight, amount or size is
-  infinite. That those three are finite is checked on every call.
+For every call of `find_parts`, `find_weighted_parts` or `find_parts_with_share` that gives an
+answer or a refusal:
+
+- No number in the parts, recipes or trials is negative or NaN. That no weight, amount or size is
+  infinite is checked on every call.
 - Each known pattern comes back under its name, bit for bit, and the fit that gave its amounts held
   it still.
 - The numbers of parts that have a trial are just those that the options allow. The number returned
   has the lowest error in `trials`, and is the fewest of those that tie.
 - Each of those errors is worked out from fits to the table with each fold hidden in turn, for the
-  `folds` that you asked for. Every measured cell is in one fold, and the deal sees only which cells
-  are measured.
+  `folds` that you asked for. Every measured cell is in one fold, and no cell's value affects which.
 - A fold's trial fits are the same, bit for bit, whatever its hidden cells hold, even if they're
   missing instead. A missing cell has no value that could reach a fit.
 - The trial fits and the final one are all given your known patterns, `starts` and `max_rounds`, and
@@ -266,26 +269,28 @@ For every call of `find_parts`, `find_weighted_parts` or `find_parts_with_share`
 
 And with uncertainties or a share:
 
-- Every fit is given your outlier limit, and the uncertainties of the cells that it sees.
+- Every fit is given your outlier limit. That it's given the right uncertainties, and weighs the
+  cells by them, is only tested.
 - Each measured cell's residual is that of the parts and recipes that you get, and a missing cell
   has none. That no residual or misfit is infinite or NaN is checked on every call.
 - The outliers are exactly the measured cells whose residuals are beyond the limit. Each is listed
   once, in order, with its own labels and numbers. With the limit off, there are none.
-- With your own, a missing cell's uncertainty changes neither the answer, bit for bit, nor whether
-  there is one. A fold's trial fits are the same, bit for bit, whatever its hidden cells' are.
-- With a share, just the measured columns have an uncertainty. It's above zero, and comes from that
-  column of the whole table, or by the rule for a zero. That it's finite is checked on every call.
-  Working out the share of a mean is only tested.
+- With your own uncertainties, a missing cell's has no effect on the answer, or on whether there is
+  one. A hidden cell's has none on the trial fits that it's hidden from.
+- With a share, every measured column has an uncertainty above zero, and no other column has one. If
+  it comes to zero, the column takes the smallest of the others that's above zero, or else 1. That
+  it's finite is checked on every call. That it's your share of the whole column's mean is only
+  tested.
 - With a share, each residual is worked out from its column's listed uncertainty, and the final fit
   is the one that you'd get by giving those yourself.
 
-The claims on errors and on the final fit compare the answer with plain functions at the end of
-nonneg.stet and the top of src/holdout.stet. They hold wherever those return, which is tested. Both
-sides use the same code to refine one start, to add up its misses and to describe a part, so the
-proofs say which fits are made and reported, and not that their arithmetic is right.
+The rules on errors and on the final fit are proved by comparing the search with a plainer version,
+at the end of nonneg.stet and the top of src/holdout.stet. That this version always finishes is only
+tested. So is the arithmetic that the two share: preparing the cells and their uncertainties,
+refining one start, adding up its misses and describing a part.
 
-The claims on a tenth use exact sums. They share the code that reads a float's digits and exponent,
-which is only tested.
+The rule on a tenth is proved with exact sums. Turning each weight into an exact number is only
+tested.
 
 ## What's only tested
 
