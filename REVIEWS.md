@@ -72,3 +72,76 @@ of it. Left alone, all 20 such tables got 3 parts.
   - On exact data, a missing peak of 5 that's a million times its tails came back as 0.19.
 - An uncertainty that overflows is refused with "a part's size or amount is too large for a float",
   which points at the wrong thing. The one row [1e300, 1e300] with a share of 1e10 shows it.
+
+## 2027-01-07, a second review, at 7f22bb7
+
+I looked where the first review didn't, from a program of my own. I tried uncertainties that grow
+with the cell's value, parts that most rows lack, missing cells in blocks and bands, and 300 small
+tables of one part. I also tried up to 150 known patterns, some that are sums of others or on scales
+from 1e-300 to 1e300, each option of the search at its edges, and tables of 1 by 5,000 and 3 by
+20,000. Nothing panicked.
+
+Rows and columns count from 0. The options are the defaults and the generator is `random.new(1)`,
+unless it says otherwise.
+
+### Bugs
+
+Both are in `find_weighted_parts`, with no cell missing and all columns in one unit. In both, a large
+cell has a larger uncertainty than a small one, as it does with counts or with a percentage.
+
+**1. Counts whose uncertainties are their square roots can lose most of the table, or all of it.**
+Take 12 rows and 9 columns, and no known pattern. A cell is 100(1 + i % 4)(1 + j % 3) where
+i / 4 = j / 3, rounding down, and 0 elsewhere. So this block appears three times down the diagonal:
+
+```text
+100  200   300
+200  400   600
+300  600   900
+400  800  1200
+```
+
+Each uncertainty is the square root of its cell, or 1 for a zero.
+
+- Right: three parts of size 6,000, and no outlier. They fit every cell exactly, and each count is
+  at least 10 times its uncertainty. `find_parts` gives that, and so do uncertainties that are all 1.
+- Got: one part of size 0, so every cell is estimated as 0. All 36 counts are outliers, every
+  trial's error is about 1, and `is_settled` is true.
+- Every size is also 0 for seeds 2 to 10, with 20 starts, and with exactly 3 new parts asked for.
+  So it is with the limit off, and then no outlier warns of it.
+- It doesn't need zeros. With 1 added to every cell, the sizes add up to 91, and not 18,108.
+- Ordinary spectra show it too. I drew 10 tables of 60 by 40 counts, from three bells with a height
+  of 10,000 and a standard deviation of 2, at columns 8, 20 and 31. Each amount was 0 half of the
+  time, and otherwise between 0 and 1. The noise was that of counting, and the uncertainties were as
+  above. All 10 got 4 to 8 parts, which held only 63% to 81% of the counts, and 255 to 471 outliers.
+  With amounts that were 0 four times in five, the parts held 15% to 42%. `find_parts` found 3 parts
+  in all 20. In the first 10, giving the bells as known fitted all the counts, with at most 1 outlier.
+
+README.md leads users here: it says to give sparse counts, and spectra with empty stretches,
+uncertainties of their own.
+
+**2. A known peak that's clearly measured in one row is wiped out by adding rows that lack it.**
+Take 40 rows and 10 columns of 9 + (i + j) % 3, and set row 0, column 4 to 1,010. Each uncertainty
+is a tenth of its cell. The known patterns are a floor of all ones, and a peak that's 1 in column 4
+and 0 elsewhere. `max_new_parts` is 0.
+
+- Right: row 0 has about 1,000 of the peak, and there's no outlier. The cell is 1,010 ± 101 on a
+  floor of 10, so it stands 10 uncertainties above the noise, and the peak fits it exactly.
+  `find_parts` gives 1,000.
+- Got: an amount of 4.5. The cell is listed as an outlier, though it's just the pattern that I gave.
+  With the limit off, the amount is 10.2, and nothing warns of it.
+- Row 0's amount depends on how many other rows there are: 926 with 10 rows, 837 with 20, 700 with
+  30, and under 6 with 40, 50, 100 or 300.
+- It's the same with the default options and 10% random noise: 10 of 10 tables of 100 rows gave
+  under 5. A bell that's several columns wide, in one of 300 rows, gave 50 in place of 1,000.
+
+### For the owner to decide
+
+- **Many known patterns can take minutes.** With `find_parts`, 50 by 200 cells that mix 150 known
+  patterns hadn't finished when I stopped it at 400 s. With 100 known patterns and three in each
+  row, it took 28 s, or 0.4 s for as close a fit with `max_new_parts` at 0. README.md's times don't
+  say that known patterns matter. I timed each once.
+- **Missing cells that form a pattern can add parts, even on exact data.** I drew tables of 40 by 20
+  cells with 3 parts. With only a diagonal band measured, `find_parts` gave 5 parts. With a
+  checkerboard missing below the first three rows it gave 4, and its estimates were off by 27% of
+  the table's total, though the trial's error was 0.00015. That's one table of each kind. README.md
+  doesn't list this among the cases where the number can be off.
