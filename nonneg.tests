@@ -633,8 +633,9 @@ fn weighted(
   uncertainties: Uncertainties,
   known: [Pattern] = [],
   options: Options = Options {},
+  seed: Int = 1,
 ) -> WeightedFactors {
-  var rng = random.new(1)
+  var rng = random.new(seed)
   find_weighted_parts(labeled(cells), uncertainties, known, edit rng, options)
 }
 
@@ -1081,4 +1082,65 @@ test "with a share, the rules hold and the fit is that of the uncertainties that
   own = weighted(cells, given, known, Options { ..options, min_new_parts: new, max_new_parts: new })
   expect own.factors == Factors { ..found.factors, trials: own.factors.trials }
   expect own.quality == found.quality
+}
+
+fn grid(height: Size, width: Size, cell: fn(Size, Size) -> F64) -> List<List<F64>> {
+  List.filled_by(height, row => List.filled_by(width, column => cell(row, column)))
+}
+
+fn all_measured(values: [List<F64>]) -> Cells { values.map(row => row.map(value => some(value))) }
+
+fn square_roots(counts: [List<F64>]) -> Uncertainties {
+  counts.map(row => row.map(count => if count > 0.0 { count.sqrt() } else { 1.0 }))
+}
+
+fn tenths(values: [List<F64>]) -> Uncertainties {
+  values.map(row => row.map(value => value / 10.0))
+}
+
+fn is_near(found: F64, wanted: F64) -> Bool { (found - wanted).abs() <= 0.01 * wanted }
+
+fn three_blocks(floor: F64) -> List<List<F64>> {
+  grid(12, 9, (i, j) => {
+    floor + if i / 4 == j / 3 { F64(100 * (1 + i % 4) * (1 + j % 3)) } else { 0.0 }
+  })
+}
+
+test "counts keep their parts when their uncertainties are their square roots" {
+  counts = three_blocks(0.0)
+  options = Options { outlier_limit: each(some(4.0), none) }
+  found = weighted(all_measured(counts), square_roots(counts), [], options, each(1..=10))
+  expect found.factors.parts.map(part => is_near(part.size, 6000.0)) == [true, true, true]
+  expect found.quality.outliers.is_empty()
+}
+
+test "counts with no zeros keep their total too" {
+  counts = three_blocks(1.0)
+  found = weighted(all_measured(counts), square_roots(counts), seed: each(1..=10))
+  expect is_near(math.sum_of(found.factors.parts, part => part.size), 18108.0)
+}
+
+// Row 0 has 1,010 in column 4, on a floor of about 10.
+fn lone_peak(height: Size, uncertainty: F64, seed: Int = 1) -> WeightedFactors {
+  values = grid(height, 10, (i, j) => if i == 0 and j == 4 { 1010.0 } else { F64(9 + (i + j) % 3) })
+  var given = tenths(values)
+  given[0][4] = uncertainty
+  known = [
+    Pattern { name: "floor", weights: List.filled(10, 1.0) },
+    Pattern { name: "peak", weights: List.filled_by(10, column => F64(Int(column == 4))) },
+  ]
+
+  weighted(all_measured(values), given, known, Options { max_new_parts: 0 }, seed)
+}
+
+test "a clearly measured peak gets its full amount, however many rows lack it" {
+  found = lone_peak(each(10, 40, 300), 101.0, each(1..=10))
+  expect is_near(amounts_of(found.factors, "peak")[0], 1000.0)
+  expect is_near(amounts_of(found.factors, "floor")[0], 9.74)
+  expect found.quality.outliers.is_empty()
+}
+
+test "a peak that's at most twice its uncertainty is still taken for noise" {
+  found = lone_peak(40, each(1000.0, 505.0), each(1..=10))
+  expect amounts_of(found.factors, "peak")[0] < 5.0
 }
