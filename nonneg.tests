@@ -1144,3 +1144,57 @@ test "a peak that's at most twice its uncertainty is still taken for noise" {
   found = lone_peak(40, each(1000.0, 505.0), each(1..=10))
   expect amounts_of(found.factors, "peak")[0] < 5.0
 }
+
+// Each uncertainty grows with its cell, by one drawn rule. A cell of 100 or more is at least ten
+// times its uncertainty.
+fn growing_uncertainties(values: [List<F64>], edit rng: random.Rng) -> Uncertainties {
+  power = [0.5, 0.75, 1.0][rng.below(3)]
+  values.map(row => row.map(value => max(10.0 * (value / 100.0).pow(power), 1.0)))
+}
+
+// The parts could rebuild every clearly measured cell, so no safeguard may keep them from it.
+fn expect_clear_cells_rebuilt(factors: Factors, values: [List<F64>]) {
+  for row, line in values {
+    for column, value in line {
+      if value < 100.0 { continue }
+      expect (rebuilt(factors, row, column) - value).abs() <= 0.02 * value
+    }
+  }
+}
+
+test "known peaks that are clearly measured are rebuilt, however tall or rare" (seed: u32) {
+  var rng = random.new(seed)
+  (height, width) = (rng.between(2, 120), rng.between(8, 14))
+  (middle, tail) = (rng.below(width), [0.0, 0.01, 0.5][rng.below(3)])
+  peak = List.filled_by(width, column => tail.powi((column - middle).pow(2)))
+  showing = rng.between(1, 1 + height / 3)
+  values = List.filled_by(height, row => {
+    amount = if row < showing { (10.0).pow(3.0 + 7.0 * rng.float()) } else { 0.0 }
+    peak.map(weight => 9.0 + 2.0 * rng.float() + amount * weight)
+  })
+
+  // A broad peak is still clearly measured without its middle.
+  var cells = all_measured(values)
+  if tail == 0.5 and rng.chance(0.5) { cells[0][middle] = none }
+
+  known = patterns([List.filled(width, 1.0), peak])
+  options = Options { max_new_parts: 0, folds: 2, starts: 1 }
+  found = weighted(cells, growing_uncertainties(values, edit rng), known, options)
+  expect_clear_cells_rebuilt(found.factors, values)
+}
+
+test "new parts that are clearly measured are rebuilt, however tall or rare" (seed: u32) {
+  var rng = random.new(seed)
+  count = rng.between(1, 3)
+  (height, width) = (rng.between(2 * count, 30), rng.between(3 * count, 15))
+  tall = (10.0).pow(2.5 + 7.0 * rng.float())
+  amounts = List.filled_by(height, _ => 1.0 + 3.0 * rng.float())
+  values = List.filled_by(height, row => List.filled_by(width, column => {
+    if row / 2 != column / 3 or row / 2 >= count { return 0.0 }
+    tall * amounts[row] * F64(1 + column % 3) * (0.995 + 0.01 * rng.float())
+  }))
+
+  options = Options { min_new_parts: count, max_new_parts: count, folds: 2 }
+  found = weighted(all_measured(values), growing_uncertainties(values, edit rng), [], options)
+  expect_clear_cells_rebuilt(found.factors, values)
+}
