@@ -1,9 +1,7 @@
 # Notes
 
 ## Open questions about the spec
-- With a share, should the trials match those of a table of uncertainties that's built by hand? They
-  don't today. A column's mean takes in its hidden cells, so rule 3 has each trial fit work out its
-  own uncertainties. The errors can then differ, and so can a close choice of the number of parts.
+None.
 
 ## Rules that must always hold
 1. No weight in a pattern and no amount in a recipe is ever negative.
@@ -24,6 +22,7 @@
 12. With a share, the uncertainties that I get are those of my whole table, and each residual is
     worked out from its column's. Rules 1 to 9 hold too, so no hidden cell reaches a trial fit
     through a mean.
+13. No safeguard against noise treats a clearly measured cell as a missing one.
 
 ## Other rules that a user would notice
 - Held-out errors are relative to the table's total, and tie if they're equal to five decimal
@@ -43,7 +42,7 @@
 - A tenth is judged exactly, on the floats. With the first column blank, [0.9, 0.1] is accepted, and
   [2.7, 0.3] is refused.
 - A very uncertain cell under a known peak doesn't let noise pass for a huge amount, where a missing
-  one wouldn't. A row that's noisier all over isn't guessing, so its amounts aren't shrunk.
+  one wouldn't, unless it's clearly measured. A row that's noisier all over isn't guessing, so its amounts aren't shrunk.
 - A spike doesn't shrink other rows' guessed amounts much, unless over a quarter of the columns have
   one.
 - A fit keeps within what floats can do, though residuals and trial errors use the uncertainties as
@@ -56,7 +55,8 @@
   outlier limit. It's only settled at the one that I asked for.
 - A measured cell whose estimate would overflow is refused as too large, as its residual would be.
 - With a share, a trial fit's uncertainties come from the cells that it sees, by the same rules. Its
-  misses are judged by the whole table's.
+  misses are judged by the whole table's. So its trials needn't match those of uncertainties that I
+  build by hand.
 - An uncertainty that overflows only in a trial counts as the largest float there, and isn't refused.
 - Only the share times the mean has to fit in a float, and not the column's total or its mean. If
   it's too small for one, it comes to zero, as for a column of zeros.

@@ -218,7 +218,9 @@ measured cells. New parts pay a small ridge, which fades as the fit gets closer,
 grow without bound where cells are missing. A known part pays likewise in a row that shows much less
 of it than another row does. The winning number of parts is then fitted again, with nothing hidden.
 With uncertainties, both safeguards go by the uncertainty that's usual for a cell's row and column,
-so they treat a very uncertain cell as they do a missing one.
+so they treat a very uncertain cell as they do a missing one. They never do that to a clearly
+measured cell, however uncertain it is beside its neighbors. **A cell is clearly measured if it's at
+least 4.5 times its uncertainty.**
 
 - A table can often be factored in several ways that fit equally well. If a part never appears
   without another, their patterns may come back mixed. Known patterns get all the credit they can.
@@ -304,7 +306,8 @@ tested.
 - That each known pattern pays for its own guessed amounts, wherever it comes in the list.
 - That a part's size is at most ten times what it adds to the measured columns.
 - That noise doesn't give a huge amount to a row that's missing a peak which other rows show.
-- That it doesn't where that peak is very uncertain either.
+- That it doesn't where that peak is very uncertain either, and that no safeguard erases a clearly
+  measured cell.
 - That a fit weighs each cell by its uncertainty, and that an outlier pulls no harder than a cell at
   the limit. bench/uncertain.stet tries that on drawn tables in mixed units and with spikes.
 - That the share of a mean matches exact arithmetic on any scale, and that a trial is judged by the

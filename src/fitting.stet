@@ -441,8 +441,8 @@ fn Target.refit_columns(
 // The sum of the squares of what a part adds to each cell, whether it's measured or not.
 fn Target.bulk(self, amounts: Matrix, patterns: Matrix, part: Size) -> F64 {
   weighing = @weighing else return amounts.squared_length(part) * patterns.squared_length(part)
-  weighing.columns.usual_length(amounts.column(part))
-    * weighing.rows.usual_length(patterns.column(part))
+  weighing.columns.ridge.squared_length(amounts.column(part))
+    * weighing.rows.ridge.squared_length(patterns.column(part))
 }
 
 // Plain rounds creep along narrow valleys, so each one starts a little past where the last ended,

@@ -1,7 +1,8 @@
 // If a known pattern's peak is missing from a row, the row's amount has to be guessed from the
 // tails, and plain least squares would take their noise for an enormous peak. So a fit pays for
 // what it guesses. The price only grows as a logarithm, so tails that stand above the noise are
-// still believed. A peak that's much more uncertain than usual is as good as missing.
+// still believed. A peak that's much more uncertain than usual is as good as missing, unless it's
+// clearly measured.
 import math
 import ./least_squares { Weight, positive_part }
 import ./lines { Line }
@@ -44,26 +45,28 @@ pub fn Guesswork.new(rows: [Line], pattern: [Weight]) -> Guesswork {
 }
 
 // With uncertainties, a row is judged by the share that it shows of what it would usually show, so
-// one that's noisier all over isn't guessing.
+// one that's noisier all over isn't guessing. A clearly measured cell is shown in full.
 pub fn Guesswork.weighted(rows: [Line], precisions: Precisions, pattern: [Weight]) -> Guesswork {
   var wholes = List<F64>(), shares = List<F64>(), scale = F64.epsilon(), cell_count = 0.0
   for at, row in rows {
     // A cell that's as precise as any in its row is shown in full, whatever other rows have there.
     own = precisions.own[at]
     best = own.max() else 0.0
-    var whole = 0.0, shown = 0.0, overlap = 0.0
+    var whole = 0.0, shown = 0.0, length = 0.0, overlap = 0.0
     for column, weight in pattern {
-      full = min(precisions.usual(at, column), best)
+      full = min(precisions.usual.at(at, column), best)
       counted = min(own[column], full)
+      seen = if precisions.is_clear[at][column] { full } else { counted }
       whole += full * weight * weight
-      shown += counted * weight * weight
+      shown += seen * weight * weight
+      length += counted * weight * weight
       overlap += counted * weight * row.values[column]
-      if counted > 0.0 { cell_count += counted / full }
+      if counted > 0.0 { cell_count += seen / full }
     }
 
     wholes.push(whole)
     shares.push(if shown > 0.0 { shown / whole } else { 0.0 })
-    if shown > 0.0 { scale += overlap.powi(2) / shown }
+    if length > 0.0 { scale += overlap.powi(2) / length }
   }
 
   most = shares.max() else 0.0

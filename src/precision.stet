@@ -4,6 +4,9 @@
 // The safeguards against wild amounts also have to weigh what a fit puts in missing cells, and in
 // cells that are too uncertain to hold it down. So every cell has a usual precision too, which is a
 // factor for its row times one for its column. Only measured cells go into those.
+//
+// A large cell is often far more uncertain than usual, as a count is. If it's clearly measured, no
+// safeguard may hold that against it.
 import math
 import ./fitting { Cells, Unit }
 import ./lines { Line }
@@ -23,18 +26,38 @@ const pinned = 1e6
 // An uncertainty that's this many times another is of a different order.
 const much_worse = 10.0
 
+// A cell is clearly measured if it's at least this many times its uncertainty. It isn't a whole
+// number, so that rounding doesn't decide for a count of 25, or for an uncertainty of a fifth.
+const clear_ratio = 4.5
+
+// A precision for every cell, which is its line's factor times that of its position in the line.
+pub data Crossed { by_line: List<F64>, by_position: List<F64> }
+
+pub fn Crossed.at(self, line: Size, at: Size) -> F64 { @by_line[line] * @by_position[at] }
+
+// The squared length of some values, one for each position, in a line whose factor is 1.
+pub fn Crossed.squared_length(self, values: [F64]) -> F64 {
+  math.sum_of_pairs(@by_position, values, (precision, value) => precision * value * value)
+}
+
+fn Crossed.transposed(self) -> Crossed { Crossed { by_line: @by_position, by_position: @by_line } }
+
 // The precisions of all the rows, or of all the columns.
 pub data Precisions {
   // For each line, its cells' precisions. A missing cell's is 0.
   own: List<List<F64>>,
-  // A cell's usual precision is its line's factor times that of its position in the line.
-  by_line: List<F64>,
-  by_position: List<F64>,
+  // For each line, which of its cells are clearly measured.
+  is_clear: List<List<Bool>>,
+  usual: Crossed,
+  // What a ridge goes by. It's never above the precision of a cell that shows something.
+  ridge: Crossed,
   // The outlier limit, for a miss times the root of its precision. It's infinite if it's off.
   limit: F64 = F64.infinity(),
 }
 
 data Reading { value: F64, uncertainty: F64 }
+
+fn Reading.is_clear(self) -> Bool { @value / @uncertainty >= clear_ratio }
 
 // The precisions of the rows. They're scaled so that no cell's square counts for more than 1,
 // unless it's more precise than usual.
@@ -71,13 +94,34 @@ pub fn Precisions.new(cells: Cells, width: Size, noise: Noise, unit: Unit) -> Pr
 
   scale = if largest > 0.0 { largest } else { 1.0 }
   limit = noise.outlier_limit.map(each => max(common / unit / scale * each, least_limit))
-  Precisions {
+  usual = Crossed {
+    by_line: by_row.map(factor => precision_of(factor * scale)),
+    by_position: by_column.map(precision_of),
+  }
+
+  var precisions = Precisions {
     own: readings.map(line => line.map(cell => {
       if cell is some(reading) { precision_of(reading.uncertainty * scale) } else { 0.0 }
     })),
-    by_line: by_row.map(factor => precision_of(factor * scale)),
-    by_position: by_column.map(precision_of),
+    is_clear: raw.map(line => line.map(cell => cell is some(reading) and reading.is_clear())),
+    usual,
+    ridge: usual,
     limit: limit else F64.infinity(),
+  }
+
+  precisions.ease_ridge(cells)
+  precisions
+}
+
+// At the usual precision, a ridge could outweigh a large count many times over, and erase it. A
+// missing cell may be as large as any in its column, so the whole column is eased.
+fn Precisions.ease_ridge(edit self, cells: Cells) {
+  for row, line in cells {
+    for column, cell in line {
+      if not @shows(row, column, cell else 0.0) { continue }
+      most = @own[row][column] / @ridge.by_line[row]
+      @ridge.by_position[column] = min(@ridge.by_position[column], most)
+    }
   }
 }
 
@@ -126,19 +170,25 @@ fn usual_uncertainty(readings: [Reading]) -> F64 {
 }
 
 pub fn Precisions.transposed(self) -> Precisions {
+  width = @usual.by_position.size
   Precisions {
-    own: List.filled_by(@by_position.size, at => @own.map(line => line[at])),
-    by_line: @by_position,
-    by_position: @by_line,
+    own: List.filled_by(width, at => @own.map(line => line[at])),
+    is_clear: List.filled_by(width, at => @is_clear.map(line => line[at])),
+    usual: @usual.transposed(),
+    ridge: @ridge.transposed(),
     limit: @limit,
   }
 }
 
-pub fn Precisions.usual(self, line: Size, at: Size) -> F64 { @by_line[line] * @by_position[at] }
-
-// The cell is missing, or much more uncertain than is usual for its row and column.
+// The cell is missing, or it's much more uncertain than is usual for its row and column, and isn't
+// clearly measured.
 pub fn Precisions.is_vague(self, line: Size, at: Size) -> Bool {
-  @own[line][at] * much_worse * much_worse < @usual(line, at)
+  not @is_clear[line][at] and @own[line][at] * much_worse * much_worse < @usual.at(line, at)
+}
+
+// The cell, which holds this value, is neither zero nor vague.
+fn Precisions.shows(self, line: Size, at: Size, value: F64) -> Bool {
+  value > 0.0 and not @is_vague(line, at)
 }
 
 // What a residual of this size costs. Beyond the limit, that only grows in a straight line.
@@ -152,19 +202,19 @@ pub fn Precisions.cost_of_zeros(self, lines: [Line], limit: F64) -> F64 {
   var total = 0.0
   for line, each in lines {
     for at, value in each.values {
-      total += cost_of(min(@own[line][at], @usual(line, at)).sqrt() * value, limit)
+      total += cost_of(min(@own[line][at], @usual.at(line, at)).sqrt() * value, limit)
     }
   }
 
   total
 }
 
-// How many of the lines have a cell that's neither zero nor vague.
+// How many of the lines have a cell that shows something.
 pub fn Precisions.count_with_length(self, lines: [Line]) -> Size {
   var count = 0
   for line, each in lines {
     for at, value in each.values {
-      if value > 0.0 and not @is_vague(line, at) {
+      if @shows(line, at, value) {
         count += 1
         break
       }
@@ -172,9 +222,4 @@ pub fn Precisions.count_with_length(self, lines: [Line]) -> Size {
   }
 
   count
-}
-
-// The squared length of some values, one for each position, at their usual precisions.
-pub fn Precisions.usual_length(self, values: [F64]) -> F64 {
-  math.sum_of_pairs(@by_position, values, (precision, value) => precision * value * value)
 }

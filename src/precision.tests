@@ -28,8 +28,8 @@ test "if rows and columns have their own units, even a missing cell has its usua
   for row in 0..5 {
     for column in 0..5 {
       wanted = precisions.own[0][0] * (given[0][0] / given[row][column]).powi(2)
-      expect is_about(precisions.usual(row, column), wanted)
-      expect precisions.transposed().usual(column, row) == precisions.usual(row, column)
+      expect is_about(precisions.usual.at(row, column), wanted)
+      expect precisions.transposed().usual.at(column, row) == precisions.usual.at(row, column)
     }
   }
 }
@@ -46,7 +46,7 @@ test "very uncertain cells are vague, even if they're most of a row or a column"
   precisions = Precisions.new(ones(4, 4), 4, Noise { uncertainties: given }, 1.0)
   for row, line in given {
     for column, uncertainty in line {
-      expect is_about(precisions.usual(row, column), 1.0)
+      expect is_about(precisions.usual.at(row, column), 1.0)
       expect precisions.is_vague(row, column) == (uncertainty == huge)
     }
   }
@@ -56,4 +56,13 @@ test "one very precise cell doesn't make the others vague" {
   precisions =
     Precisions.new(ones(2, 2), 2, Noise { uncertainties: [[1e-9, 0.1], [0.1, 0.1]] }, 1.0)
   expect not precisions.is_vague(each(0, 1), each(0, 1))
+}
+
+test "a cell is clearly measured from four and a half times its uncertainty, and is then not vague" {
+  (value, is_clear) = each((200.0, false), (449.0, false), (450.0, true), (1000.0, true))
+  cells: Cells = [[value, 0.0, 0.0], [0.0, 0.0, 0.0], [0.0, 0.0, 0.0]]
+  given: Uncertainties = [[100.0, 1.0, 1.0], [1.0, 1.0, 1.0], [1.0, 1.0, 1.0]]
+  precisions = Precisions.new(cells, 3, Noise { uncertainties: given }, value)
+  expect precisions.is_clear[0][0] == is_clear and precisions.is_vague(0, 0) != is_clear
+  expect is_about(precisions.ridge.at(0, 0), precisions.own[0][0]) == is_clear
 }

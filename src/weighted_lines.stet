@@ -17,7 +17,7 @@ pub table Accuracy | share: F64 {
 const most_passes = 200
 
 // This is like `lines.refit`, but a line's error is the total cost of its residuals, and what a
-// weight adds to a line is measured at the usual precisions. The outlier limit is multiplied by
+// weight adds to a line is measured at the ridge's precisions. The outlier limit is multiplied by
 // `looseness`.
 //
 // An outlier's cost isn't a square. So each pass takes as much off its precision as leaves it
@@ -38,11 +38,12 @@ pub simd fn refit(
   count = other.width
   limit = looseness * precisions.limit
   vectors = other.transposed()
-  ridge_costs = List.filled_by(count, p => ridges[p] * precisions.usual_length(vectors.row(p)))
+  ridge_costs =
+    List.filled_by(count, p => ridges[p] * precisions.ridge.squared_length(vectors.row(p)))
 
   // The least ridge goes by the least precise position, so that a very precise one can't make it
   // outweigh the rest.
-  least = least_ridge * (precisions.by_position.min() else 0.0)
+  least = least_ridge * (precisions.ridge.by_position.min() else 0.0)
   least_costs = List.filled_by(count, p => least * math.dot(vectors.row(p), vectors.row(p)))
 
   var equations = Equations.new(count), errors = List<F64>(), before = List.filled(count, 0.0)
@@ -56,7 +57,7 @@ pub simd fn refit(
     for _ in 0..most_passes {
       work.fill(edit equations, line, vectors)
       for p in 0..count {
-        cost = (ridge_costs[p] + least_costs[p] / work.slack) * precisions.by_line[at]
+        cost = (ridge_costs[p] + least_costs[p] / work.slack) * precisions.ridge.by_line[at]
         prices[p] = if p < charges.size { cost + charges[p][at] } else { cost }
         equations.gram[p][p] += prices[p]
         before[p] = weights.row(at)[p]

@@ -1,16 +1,19 @@
 import random
 import ./least_squares { positive_part }
+import ./precision { Crossed }
 
 fn ones(height: Size, width: Size) -> Matrix { Matrix.filled_by(height, width, (_, _) => 1.0) }
 
 // The usual precisions are all 1.
 fn precisions_of(own: List<List<F64>>, limit: F64 = F64.infinity()) -> Precisions {
-  Precisions { own, by_line: own.map(_ => 1.0), by_position: own[0].map(_ => 1.0), limit }
+  usual = Crossed { by_line: own.map(_ => 1.0), by_position: own[0].map(_ => 1.0) }
+  Precisions { own, is_clear: own.map(line => line.map(_ => false)), usual, ridge: usual, limit }
 }
 
-test "a ridge goes by the usual precisions, even of a missing cell, and isn't in the error" {
+test "a ridge goes by its own precisions, even of a missing cell, and isn't in the error" {
   var weights = ones(1, 1)
-  precisions = Precisions { own: [[4.0, 0.0]], by_line: [2.0], by_position: [0.5, 1.5] }
+  ridge = Crossed { by_line: [2.0], by_position: [0.5, 1.5] }
+  precisions = Precisions { ..precisions_of([[4.0, 0.0]]), ridge }
   errors = refit([Line.new([6.0, none], 1.0)], precisions, ones(2, 1), [0.5], 0, edit weights)
   expect (weights.row(0)[0] - 4.0).abs() < 1e-9 and (errors[0] - 16.0).abs() < 1e-9
 }
