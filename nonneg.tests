@@ -937,8 +937,9 @@ fn with_share(
   share: F64,
   known: [Pattern] = [],
   options: Options = Options {},
+  seed: Int = 1,
 ) -> ShareFactors {
-  var rng = random.new(1)
+  var rng = random.new(seed)
   find_parts_with_share(labeled(cells), share, known, edit rng, options)
 }
 
@@ -1197,4 +1198,26 @@ test "new parts that are clearly measured are rebuilt, however tall or rare" (se
   options = Options { min_new_parts: count, max_new_parts: count, folds: 2 }
   found = weighted(all_measured(values), growing_uncertainties(values, edit rng), [], options)
   expect_clear_cells_rebuilt(found.factors, values)
+}
+
+test "columns in much smaller units, with two cells missing, are still one part" {
+  var cells = all_measured(grid(6, 4, (i, j) => F64(i + 1) * [1.0, 1.0, 1000.0, 1000.0][j]))
+  cells[4][3] = none
+  cells[5][2] = none
+  seed = each(1..=10)
+  shared = with_share(cells, 0.1, seed: seed)
+  own = weighted(cells, List.filled(6, [0.35, 0.35, 300.0, 320.0]), seed: seed)
+  expect shared.quality.outliers.is_empty() and own.quality.outliers.is_empty()
+  for factors in [shared.factors, own.factors] {
+    expect factors.parts.map(part => is_near(part.size, 42042.0)) == [true]
+    for row, recipe in factors.recipes { expect is_near(recipe.amounts[0], 2002.0 * F64(row + 1)) }
+  }
+}
+
+test "a column in hundredths doesn't split one part, even if one of its cells is missing" {
+  var cells = all_measured(grid(6, 4, (i, j) => F64(i + 1) * [0.01, 1.0, 2.0, 3.0][j]))
+  if each(false, true) { cells[5][0] = none }
+  factors = with_share(cells, 0.5, seed: each(1..=10)).factors
+  expect factors.parts.map(part => is_near(part.size, 126.21)) == [true]
+  expect factors.trials[0].error < 0.001 and is_near(rebuilt(factors, 5, 0), 0.06)
 }
