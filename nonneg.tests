@@ -1221,3 +1221,67 @@ test "a column in hundredths doesn't split one part, even if one of its cells is
   expect factors.parts.map(part => is_near(part.size, 126.21)) == [true]
   expect factors.trials[0].error < 0.001 and is_near(rebuilt(factors, 5, 0), 0.06)
 }
+
+// All that a call with uncertainties is given. Without `given`, it's a share of a tenth.
+data Measured { cells: Cells, given: Uncertainties?, known: List<Pattern> }
+
+// Up to two of the parts are known. The last column may be blank, or have one cell, which leaves it
+// blank in a trial. Otherwise each line has enough cells to settle its weights, or rounding would.
+fn Measured.drawn(count: Size, edit rng: random.Rng) -> Measured {
+  (height, width) = (rng.between(10, 14), rng.between(9, 11))
+  planted = Planted.new(height, width, count, edit rng)
+  values = grid(height, width, (row, column) => planted.value(row, column))
+  var cells = values.map(row => row.map(value => some(value * (0.95 + 0.1 * rng.float()))))
+  for edit row in cells { row[rng.below(width)] = none }
+  for row in [0, 1, height][rng.below(3)]..height { cells[row][width - 1] = none }
+
+  kinds: List<Uncertainties?> = [
+    none,
+    values.map(row => row.map(value => 0.01 + 0.03 * value)),
+    values.map(row => row.map(_ => (10.0).pow(2.0 * rng.float() - 3.0))),
+  ]
+
+  known = patterns(planted.patterns.first_items(rng.below(3)))
+  Measured { cells, given: kinds[rng.below(3)], known }
+}
+
+fn Measured.in_units(self, units: [F64]) -> Measured {
+  Measured {
+    cells: @cells.map(row => List.filled_by(row.size, at => row[at].map(each => each * units[at]))),
+    given: @given.map(all => grid(all.size, units.size, (row, at) => all[row][at] * units[at])),
+    known: patterns(
+      grid(@known.size, units.size, (part, at) => @known[part].weights[at] * units[at])
+    ),
+  }
+}
+
+fn Measured.answer(self, options: Options) -> WeightedFactors {
+  if @given is some(all) { return weighted(@cells, all, @known, options) }
+  found = with_share(@cells, 0.1, @known, options)
+  WeightedFactors { factors: found.factors, quality: found.quality }
+}
+
+test "a column's unit scales its own estimates, and changes no other, no residual and no trial" {
+  var rng = random.new(each(0..150))
+  count = rng.between(1, 3)
+  plain = Measured.drawn(count, edit rng)
+  var units = plain.cells[0].map(_ => (10.0).pow(12.0 * rng.float() - 6.0))
+
+  // A blank column mustn't get nine tenths of a known pattern, which would then be refused.
+  units[units.size - 1] = min(units[units.size - 1], units[..count].min() else 1.0)
+
+  options = Options { max_new_parts: count - plain.known.size, starts: 1 }
+  (wanted, found) = (plain.answer(options), plain.in_units(units).answer(options))
+  expect found.factors.parts.size == wanted.factors.parts.size
+  for at, trial in wanted.factors.trials {
+    expect (found.factors.trials[at].error - trial.error).abs() < 1e-4
+  }
+
+  for row, line in wanted.quality.residuals {
+    for column, residual in line {
+      estimate = rebuilt(found.factors, row, column) / units[column]
+      expect (estimate - rebuilt(wanted.factors, row, column)).abs() < 1e-6
+      expect ((found.quality.residuals[row][column] else 0.0) - (residual else 0.0)).abs() < 1e-4
+    }
+  }
+}
