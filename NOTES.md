@@ -23,6 +23,8 @@ None.
     worked out from its column's. Rules 1 to 9 hold too, so no hidden cell reaches a trial fit
     through a mean.
 13. No safeguard against noise treats a clearly measured cell as a missing one.
+14. With uncertainties or a share, a column's unit changes neither the residuals nor the number of
+    parts, apart from rounding and the rules that README.md lists as going by the table's own units.
 
 ## Other rules that a user would notice
 - Held-out errors are relative to the table's total, and tie if they're equal to five decimal
@@ -35,7 +37,7 @@ None.
 - Labels and names are only passed through. They needn't be unique.
 - A known pattern may be all zeros, and then its amounts are zero.
 - In a trial, a known pattern gets no credit from new parts if under a millionth of it is in the
-  columns that still have a cell.
+  columns that still have a cell. With uncertainties or a share, that's only if none of it is.
 - A part's size covers every cell of the table, including what it estimates for the missing ones.
 - No fold is empty. With as many folds as measured cells, or more, each cell is hidden on its own.
 - An amount that's too small for a float becomes zero.

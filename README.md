@@ -144,6 +144,13 @@ allow. Well above 1, it holds something that the parts don't explain, or its unc
 small. One spike is enough, as in the hall, so look at its outliers first. Well below 1, its
 uncertainties are too large, or it has so few cells that the parts follow their noise.
 
+**A column's unit doesn't matter.** If you multiply a column's cells, uncertainties and known weights
+by one factor, its estimates change by that factor, and no other estimate or residual changes. The
+same goes for a share. These still go by the table's own units: the tenth of a known pattern's weight,
+the order of the parts, what a column of zeros takes as its uncertainty, and the limits of a float.
+Rounding can also tip a fit that has more parts than its cells can settle, and with it the choice on
+a very small table.
+
 It fails with a `Problem` as above, and `:too_large` then covers a residual that would overflow. It
 can also fail with an `UncertaintyProblem`, which comes after every `Problem` but `:too_large`:
 
@@ -310,6 +317,7 @@ tested.
   measured cell.
 - That a fit weighs each cell by its uncertainty, and that an outlier pulls no harder than a cell at
   the limit. bench/uncertain.stet tries that on drawn tables in mixed units and with spikes.
+- That with uncertainties or a share, a column's unit changes only its own estimates.
 - That the share of a mean matches exact arithmetic on any scale, and that a trial is judged by the
   whole table's uncertainties. bench/share.stet tries a share on drawn tables in mixed units.
 - That the held-out errors, sizes, shares, leading columns and misfits are worked out as described,

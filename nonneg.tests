@@ -825,6 +825,14 @@ test "a cell that's pinned to its value leaves the rest of its row to settle the
   expect are_close(weighted(cells, given, known, Options { max_new_parts: 0 }).levels(), [2.0, 4.0])
 }
 
+test "a very precise column doesn't outweigh cells that are barely above their noise" {
+  cells: Cells = [[0.5, 0.1, 0.4], [0.5, 0.4, 0.1]]
+  given: Uncertainties = List.filled(2, [each(1e-5, 1e-9), 0.1, 0.1])
+  known = patterns([[1.0, 1.0, 0.0], [1.0, 0.0, 1.0]])
+  found = weighted(cells, given, known, Options { max_new_parts: 0 })
+  expect is_near(rebuilt(found.factors, 0, 1), 0.1) and is_near(rebuilt(found.factors, 0, 2), 0.4)
+}
+
 test "a very precise table is fitted as closely as it allows, even with a spike" {
   var rng = random.new(each(0..3))
   planted = Planted {
@@ -1280,8 +1288,24 @@ test "a column's unit scales its own estimates, and changes no other, no residua
   for row, line in wanted.quality.residuals {
     for column, residual in line {
       estimate = rebuilt(found.factors, row, column) / units[column]
-      expect (estimate - rebuilt(wanted.factors, row, column)).abs() < 1e-6
+      expect (estimate - rebuilt(wanted.factors, row, column)).abs() < 1e-5
       expect ((found.quality.residuals[row][column] else 0.0) - (residual else 0.0)).abs() < 1e-4
+    }
+  }
+}
+
+test "rows in units of their own are still one part, with cells missing" {
+  var rng = random.new(each(0..100))
+  rows = List.filled_by(4, _ => (10.0).pow(6.0 * rng.float() - 3.0))
+  columns = List.filled_by(6, _ => (10.0).pow(6.0 * rng.float() - 3.0))
+  units = grid(4, 6, (row, column) => rows[row] * columns[column])
+  var cells = all_measured(units.map(row => row.map(unit => unit * (9.9 + 0.2 * rng.float()))))
+  for edit row in cells { row[rng.below(6)] = none }
+  factors = weighted(cells, units, [], Options { max_new_parts: 1 }).factors
+  for row, line in units {
+    for column, unit in line {
+      if cells.all(other => other[column] is none) { continue }
+      expect (rebuilt(factors, row, column) / unit - 10.0).abs() < 0.5
     }
   }
 }

@@ -246,8 +246,9 @@ fn Target.credit(self, known: Size, new: Size, edit fit: Fit) {
   }
 
   // A trial can leave a pattern all but unmeasured. It could then hold any amount, so the fit's own
-  // is kept.
-  if seen <= least_ridge * math.dot(@known[known], @known[known]) { return }
+  // is kept. With uncertainties, a weight that's faint may only be in another unit.
+  faint = if @weighing is none { least_ridge * math.dot(@known[known], @known[known]) } else { 0.0 }
+  if seen <= faint { return }
   for column, weight in @known[known] {
     edit weights = fit.patterns.row(column)
     weights[new] = positive_part(weights[new] - held * weight)

@@ -49,13 +49,10 @@ pub fn Guesswork.new(rows: [Line], pattern: [Weight]) -> Guesswork {
 pub fn Guesswork.weighted(rows: [Line], precisions: Precisions, pattern: [Weight]) -> Guesswork {
   var wholes = List<F64>(), shares = List<F64>(), scale = F64.epsilon(), cell_count = 0.0
   for at, row in rows {
-    // A cell that's as precise as any in its row is shown in full, whatever other rows have there.
-    own = precisions.own[at]
-    best = own.max() else 0.0
     var whole = 0.0, shown = 0.0, length = 0.0, overlap = 0.0
     for column, weight in pattern {
-      full = min(precisions.usual.at(at, column), best)
-      counted = min(own[column], full)
+      full = precisions.usual.at(at, column)
+      counted = min(precisions.own[at][column], full)
       seen = if precisions.is_clear[at][column] { full } else { counted }
       whole += full * weight * weight
       shown += seen * weight * weight

@@ -7,6 +7,9 @@
 //
 // A large cell is often far more uncertain than usual, as a count is. If it's clearly measured, no
 // safeguard may hold that against it.
+//
+// Each column may be in a unit of its own. So two columns' values or uncertainties are never
+// compared until each is weighed, except to keep within what floats can do.
 import math
 import ./fitting { Cells, Unit }
 import ./lines { Line }
@@ -23,8 +26,12 @@ const least_limit = 1e-100
 // in its row or its column.
 const pinned = 1e6
 
-// An uncertainty that's this many times another is of a different order.
-const much_worse = 10.0
+// An uncertainty that's over this many times another is of a different order. It's a little over
+// ten, so that rounding doesn't decide for 1 and 10.
+const much_worse = 10.001
+
+// In the least ridge, no line's squares count for more than this many times another's.
+const widest_least_ratio = 1e8
 
 // A cell is clearly measured if it's at least this many times its uncertainty. It isn't a whole
 // number, so that rounding doesn't decide for a count of 25, or for an uncertainty of a fifth.
@@ -51,6 +58,8 @@ pub data Precisions {
   usual: Crossed,
   // What a ridge goes by. It's never above the precision of a cell that shows something.
   ridge: Crossed,
+  // What the least ridge goes by. It's lower still in a very precise line.
+  least: Crossed,
   // The outlier limit, for a miss times the root of its precision. It's infinite if it's off.
   limit: F64 = F64.infinity(),
 }
@@ -58,6 +67,10 @@ pub data Precisions {
 data Reading { value: F64, uncertainty: F64 }
 
 fn Reading.is_clear(self) -> Bool { @value / @uncertainty >= clear_ratio }
+
+fn Reading.over(self, factor: F64) -> Reading {
+  Reading { value: @value / factor, uncertainty: @uncertainty / factor }
+}
 
 // The precisions of the rows. They're scaled so that no cell's square counts for more than 1,
 // unless it's more precise than usual.
@@ -77,10 +90,11 @@ pub fn Precisions.new(cells: Cells, width: Size, noise: Noise, unit: Unit) -> Pr
 
   // This is Tukey's median polish. The second pass undoes the bias that missing cells give the
   // first.
-  var by_row = List<F64>(), by_column = List.filled(width, 1.0)
+  var by_row = first_row_factors(readings)
+  var by_column = column_factors(readings, width, by_row)
   for _ in 0..2 {
     by_row = readings.map(line => line_factor(line, by_column))
-    by_column = List.filled_by(width, at => line_factor(readings.map(line => line[at]), by_row))
+    by_column = column_factors(readings, width, by_row)
   }
 
   var largest = 0.0
@@ -93,10 +107,14 @@ pub fn Precisions.new(cells: Cells, width: Size, noise: Noise, unit: Unit) -> Pr
   }
 
   scale = if largest > 0.0 { largest } else { 1.0 }
-  limit = noise.outlier_limit.map(each => max(common / unit / scale * each, least_limit))
+  one_residual = common / unit / scale
+  limit = noise.outlier_limit.map(each => max(one_residual * each, least_limit))
   usual = Crossed {
     by_line: by_row.map(factor => precision_of(factor * scale)),
-    by_position: by_column.map(precision_of),
+    // Nothing says what a blank column's unit is, so it counts for nothing.
+    by_position: List.filled_by(width, at => {
+      if cells.all(row => row[at] is none) { 0.0 } else { precision_of(by_column[at]) }
+    }),
   }
 
   var precisions = Precisions {
@@ -106,10 +124,12 @@ pub fn Precisions.new(cells: Cells, width: Size, noise: Noise, unit: Unit) -> Pr
     is_clear: raw.map(line => line.map(cell => cell is some(reading) and reading.is_clear())),
     usual,
     ridge: usual,
+    least: usual,
     limit: limit else F64.infinity(),
   }
 
   precisions.ease_ridge(cells)
+  precisions.ease_least_ridge(cells, unit, one_residual.powi(2))
   precisions
 }
 
@@ -123,6 +143,34 @@ fn Precisions.ease_ridge(edit self, cells: Cells) {
       @ridge.by_position[column] = min(@ridge.by_position[column], most)
     }
   }
+}
+
+// A very precise line could make even the least ridge outweigh the others. With units that may
+// differ, a line is judged by the largest square of a cell that shows something. That's taken as no
+// less than `noise`, which is the square of a residual of 1.
+fn Precisions.ease_least_ridge(edit self, cells: Cells, unit: Unit, noise: F64) {
+  var of_rows = List.filled(cells.size, 0.0), of_columns = @ridge.by_position.map(_ => 0.0)
+  for row, line in cells {
+    for column, cell in line {
+      value = cell else continue
+      if not @shows(row, column, value) { continue }
+      square = max(@ridge.at(row, column) * (value / unit).powi(2), noise)
+      of_rows[row] = max(of_rows[row], square)
+      of_columns[column] = max(of_columns[column], square)
+    }
+  }
+
+  @least = Crossed {
+    by_line: leveled(@ridge.by_line, of_rows),
+    by_position: leveled(@ridge.by_position, of_columns),
+  }
+}
+
+fn leveled(factors: [F64], squares: [F64]) -> List<F64> {
+  most = widest_least_ratio * (squares.filter(square => square > 0.0).min() else 0.0)
+  List.filled_by(factors.size, at => {
+    if squares[at] > most { factors[at] * (most / squares[at]) } else { factors[at] }
+  })
 }
 
 // Rounding would lose the rest of a line beside a cell that's pinned to its value. Such a cell is
@@ -144,12 +192,46 @@ fn soften(edit readings: List<List<Reading?>>, width: Size) {
 
 fn precision_of(uncertainty: F64) -> F64 { 1.0 / (uncertainty * uncertainty) }
 
+// A row's median would depend on the columns' units, and a column's on the rows'. So each row is
+// first compared, column by column, with a clearly measured cell of a row that has its factor. A
+// row that can't be compared starts at 1.
+fn first_row_factors(readings: [List<Reading?>]) -> List<F64> {
+  clear = readings.map(line => line.map(cell => {
+    if cell is some(reading) and reading.is_clear() { some(reading.uncertainty) } else { none }
+  }))
+
+  fullest = clear.max_by(line => line.count(cell => cell is not none)) else return []
+  var by_row = List.filled(clear.size, 1.0), by_column = copy fullest
+
+  // A row may only share columns with a later one.
+  for _ in 0..2 {
+    for row, line in readings {
+      shared = List
+        .filled_by(line.size, at => some((try line[at]).over(try by_column[at])))
+        .filter_map(reading => reading)
+      if shared.is_empty() { continue }
+      by_row[row] = usual_uncertainty(shared)
+      for at, edit factor in by_column {
+        if factor is none {
+          factor = clear[row][at].map(uncertainty => uncertainty / by_row[row])
+        }
+      }
+    }
+  }
+
+  by_row
+}
+
+fn column_factors(readings: [List<Reading?>], width: Size, by_row: [F64]) -> List<F64> {
+  List.filled_by(width, at => line_factor(readings.map(line => line[at]), by_row))
+}
+
 // A line's usual uncertainty, once each cell is divided by the factor of the line that crosses it.
 fn line_factor(line: [Reading?], across: [F64]) -> F64 {
   var readings = List<Reading>()
   for at, cell in line {
-    Reading { value, uncertainty } = cell else continue
-    readings.push(Reading { value: value / across[at], uncertainty: uncertainty / across[at] })
+    reading = cell else continue
+    readings.push(reading.over(across[at]))
   }
 
   usual_uncertainty(readings)
@@ -176,6 +258,7 @@ pub fn Precisions.transposed(self) -> Precisions {
     is_clear: List.filled_by(width, at => @is_clear.map(line => line[at])),
     usual: @usual.transposed(),
     ridge: @ridge.transposed(),
+    least: @least.transposed(),
     limit: @limit,
   }
 }
@@ -183,7 +266,7 @@ pub fn Precisions.transposed(self) -> Precisions {
 // The cell is missing, or it's much more uncertain than is usual for its row and column, and isn't
 // clearly measured.
 pub fn Precisions.is_vague(self, line: Size, at: Size) -> Bool {
-  not @is_clear[line][at] and @own[line][at] * much_worse * much_worse < @usual.at(line, at)
+  not @is_clear[line][at] and @own[line][at] * much_worse * much_worse <= @usual.at(line, at)
 }
 
 // The cell, which holds this value, is neither zero nor vague.

@@ -40,11 +40,8 @@ pub simd fn refit(
   vectors = other.transposed()
   ridge_costs =
     List.filled_by(count, p => ridges[p] * precisions.ridge.squared_length(vectors.row(p)))
-
-  // The least ridge goes by the least precise position, so that a very precise one can't make it
-  // outweigh the rest.
-  least = least_ridge * (precisions.ridge.by_position.min() else 0.0)
-  least_costs = List.filled_by(count, p => least * math.dot(vectors.row(p), vectors.row(p)))
+  least_costs =
+    List.filled_by(count, p => least_ridge * precisions.least.squared_length(vectors.row(p)))
 
   var equations = Equations.new(count), errors = List<F64>(), before = List.filled(count, 0.0)
   var work = Work.new(other.height), prices = List.filled(count, 0.0)
@@ -57,7 +54,8 @@ pub simd fn refit(
     for _ in 0..most_passes {
       work.fill(edit equations, line, vectors)
       for p in 0..count {
-        cost = (ridge_costs[p] + least_costs[p] / work.slack) * precisions.ridge.by_line[at]
+        cost = ridge_costs[p] * precisions.ridge.by_line[at]
+          + least_costs[p] / work.slack * precisions.least.by_line[at]
         prices[p] = if p < charges.size { cost + charges[p][at] } else { cost }
         equations.gram[p][p] += prices[p]
         before[p] = weights.row(at)[p]

@@ -7,7 +7,14 @@ fn ones(height: Size, width: Size) -> Matrix { Matrix.filled_by(height, width, (
 // The usual precisions are all 1.
 fn precisions_of(own: List<List<F64>>, limit: F64 = F64.infinity()) -> Precisions {
   usual = Crossed { by_line: own.map(_ => 1.0), by_position: own[0].map(_ => 1.0) }
-  Precisions { own, is_clear: own.map(line => line.map(_ => false)), usual, ridge: usual, limit }
+  Precisions {
+    own,
+    is_clear: own.map(line => line.map(_ => false)),
+    usual,
+    ridge: usual,
+    least: usual,
+    limit,
+  }
 }
 
 test "a ridge goes by its own precisions, even of a missing cell, and isn't in the error" {
