@@ -1309,3 +1309,15 @@ test "rows in units of their own are still one part, with cells missing" {
     }
   }
 }
+
+fn spiked_pair(height: F64, seed: Int) -> WeightedFactors {
+  var cells =
+    all_measured(grid(12, 8, (i, j) => F64((1 + i % 5) * (1 + j % 3) + (3 * i % 7) * (j % 4))))
+  cells[3][4] = height
+  weighted(cells, everywhere(cells, 0.1), seed: seed)
+}
+
+test "one spike doesn't cost a real part, or make outliers of sound cells" {
+  found = spiked_pair(999.0, each(1..=10))
+  expect found.factors.parts.size >= 2 and found.outlier_cells().all(cell => cell == (3, 4))
+}
