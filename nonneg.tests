@@ -1321,3 +1321,21 @@ test "one spike doesn't cost a real part, or make outliers of sound cells" {
   found = spiked_pair(999.0, each(1..=10))
   expect found.factors.parts.size >= 2 and found.outlier_cells().all(cell => cell == (3, 4))
 }
+
+test "however tall a spike is, and wherever it is, the sound cells are still rebuilt" {
+  var rng = random.new(each(0..24))
+  count = rng.between(2, 3)
+  planted = Planted {
+    patterns: List.filled_by(count, _ => List.filled_by(16, _ => rng.float().powi(2))),
+    amounts: List.filled_by(30, _ => List.filled_by(count, _ => rng.float())),
+  }
+
+  var cells = planted.cells(0.05, 0.01, edit rng)
+  spike = (rng.below(30), rng.below(16))
+  cells[spike.0][spike.1] = (10.0).pow(1.0 + 9.0 * rng.float())
+  found = weighted(cells, everywhere(cells, 0.01), [], Options { max_new_parts: count + 1 })
+  expect found.factors.parts.size >= count
+
+  // The spike still pulls like a cell at the limit, which can take a noisy cell over it.
+  expect found.outlier_cells().count(cell => cell != spike) <= 2
+}
