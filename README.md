@@ -130,7 +130,12 @@ hall, blue: residual 89
 A cell's residual is its value less its estimate, divided by its uncertainty. In every fit it costs
 its residual squared. Beyond the limit it's an outlier, and costs 2 × limit × |residual| − limit², so
 it pulls no harder than a cell at the limit. A trial's `error` is the total of the hidden cells'
-absolute residuals, outliers in full, over the total of each one's value divided by its uncertainty.
+absolute residuals, over the total of their sizes. A cell's size is its value over its uncertainty.
+
+So that a spike can't decide the number of parts, a miss in a trial is capped. The cap is the limit,
+or the mean size of all the measured cells but the largest, if that's more. An estimate that's too
+high counts for at most the cap. One that's too low counts for at most 100 caps, and the rest of that
+miss is left out of the cell's size too. With the limit off, every miss counts in full.
 
 | In the result | What it holds |
 |-|-|
@@ -161,6 +166,7 @@ can also fail with an `UncertaintyProblem`, which comes after every `Problem` bu
 
 - A spike that outweighs a whole part may still get a part of its own. It's then fitted well, and
   isn't an outlier. Look for a part that's all in one row and one column, and mark that cell missing.
+  On a small table it can, rarely, still take a real part's place, and then many cells are outliers.
 - A band that's very uncertain in every row should be marked missing. A cell counts as measured,
   however uncertain it is, so a known peak there isn't refused, and noise can pass for a huge amount.
 - With the defaults on four cores, 100 by 100 cells took 0.8 s, 1,000 by 1,000 took 46 s and 420 MB,
@@ -317,6 +323,7 @@ tested.
   measured cell.
 - That a fit weighs each cell by its uncertainty, and that an outlier pulls no harder than a cell at
   the limit. bench/uncertain.stet tries that on drawn tables in mixed units and with spikes.
+- That one spike doesn't cost a real part, if it's under about a trillion times its uncertainty.
 - That with uncertainties or a share, a column's unit changes only its own estimates.
 - That the share of a mean matches exact arithmetic on any scale, and that a trial is judged by the
   whole table's uncertainties. bench/share.stet tries a share on drawn tables in mixed units.

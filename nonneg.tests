@@ -673,7 +673,9 @@ test "each cell counts by its uncertainty, on any scale" {
   found = leveled([[10.0 * scale, 20.0 * scale]], [[scale, 3.0 * scale]])
   expect are_close(found.levels(), [11.0 * scale])
   expect is_about(found.factors.parts[0].size, 22.0 * scale)
-  expect found.factors.trials[0].error == 0.8
+
+  // The first cell's estimate is 10 too high, which counts as the cap of 20 / 3.
+  expect found.factors.trials[0].error == 0.6
   expect are_close(found.quality.residuals[0], [-1.0, 3.0])
   expect are_close(found.quality.row_misfits, [2.236])
   expect are_close(found.quality.column_misfits, [1.0, 3.0])
@@ -721,7 +723,7 @@ test "a missing cell has no residual, and its uncertainty is ignored" {
   cells: Cells = [[10.0, none, 20.0], [none, none, none]]
   found = leveled(cells, [[1.0, F64.nan(), 3.0], [0.0, -1.0, 5.0]])
   expect are_close(found.levels(), [11.0, 0.0]) and is_about(found.factors.parts[0].size, 33.0)
-  expect found.factors.trials[0].error == 0.8
+  expect found.factors.trials[0].error == 0.6
   expect are_close(found.quality.residuals[0], [-1.0, none, 3.0])
   expect found.quality.row_misfits[1] is none and found.quality.column_misfits[1] is none
   expect found == leveled(cells, [[1.0, 1e-300, 3.0], [1e-300, 1e-300, 1e-300]])
@@ -1338,4 +1340,26 @@ test "however tall a spike is, and wherever it is, the sound cells are still reb
 
   // The spike still pulls like a cell at the limit, which can take a noisy cell over it.
   expect found.outlier_cells().count(cell => cell != spike) <= 2
+}
+
+test "a tall part that few rows have is still found, though its misses are capped" {
+  var rng = random.new(each(0..4))
+  planted = Planted.new(40, 12, 1, edit rng)
+  var cells = planted.cells(0.0, 0.1, edit rng)
+  for row in 5..8 {
+    for column in 5..9 {
+      cells[row][column] = planted.value(row, column) + F64(10 * row * column)
+    }
+  }
+
+  found = weighted(cells, everywhere(cells, 0.1), [], Options { max_new_parts: 3 })
+  expect found.factors.parts.size >= 2 and found.quality.outliers.is_empty()
+}
+
+// A trial leaves the first column blank, and can't tell the faint weight from one in another unit.
+test "with uncertainties, a known pattern that's all but blank in a trial doesn't spoil the choice" {
+  outside = Pattern { name: "outside", weights: [1.0, each(1e-20, 1e-308), 0.0] }
+  cells: Cells = [[0.0, 1.0, 2.0], [none, 2.0, 4.0], [none, 3.0, 6.0]]
+  factors = weighted(cells, everywhere(cells, 0.1), [outside], Options { max_new_parts: 1 }).factors
+  expect factors.parts.map(part => part.size.round_to(3)) == [18.0, 0.0]
 }

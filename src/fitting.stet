@@ -14,7 +14,8 @@ import ./input { Pattern }
 import ./least_squares { Weight, positive_part }
 import ./lines { Line, least_ridge }
 import ./matrix { Matrix }
-import ./precision { Precisions }
+import ./precision { Precisions, cost_of }
+import ./spikes
 import ./uncertainty { Noise }
 import ./weighted_lines { Accuracy }
 
@@ -110,7 +111,7 @@ pub fn Target.new(cells: Cells, width: Size, known: [Pattern], noise: Noise? = n
 
   (squares, side) = if weighing is some(each) {
     (
-      each.rows.cost_of_zeros(rows, F64.infinity()),
+      math.sum(each.rows.costs_of_zeros(rows, F64.infinity())),
       max(each.rows.count_with_length(rows), each.columns.count_with_length(columns)),
     )
   } else {
@@ -125,12 +126,15 @@ pub fn Target.new(cells: Cells, width: Size, known: [Pattern], noise: Noise? = n
   longer_side = max(side, 1)
 
   // An outlier costs much less than its square, which could swamp the rest of an error.
-  whole = weighing.map(each => each.rows.cost_of_zeros(rows, each.rows.limit)) else squares
+  costs = spikes.split(weighing.map(each => each.rows.costs_of_zeros(rows, each.rows.limit))
+    else [squares])
+  whole = costs.largest + costs.rest
   least_error = negligible * if whole > 0.0 { whole } else { 1.0 }
 
-  // Far beyond the limit, a cell costs about twice the limit times its size.
+  // Far beyond the limit, a cell costs about twice the limit times its size. A spike mustn't loosen
+  // the limit that holds it back.
   first_looseness = if weighing is some(each) and each.rows.limit.is_finite() {
-    mean_size = whole / (2.0 * each.rows.limit) / F64(cells.size * width)
+    mean_size = costs.rest / (2.0 * each.rows.limit) / F64(cells.size * width)
     max(first_limit * mean_size / each.rows.limit, 1.0)
   } else {
     1.0
@@ -274,12 +278,30 @@ fn Target.start(self, count: Size, seed: u64, index: Int) -> Fit {
     invariant fit.patterns.starts_like(first, @known.size) and @is_fitted_by(fit, count)
 
     errors = @refit_rows(fit.patterns, List.filled(count, 0.0), looseness, edit fit.amounts)
-    row = rng.weighted(errors.map(positive_part)) else break
+    row = rng.weighted(@chances(fit, errors)) else break
     weights = in_own_unit(@leftovers(fit, row))
     fit = @round(fit.amounts, fit.patterns.with_column(part, weights), 0.0, looseness)
   }
 
   fit
+}
+
+// How likely each row is to start the next part. A row's worst cell only counts as far as the
+// limit, or a spike's row would start every part, until one of them was just the spike.
+fn Target.chances(self, fit: Fit, errors: [F64]) -> List<F64> {
+  weighing = @weighing else return errors.map(positive_part)
+  limit = fit.looseness * weighing.rows.limit
+  List.filled_by(@rows.size, row => {
+    costs = spikes.split(@residuals(weighing, fit, row).map(each => cost_of(each.abs(), limit)))
+    positive_part(costs.rest + min(costs.largest, limit * limit))
+  })
+}
+
+// A row's residuals, on the scale of the outlier limit. A missing cell's is 0.
+fn Target.residuals(self, weighing: Weighing, fit: Fit, row: Size) -> List<F64> {
+  List.filled_by(@columns.size, column => {
+    weighing.rows.own[row][column].sqrt() * (@rows[row].values[column] - fit.estimate(row, column))
+  })
 }
 
 // The new parts are all zeros.

@@ -273,3 +273,12 @@ test "very uncertain cells give the fit that missing ones give, whatever they ho
     (_, _) => 1.0,
   )
 }
+
+test "a spike doesn't take the place of a part at the start, however tall it is" {
+  var rng = random.new(each(0..8))
+  planted = Planted.new(30, 16, 3, edit rng)
+  var cells = planted.cells(0.0, 0.01, edit rng)
+  cells[9][9] = each(300.0, 1e9)
+  noise = Noise { uncertainties: List.filled(30, List.filled(16, 0.01)), outlier_limit: 4.0 }
+  expect worst_miss(Target.new(cells, 16, [], noise).best_fit(3, 1, 3, 500), planted) < 0.1
+}

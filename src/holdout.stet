@@ -5,14 +5,18 @@ import parallel
 import random
 import ./fitting { Cells, Fit, Positive, Target, unit_of_cells }
 import ./input { Pattern }
+import ./spikes
 import ./uncertainty { Limit, Noise, Source, Uncertainties }
 
 // Refinement stops before it's exact, so the digits past these would break ties by accident.
 const error_places = 5
 
+// An estimate that's too low may count for this many times as much as one that's too high.
+const low_ratio = 100.0
+
 // `error` is the total by which the hidden cells were missed, as a share of their own total. So 0
 // is perfect, and 1 is as bad as guessing 0 for every cell. With uncertainties, each miss and each
-// cell is divided by its uncertainty first.
+// cell is divided by its uncertainty first, and a miss that's far beyond the limit is capped.
 pub data Trial { part_count: Size, error: F64 }
 
 // Each cell's fold, by row and column. A missing cell has none.
@@ -40,7 +44,7 @@ pub fn Plan.fit(self, cells: Cells, count: Size) -> Fit {
   Target.new(cells, @width, @known, noise).best_fit(count, @seed, @starts, @max_rounds)
 }
 
-fn Plan.miss(self, cells: Cells, folds: Folds, fold: Size, count: Size) -> F64 {
+fn Plan.miss(self, cells: Cells, folds: Folds, fold: Size, count: Size) -> Miss {
   total_miss(@fit(hide(cells, folds, fold), count), cells, folds, fold, Ruler.new(cells, self))
 }
 
@@ -239,6 +243,9 @@ type Ruler {
   uncertainties: Uncertainties?,
   // The highest power of two in any cell over its uncertainty. That ratio may not fit in a float.
   exponent: Int,
+  // The most that an estimate counts for if it's too high. Otherwise a fit that gave a spike a part
+  // would be judged by its wild estimates in that row and column, and by nothing else.
+  cap: F64 = F64.infinity(),
 }
 
 fn Ruler.new(cells: Cells, plan: Plan) -> Ruler {
@@ -254,7 +261,27 @@ fn Ruler.new(cells: Cells, plan: Plan) -> Ruler {
     }
   }
 
-  Ruler { unit, uncertainties: given, exponent: exponents.max() else 0 }
+  var ruler = Ruler { unit, uncertainties: given, exponent: exponents.max() else 0 }
+  limit = plan.outlier_limit else return ruler
+
+  // On a precise table, nearly every miss may be beyond the limit, and they still have to differ.
+  measured = cells.sum(row => row.count(cell => cell is not none))
+  mean = spikes.split(ruler.sizes(cells).flat_map(row => row)).rest / F64(max(measured - 1, 1))
+  (digits, exponent) = unit.frexp()
+  ruler.cap = max((limit / digits).ldexp(-exponent - ruler.exponent), mean)
+  ruler
+}
+
+// The most that an estimate counts for if it's too low. It's far more than `cap`, so that a tall
+// part which few rows have is still worth finding.
+fn Ruler.low_cap(self) -> F64 { low_ratio * @cap }
+
+// What each cell counts for. A missing one counts for 0.
+fn Ruler.sizes(self, cells: Cells) -> List<List<F64>> {
+  List.filled_by(cells.size, row => List.filled_by(cells[row].size, column => {
+    value = cells[row][column] else return 0.0
+    @weigh(value / @unit, row, column)
+  }))
 }
 
 // What a length counts for in a measured cell. It's already divided by `unit`.
@@ -264,40 +291,50 @@ fn Ruler.weigh(self, length: F64, row: Size, column: Size) -> F64 {
   (length / digits).ldexp(-exponent - @exponent)
 }
 
-// The total by which a fit misses one fold's cells, on the ruler's scale. The misses aren't
-// squared, since a hidden peak can't be estimated by any number of parts, and a few of those would
-// then decide the choice.
-fn total_miss(fit: Fit, cells: Cells, folds: Folds, fold: Size, ruler: Ruler) -> F64 {
-  var total = 0.0
+// How a fit does on one fold's cells, on the ruler's scale.
+data Miss {
+  total: F64,
+  // How much of the cells that are over the low cap it estimates, up to their excess over that.
+  reached: F64,
+}
+
+// The misses aren't squared, since a hidden peak can't be estimated by any number of parts, and a
+// few of those would then decide the choice.
+fn total_miss(fit: Fit, cells: Cells, folds: Folds, fold: Size, ruler: Ruler) -> Miss {
+  var total = 0.0, reached = 0.0
   for row, line in cells {
     for column, cell in line {
       if folds[row][column] == fold and cell is some(value) {
-        miss = fit.estimate(row, column) * (fit.unit / ruler.unit) - value / ruler.unit
-        total += ruler.weigh(miss.abs(), row, column)
+        estimate = fit.estimate(row, column) * (fit.unit / ruler.unit)
+        miss = estimate - value / ruler.unit
+        size = ruler.weigh(miss.abs(), row, column)
+        most = if miss > 0.0 { ruler.cap } else { ruler.low_cap() }
+        total += if size > most { most } else { size }
+
+        excess = ruler.weigh(value / ruler.unit, row, column) - ruler.low_cap()
+        if excess > 0.0 { reached += min(ruler.weigh(estimate, row, column), excess) }
       }
     }
   }
 
-  total
+  Miss { total, reached }
 }
 
-// The sum of the folds' misses, as a share of the table's total.
-fn error_of(misses: [F64], cells: Cells, plan: Plan) -> F64 {
+// The sum of the folds' misses, as a share of the table's total. A cell counts there for no more
+// than its estimate plus the low cap, or a spike would round every error to zero.
+fn error_of(misses: [Miss], cells: Cells, plan: Plan) -> F64 {
   claim result >= 0.0
 
   ruler = Ruler.new(cells, plan)
-  totals = List.filled_by(cells.size, row => {
-    math.sum(List.filled_by(cells[row].size, column => {
-      value = cells[row][column] else return 0.0
-      ruler.weigh(value / ruler.unit, row, column)
-    }))
-  })
-
-  relative_error(math.sum(misses), math.sum(totals))
+  totals = ruler.sizes(cells).map(row => math.sum(row.map(size => min(size, ruler.low_cap()))))
+  relative_error(
+    math.sum(misses.map(miss => miss.total)),
+    math.sum(totals) + math.sum(misses.map(miss => miss.reached)),
+  )
 }
 
 // How far one fold is missed by each number of parts.
-fn fold_misses(cells: Cells, folds: Folds, fold: Size, plan: Plan, counts: [Size]) -> List<F64> {
+fn fold_misses(cells: Cells, folds: Folds, fold: Size, plan: Plan, counts: [Size]) -> List<Miss> {
   claim result.size == counts.size
   claim every at, count in counts {
     if plan.miss(cells, folds, fold, count) returns miss { identical(result[at], miss) }

@@ -175,3 +175,31 @@ test "with a share, a trial is fitted by the means that it sees, and judged by t
   expect judge(cells, folds, 2, plan, [1]) == [Trial { part_count: 1, error: expected }]
   expect plan.error(cells, folds, 2, 1) == expected
 }
+
+// A flat pattern estimates each of two cells as the other, and every uncertainty is the same.
+fn error_of_pair(low: F64, high: F64, uncertainty: F64, outlier_limit: Limit?) -> F64 {
+  plan = Plan {
+    ..plan_for(2, [Pattern { name: "flat", weights: [1.0, 1.0] }]),
+    source: :given([[uncertainty, uncertainty]]),
+    outlier_limit,
+  }
+
+  judge([[low, high]], [[0, 1]], 2, plan, [1])[0].error
+}
+
+test "a miss beyond the limit is capped, on any scale, and so is its cell in the total" {
+  (low, high, missed, total) = each(
+    // Within the limit, it counts in full.
+    (1.0, 4.0, 3.0 + 3.0, 5.0),
+    // The cap is the limit, or the mean of the cells but the largest.
+    (1.0, 51.0, 4.0 + 50.0, 52.0),
+    (10.0, 60.0, 10.0 + 50.0, 70.0),
+    // An estimate that's too low counts for up to a hundred times that.
+    (10.0, 1e9, 10.0 + 1000.0, 10.0 + 1010.0),
+  )
+
+  scale = each(1.0, 1e-290, 1e290)
+  expect error_of_pair(low * scale, high * scale, scale, 4.0) == (missed / total).round_to(5)
+}
+
+expect error_of_pair(10.0, 1e9, 1.0, none) == 2.0

@@ -279,17 +279,17 @@ pub fn cost_of(size: F64, limit: F64) -> F64 {
   if size > limit { limit * (2.0 * size - limit) } else { size * size }
 }
 
-// What it would cost to estimate every cell as zero, if none were more precise than usual. With no
-// limit, that's the sum of the squares.
-pub fn Precisions.cost_of_zeros(self, lines: [Line], limit: F64) -> F64 {
-  var total = 0.0
+// What it would cost to estimate each cell as zero, if none were more precise than usual. With no
+// limit, those are the squares.
+pub fn Precisions.costs_of_zeros(self, lines: [Line], limit: F64) -> List<F64> {
+  var costs = List<F64>()
   for line, each in lines {
     for at, value in each.values {
-      total += cost_of(min(@own[line][at], @usual.at(line, at)).sqrt() * value, limit)
+      costs.push(cost_of(min(@own[line][at], @usual.at(line, at)).sqrt() * value, limit))
     }
   }
 
-  total
+  costs
 }
 
 // How many of the lines have a cell that shows something.
