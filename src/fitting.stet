@@ -317,28 +317,39 @@ fn Target.known_patterns(self, count: Size) -> Matrix {
 // since refinement can't always get away from a zero there. So does a vague one.
 fn Target.leftovers(self, fit: Fit, row: Size) -> List<F64> {
   cells = @rows[row].cells()
+  limit = @weighing.map(weighing => weighing.rows.limit) else F64.infinity()
+  most = max(limit, @tall_residual(fit, row))
   List.filled_by(cells.size, column => {
     if cells[column] is some(value) and not @is_vague(row, column) {
-      return @leftover(fit, row, column, value)
+      return @leftover(fit, row, column, value, most)
     }
 
-    var total = 0.0, measured = 0
+    // Precise zeros count for more than large counts, or the pattern would get some of every peak.
+    var total = 0.0, measured = 0.0
     for other, cell in @columns[column].cells() {
       value = cell else continue
       if @is_vague(other, column) { continue }
-      total += @leftover(fit, other, column, value)
-      measured += 1
+      weight = @weighing.map(weighing => weighing.rows.beside_usual(other, column)) else 1.0
+      total += weight * @leftover(fit, other, column, value, limit)
+      measured += weight
     }
 
-    if measured == 0 { 0.0 } else { total / F64(measured) }
+    if measured == 0.0 { 0.0 } else { total / measured }
   })
 }
 
-// An outlier only counts as far as the limit, or a spike would start a part of its own.
-fn Target.leftover(self, fit: Fit, row: Size, column: Size, value: F64) -> F64 {
+// The highest residual outside a row's top tenth. A spike is alone, so this is the height of a real
+// peak, which would be lost among the noise if it were cut to the limit.
+fn Target.tall_residual(self, fit: Fit, row: Size) -> F64 {
+  weighing = @weighing else return 0.0
+  @residuals(weighing, fit, row).sorted().reversed().get(@columns.size.ceil_div(10)) else 0.0
+}
+
+// A cell only counts as far as a residual of `most`, or a spike would start a part of its own.
+fn Target.leftover(self, fit: Fit, row: Size, column: Size, value: F64, most: F64) -> F64 {
   left = positive_part(value - fit.estimate(row, column))
   weighing = @weighing else return left
-  min(left, weighing.rows.limit / weighing.rows.own[row][column].sqrt())
+  min(left, most / weighing.rows.own[row][column].sqrt())
 }
 
 fn Target.is_vague(self, row: Size, column: Size) -> Bool {

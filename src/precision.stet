@@ -263,6 +263,11 @@ pub fn Precisions.transposed(self) -> Precisions {
   }
 }
 
+// A measured cell's precision over its usual one.
+pub fn Precisions.beside_usual(self, line: Size, at: Size) -> F64 {
+  @own[line][at] / @usual.at(line, at)
+}
+
 // The cell is missing, or it's much more uncertain than is usual for its row and column, and isn't
 // clearly measured.
 pub fn Precisions.is_vague(self, line: Size, at: Size) -> Bool {
