@@ -15,7 +15,7 @@ import ./least_squares { Weight, positive_part }
 import ./lines { Line, least_ridge }
 import ./matrix { Matrix }
 import ./precision { Precisions, cost_of }
-import ./spikes
+import ./spikes { Split }
 import ./uncertainty { Noise }
 import ./weighted_lines { Accuracy }
 
@@ -36,6 +36,9 @@ const spike_ratio = 10.0
 // time that the fit settles, it's divided by `tightening`, until it's the one that was asked for.
 const first_limit = 1e-2
 const tightening = 100.0
+
+// With uncertainties, one start in this many begins its parts from rows, and the rest from columns.
+const row_starts = 3
 
 // A table's rows, without their labels.
 pub type Cells = List<List<F64?>>
@@ -219,7 +222,19 @@ pub fn Target.best_fit(
 fn Target.attempt(self, count: Size, seed: u64, index: Int, max_rounds: Positive) -> Fit {
   claim @is_fitted_by(result, count) and @holds_known(result.patterns)
 
-  @refined(@start(count, seed, index), max_rounds)
+  fit = @refined(@start(count, seed, index), max_rounds)
+  Fit { ..fit, cost: @cost_without_spike(fit) }
+}
+
+// Starts are compared with their worst cell counted only as far as the limit. Otherwise one that
+// gave up a real part to fit a spike would always win.
+fn Target.cost_without_spike(self, fit: Fit) -> Cost {
+  weighing = @weighing else return fit.cost
+  limit = fit.looseness * weighing.rows.limit
+  by_row = List.filled_by(@rows.size, row => @costs(weighing, fit, row))
+  Split { largest, rest } = spikes.split(by_row.flat_map(costs => costs))
+  kept = (rest + min(largest, limit * limit) + @least_error) / (rest + largest + @least_error)
+  Cost.of(fit.cost + kept.ln()) else F64.infinity()
 }
 
 fn Target.credited(self, take fit: Fit) -> Fit {
@@ -279,7 +294,14 @@ fn Target.start(self, count: Size, seed: u64, index: Int) -> Fit {
 
     errors = @refit_rows(fit.patterns, List.filled(count, 0.0), looseness, edit fit.amounts)
     row = rng.weighted(@chances(fit, errors)) else break
-    weights = in_own_unit(@leftovers(fit, row))
+    weights = in_own_unit(
+      if @weighing is some(weighing) and index % row_starts != 0 {
+        @companions(weighing, fit, part, row, edit rng)
+      } else {
+        @leftovers(fit, row)
+      }
+    )
+
     fit = @round(fit.amounts, fit.patterns.with_column(part, weights), 0.0, looseness)
   }
 
@@ -292,9 +314,15 @@ fn Target.chances(self, fit: Fit, errors: [F64]) -> List<F64> {
   weighing = @weighing else return errors.map(positive_part)
   limit = fit.looseness * weighing.rows.limit
   List.filled_by(@rows.size, row => {
-    costs = spikes.split(@residuals(weighing, fit, row).map(each => cost_of(each.abs(), limit)))
+    costs = spikes.split(@costs(weighing, fit, row))
     positive_part(costs.rest + min(costs.largest, limit * limit))
   })
+}
+
+// What each of a row's cells costs.
+fn Target.costs(self, weighing: Weighing, fit: Fit, row: Size) -> List<F64> {
+  @residuals(weighing, fit, row)
+    .map(each => cost_of(each.abs(), fit.looseness * weighing.rows.limit))
 }
 
 // A row's residuals, on the scale of the outlier limit. A missing cell's is 0.
@@ -318,7 +346,7 @@ fn Target.known_patterns(self, count: Size) -> Matrix {
 fn Target.leftovers(self, fit: Fit, row: Size) -> List<F64> {
   cells = @rows[row].cells()
   limit = @weighing.map(weighing => weighing.rows.limit) else F64.infinity()
-  most = max(limit, @tall_residual(fit, row))
+  most = @weighing.map(weighing => @highest_residual(weighing, fit, row)) else limit
   List.filled_by(cells.size, column => {
     if cells[column] is some(value) and not @is_vague(row, column) {
       return @leftover(fit, row, column, value, most)
@@ -338,11 +366,37 @@ fn Target.leftovers(self, fit: Fit, row: Size) -> List<F64> {
   })
 }
 
-// The highest residual outside a row's top tenth. A spike is alone, so this is the height of a real
-// peak, which would be lost among the noise if it were cut to the limit.
-fn Target.tall_residual(self, fit: Fit, row: Size) -> F64 {
-  weighing = @weighing else return 0.0
-  @residuals(weighing, fit, row).sorted().reversed().get(@columns.size.ceil_div(10)) else 0.0
+// A row may hold two peaks, and a pattern of both can't be used in any row that has precise zeros
+// under one of them. Refinement doesn't get out of that. So this picks one of the row's columns,
+// and returns the weights that go with what's left of that column in every row.
+fn Target.companions(
+  self,
+  weighing: Weighing,
+  fit: Fit,
+  part: Size,
+  row: Size,
+  edit rng: random.Rng,
+) -> List<F64> {
+  most = @highest_residual(weighing, fit, row)
+  squares = @residuals(weighing, fit, row).map(each => min(positive_part(each), most).powi(2))
+  column = rng.weighted(squares) else return @leftovers(fit, row)
+  amounts = in_own_unit(List.filled_by(@rows.size, other => {
+    if @is_vague(other, column) { return 0.0 }
+    @leftover(fit, other, column, @rows[other].values[column], most)
+  }))
+
+  var patterns = copy fit.patterns
+  ridges = List.filled(patterns.width, 0.0)
+  _ = @refit_columns(fit.amounts.with_column(part, amounts), ridges, fit.looseness, edit patterns)
+  patterns.column(part).map(weight => F64(weight))
+}
+
+// The most that a residual counts for in a start from this row. It's the limit, or the highest one
+// outside the row's top tenth. A spike is alone, so that's the height of a real peak, which would
+// be lost among the noise if it were cut to the limit.
+fn Target.highest_residual(self, weighing: Weighing, fit: Fit, row: Size) -> F64 {
+  highest_first = @residuals(weighing, fit, row).sorted().reversed()
+  max(weighing.rows.limit, highest_first.get(@columns.size.ceil_div(10)) else 0.0)
 }
 
 // A cell only counts as far as a residual of `most`, or a spike would start a part of its own.

@@ -282,3 +282,21 @@ test "a spike doesn't take the place of a part at the start, however tall it is"
   noise = Noise { uncertainties: List.filled(30, List.filled(16, 0.01)), outlier_limit: 4.0 }
   expect worst_miss(Target.new(cells, 16, [], noise).best_fit(3, 1, 3, 500), planted) < 0.1
 }
+
+test "two peaks that share some rows aren't joined, though the zeros are far more precise" {
+  var rng = random.new(each(0..40))
+  planted = Planted {
+    patterns: List.filled_by(3, part => List.filled_by(12, at => F64(Int(at / 4 == part)))),
+    amounts: List.filled_by(24, row => {
+      List.filled_by(3, part => F64((row >> part) & 1) * (1e3 + 1e4 * rng.float()))
+    }),
+  }
+
+  cells = planted.cells(0.0, 0.0, edit rng)
+  noise = Noise {
+    uncertainties: cells.map(row => row.map(cell => max((cell else 0.0).sqrt(), 1.0))),
+    outlier_limit: 4.0,
+  }
+
+  expect worst_miss(Target.new(cells, 12, [], noise).best_fit(3, rng.next(), 3, 500), planted) < 1.0
+}
