@@ -1363,3 +1363,13 @@ test "with uncertainties, a known pattern that's all but blank in a trial doesn'
   factors = weighted(cells, everywhere(cells, 0.1), [outside], Options { max_new_parts: 1 }).factors
   expect factors.parts.map(part => part.size.round_to(3)) == [18.0, 0.0]
 }
+
+test "every overflow is refused in the same words, which don't blame a part" {
+  reasons = [
+    "{with_share([[1e300, 1e300]], 1e10).factors.parts.size}" catch Problem(p) { "{p}" },
+    "{leveled([[0.0, 1e300]], [[1e-300, 1e-300]]).factors.parts.size}" catch Problem(p) { "{p}" },
+    "{unmixed([[1.7e308, 1.7e308]], [1.0, 1.0]).parts.size}" catch p { "{p}" },
+  ]
+
+  expect reasons == List.filled(3, "a number in the answer would be too large for a float")
+}

@@ -48,4 +48,4 @@ expect "{Problem.pattern_size(3)}" == "known pattern 3 doesn't have one weight f
 expect "{Problem.nothing_measured}" == "the table has no measured cell"
 expect "{Problem.no_part_count}".contains("min_new_parts and max_new_parts")
 expect "{Problem.barely_measured(3)}" == "too little of known pattern 3 lies in measured columns"
-expect "{Problem.too_large}" == "a part's size or amount is too large for a float"
+expect "{Problem.too_large}" == "a number in the answer would be too large for a float"
