@@ -80,7 +80,7 @@ A fourth argument, such as `nonneg.Options { max_new_parts: 12 }`, changes the s
 | `:bad_cell(row, column)`, `:bad_weight(pattern, column)` | The number is negative, infinite or NaN. |
 | `:no_part_count` | The options leave no number of parts to try. |
 | `:barely_measured(pattern)` | Under a tenth of that known pattern's total weight lies in measured columns. It's the first such pattern, and none of the problems above applies. |
-| `:too_large` | A size or an amount would overflow a float. |
+| `:too_large` | A number in the answer, such as a size or an amount, would be too large for a float. |
 
 A column is measured if at least one of its cells isn't missing, and a zero counts. The table can't
 settle how much there is of a pattern that lies almost wholly in the other columns, so it's refused.

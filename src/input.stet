@@ -24,7 +24,7 @@ Problem is Shown {
     match self {
       :nothing_measured => "the table has no measured cell"
       :no_part_count => "min_new_parts and max_new_parts allow no number of parts for this table"
-      :too_large => "a part's size or amount is too large for a float"
+      :too_large => "a number in the answer would be too large for a float"
       :row_size(row) => "row {row} doesn't have one cell for each column"
       :bad_cell(row, column) => "row {row}, column {column} is negative, infinite or NaN"
       :pattern_size(pattern) => "known pattern {pattern} doesn't have one weight for each column"
