@@ -11,7 +11,7 @@ pub fn labeled(cells: [List<F64?>]) -> Table {
 }
 
 // This is Jöhnk's method, for a shape under 1.
-fn gamma(shape: F64, edit rng: random.Rng) -> F64 {
+pub fn gamma(shape: F64, edit rng: random.Rng) -> F64 {
   loop {
     (x, y) = (rng.float().pow(1.0 / shape), rng.float().pow(1.0 / (1.0 - shape)))
     if 0.0 < x and x + y <= 1.0 { return -(1.0 - rng.float()).ln() * x / (x + y) }

@@ -49,6 +49,25 @@ fn finds_spikes(edit rng: random.Rng) -> Bool {
   found.factors.parts.size == 3 and first.sorted() == spikes.sorted()
 }
 
+// The spike outweighs a whole part, so it may get one of its own.
+fn survives_tall_spike(edit rng: random.Rng) -> Bool {
+  columns = List.filled_by(20, _ => List.filled_by(3, _ => 1.7 * rng.float().powi(2)))
+  exact = List.filled_by(60, _ => {
+    amounts = List.filled_by(3, _ => rng.float())
+    columns.map(weights => math.dot(amounts, weights))
+  })
+
+  given = exact.map(row => row.map(value => 0.02 + 0.03 * value))
+  var cells: List<List<F64?>> = List.filled_by(60, row => {
+    List.filled_by(20, at => some(max(exact[row][at] + given[row][at] * rng.normal(), 0.0)))
+  })
+
+  cells[rng.below(60)][rng.below(20)] = 300.0
+  found = factored(cells, given, edit rng)
+  3 <= found.factors.parts.size <= 4
+    and found.quality.outliers.count(outlier => outlier.value != 300.0) <= 2
+}
+
 // There are 60,000 cells, some a hundred times as noisy as others, and every tenth row has a spike.
 fn finds_large(edit rng: random.Rng) -> Bool {
   columns = List.filled_by(200, _ => List.filled_by(5, _ => rng.float().powi(3)))
@@ -80,5 +99,12 @@ fn main() -> u8 {
   )
   is_large_right = finds_large(edit rng)
   Console.print("the large table was {if is_large_right { "right" } else { "wrong" }}")
-  if mixed >= 18 and spiked >= 16 and is_large_right { 0 } else { 1 }
+
+  var kept = 0
+  for _ in 0..draws {
+    if survives_tall_spike(edit rng) { kept += 1 }
+  }
+
+  Console.print("of {draws} tables with one tall spike, {kept} kept their parts")
+  if mixed >= 18 and spiked >= 16 and is_large_right and kept >= 18 { 0 } else { 1 }
 }
