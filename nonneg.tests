@@ -1373,3 +1373,11 @@ test "every overflow is refused in the same words, which don't blame a part" {
 
   expect reasons == List.filled(3, "a number in the answer would be too large for a float")
 }
+
+test "a few very tall spikes don't cost a real part either" {
+  var rng = random.new(each(0..4))
+  var cells = Planted.new(40, 16, 2, edit rng).cells(0.0, 0.01, edit rng)
+  for at in 1..=3 { cells[10 * at][4 * at] = 1e6 }
+  found = weighted(cells, everywhere(cells, 0.01), [], Options { max_new_parts: 3 })
+  expect found.factors.parts.size >= 2 and found.quality.outliers.size <= 5
+}

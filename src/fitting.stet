@@ -129,15 +129,14 @@ pub fn Target.new(cells: Cells, width: Size, known: [Pattern], noise: Noise? = n
   longer_side = max(side, 1)
 
   // An outlier costs much less than its square, which could swamp the rest of an error.
-  costs = spikes.split(weighing.map(each => each.rows.costs_of_zeros(rows, each.rows.limit))
-    else [squares])
-  whole = costs.largest + costs.rest
+  costs = weighing.map(each => each.rows.costs_of_zeros(rows, each.rows.limit)) else [squares]
+  whole = math.sum(costs)
   least_error = negligible * if whole > 0.0 { whole } else { 1.0 }
 
   // Far beyond the limit, a cell costs about twice the limit times its size. A spike mustn't loosen
   // the limit that holds it back.
   first_looseness = if weighing is some(each) and each.rows.limit.is_finite() {
-    mean_size = costs.rest / (2.0 * each.rows.limit) / F64(cells.size * width)
+    mean_size = spikes.trimmed_mean(costs, each.rows.limit.powi(2)) / (2.0 * each.rows.limit)
     max(first_limit * mean_size / each.rows.limit, 1.0)
   } else {
     1.0

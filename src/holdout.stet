@@ -265,10 +265,10 @@ fn Ruler.new(cells: Cells, plan: Plan) -> Ruler {
   limit = plan.outlier_limit else return ruler
 
   // On a precise table, nearly every miss may be beyond the limit, and they still have to differ.
-  measured = cells.sum(row => row.count(cell => cell is not none))
-  mean = spikes.split(ruler.sizes(cells).flat_map(row => row)).rest / F64(max(measured - 1, 1))
   (digits, exponent) = unit.frexp()
-  ruler.cap = max((limit / digits).ldexp(-exponent - ruler.exponent), mean)
+  least = (limit / digits).ldexp(-exponent - ruler.exponent)
+  sizes = ruler.sizes(cells).flat_map(row => row.filter_map(size => size))
+  ruler.cap = max(least, spikes.trimmed_mean(sizes, least))
   ruler
 }
 
@@ -276,11 +276,10 @@ fn Ruler.new(cells: Cells, plan: Plan) -> Ruler {
 // part which few rows have is still worth finding.
 fn Ruler.low_cap(self) -> F64 { low_ratio * @cap }
 
-// What each cell counts for. A missing one counts for 0.
-fn Ruler.sizes(self, cells: Cells) -> List<List<F64>> {
+// What each measured cell counts for.
+fn Ruler.sizes(self, cells: Cells) -> Cells {
   List.filled_by(cells.size, row => List.filled_by(cells[row].size, column => {
-    value = cells[row][column] else return 0.0
-    @weigh(value / @unit, row, column)
+    cells[row][column].map(value => @weigh(value / @unit, row, column))
   }))
 }
 
@@ -326,7 +325,8 @@ fn error_of(misses: [Miss], cells: Cells, plan: Plan) -> F64 {
   claim result >= 0.0
 
   ruler = Ruler.new(cells, plan)
-  totals = ruler.sizes(cells).map(row => math.sum(row.map(size => min(size, ruler.low_cap()))))
+  totals =
+    ruler.sizes(cells).map(row => math.sum(row.map(size => min(size else 0.0, ruler.low_cap()))))
   relative_error(
     math.sum(misses.map(miss => miss.total)),
     math.sum(totals) + math.sum(misses.map(miss => miss.reached)),
