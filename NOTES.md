@@ -37,7 +37,8 @@ None.
 - Labels and names are only passed through. They needn't be unique.
 - A known pattern may be all zeros, and then its amounts are zero.
 - In a trial, a known pattern gets no credit from new parts if under a millionth of it is in the
-  columns that still have a cell. With uncertainties or a share, that's only if none of it is.
+  columns that still have a cell. With uncertainties or a share, that's only if none of it is. A faint
+  tail can then stand for a huge hidden cell, and with the limit off that can decide the trials.
 - A part's size covers every cell of the table, including what it estimates for the missing ones.
 - No fold is empty. With as many folds as measured cells, or more, each cell is hidden on its own.
 - An amount that's too small for a float becomes zero.

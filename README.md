@@ -167,11 +167,13 @@ can also fail with an `UncertaintyProblem`, which comes after every `Problem` bu
 
 - A spike that outweighs a whole part may still get a part of its own. It's then fitted well, and
   isn't an outlier. Look for a part that's all in one row and one column, and mark that cell missing.
-  On a small table it can, rarely, still take a real part's place, and then many cells are outliers.
+  Many spikes together can still take a real part's place, and then many sound cells are outliers.
 - A band that's very uncertain in every row should be marked missing. A cell counts as measured,
   however uncertain it is, so a known peak there isn't refused, and noise can pass for a huge amount.
-- With the defaults on four cores, 100 by 100 cells took 0.8 s, 1,000 by 1,000 took 46 s and 420 MB,
-  and 20,000 by 50 took 76 s. It takes about four times as long if nearly every cell is an outlier.
+- Square roots of small counts favor the ones that came out low. Drawn peaks of up to 100 counts came
+  back 4% too small, and peaks of up to 15 about 15%.
+- With the defaults on four cores, 100 by 100 cells took 0.6 s, 1,000 by 1,000 took 32 s and 480 MB,
+  and 20,000 by 50 took 56 s. It takes about four times as long if nearly every cell is an outlier.
 
 ## Uncertainties from each column's mean
 
@@ -223,7 +225,7 @@ hide a real part, so give such tables uncertainties of your own.
 - A spike raises its column's mean, so that whole column counts for less. Mark it missing.
 - A fit keeps uncertainties within 1e40 times the usual one, as it does your own. A column that's
   further off can be fitted badly, and if a residual then overflows, the answer is `:too_large`.
-- With the defaults on four cores, 1,000 by 1,000 cells took 30 s and 410 MB.
+- With the defaults on four cores, 1,000 by 1,000 cells took 38 s and 460 MB.
 
 ## How it works, and its limits
 
@@ -231,6 +233,7 @@ Each round solves for the amounts and then for the patterns, by nonnegative leas
 measured cells. New parts pay a small ridge, which fades as the fit gets closer, so that they can't
 grow without bound where cells are missing. A known part pays likewise in a row that shows much less
 of it than another row does. The winning number of parts is then fitted again, with nothing hidden.
+With an outlier limit, starts are compared with their worst cell counted only as far as the limit.
 With uncertainties, both safeguards go by the uncertainty that's usual for a cell's row and column,
 so they treat a very uncertain cell as they do a missing one. They never do that to a clearly
 measured cell, however uncertain it is beside its neighbors. **A cell is clearly measured if it's at
@@ -273,8 +276,7 @@ answer or a refusal:
 - A fold's trial fits are the same, bit for bit, whatever its hidden cells hold, even if they're
   missing instead. A missing cell has no value that could reach a fit.
 - The trial fits and the final one are all given your known patterns, `starts` and `max_rounds`, and
-  the same seed. Each keeps the start that ended at the lowest cost. With an outlier limit, that
-  cost counts the worst cell only as far as the limit, which is only tested.
+  the same seed. Each keeps the start that ended at the lowest cost.
 - The parts and `is_settled` are those of the final fit, described with your `leading_columns`.
 - The parts are in order of their `size`, and ties go to the known ones as they were given. Every
   row has a recipe under its label, whose amounts are in the order of the parts.
@@ -322,7 +324,7 @@ tested.
 - That a part's size is at most ten times what it adds to the measured columns.
 - That noise doesn't give a huge amount to a row that's missing a peak which other rows show.
 - That it doesn't where that peak is very uncertain either, and that no safeguard erases a clearly
-  measured cell.
+  measured cell. bench/counts.stet tries that on drawn spectra of counts.
 - That a fit weighs each cell by its uncertainty, and that an outlier pulls no harder than a cell at
   the limit. bench/uncertain.stet tries that on drawn tables in mixed units and with spikes.
 - That one spike doesn't cost a real part, if it's under about a trillion times its uncertainty.

@@ -278,8 +278,9 @@ fn Target.credit(self, known: Size, new: Size, edit fit: Fit) {
   }
 }
 
-// Each new pattern starts as what the earlier ones leave of one row. The worse they fit a row, the
-// likelier it is to be picked, as in k-means++. If they fit every row, the pattern stays all zeros.
+// Each new pattern starts from what the earlier ones leave of one row. The worse they fit a row,
+// the likelier it is to be picked, as in k-means++. If they fit every row, the pattern stays all
+// zeros.
 fn Target.start(self, count: Size, seed: u64, index: Int) -> Fit {
   claim @is_fitted_by(result, count) and @holds_known(result.patterns)
 
