@@ -249,7 +249,8 @@ least 4.5 times its uncertainty.**
   are rounded. Subtract most of a very high floor first.
 - If a known pattern's peak is missing from a row, the amount comes from its tails, and shrinks
   toward zero if they're lost in the noise. Even with no noise, it comes out low if the peak is over
-  10,000 times the tails: by 0.5% to 14% at 100,000 times, and by a third or more at a million.
+  10,000 times the tails: by 0.5% to 14% at 100,000 times, and by a third or more at a million. With
+  uncertainties, each weight is first divided by its column's usual one.
 - A known pattern's size includes its unmeasured columns, so an accepted pattern's size can be ten
   times what it adds to the measured columns. That counts their missing cells too, and one cell is
   enough to make a column measured.

@@ -150,6 +150,7 @@ fn Precisions.ease_ridge(edit self, cells: Cells) {
 // less than `noise`, which is the square of a residual of 1.
 fn Precisions.ease_least_ridge(edit self, cells: Cells, unit: Unit, noise: F64) {
   var of_rows = List.filled(cells.size, 0.0), of_columns = @ridge.by_position.map(_ => 0.0)
+  var by_row = copy @ridge.by_line
   for row, line in cells {
     for column, cell in line {
       value = cell else continue
@@ -157,11 +158,15 @@ fn Precisions.ease_least_ridge(edit self, cells: Cells, unit: Unit, noise: F64) 
       square = max(@ridge.at(row, column) * (value / unit).powi(2), noise)
       of_rows[row] = max(of_rows[row], square)
       of_columns[column] = max(of_columns[column], square)
+
+      // A row with a towering peak may be missing its middle, where no other row eases the column.
+      most = widest_least_ratio * @own[row][column] / @usual.by_position[column]
+      by_row[row] = min(by_row[row], most)
     }
   }
 
   @least = Crossed {
-    by_line: leveled(@ridge.by_line, of_rows),
+    by_line: leveled(by_row, of_rows),
     by_position: leveled(@ridge.by_position, of_columns),
   }
 }
