@@ -1,6 +1,6 @@
 import math
 import ./src/fitting { Cells }
-import ./src/samples { Planted }
+import ./src/samples { Planted, are_within, is_within }
 
 fn labeled(cells: Cells) -> Table {
   Table {
@@ -21,8 +21,6 @@ fn factored(
 fn rebuilt(factors: Factors, row: Size, column: Size) -> F64 {
   math.dot(factors.recipes[row].amounts, factors.parts.map(part => part.pattern[column]))
 }
-
-fn is_about(found: F64, wanted: F64) -> Bool { (found - wanted).abs() <= 1e-4 * wanted }
 
 // The largest difference between two patterns, once each adds up to 1.
 fn distance(a: [F64], b: [F64]) -> F64 {
@@ -144,7 +142,7 @@ test "a missing peak gets the same amount, whether it's listed before the floor 
   ]
 
   factors = factored(cells, each([floor, peak], [peak, floor]), Options { max_new_parts: 0 })
-  expect is_about(amounts_of(factors, "peak")[3], 112.74)
+  expect is_within(amounts_of(factors, "peak")[3], 112.74, 1e-4)
 }
 
 // Each of three peaks is missing from a row of its own, so each has a guess to pay for. Rounding
@@ -485,9 +483,9 @@ test "a barely measured pattern is named, even if the answer would be too large"
 test "a pattern with exactly a tenth in measured columns is accepted" {
   cells: Cells = [[none, 2.0], [none, 3.0]]
   factors = unmixed(cells, [9.0, 1.0])
-  expect is_about(factors.recipes[0].amounts[0], 2.0)
-  expect is_about(factors.recipes[1].amounts[0], 3.0)
-  expect is_about(factors.parts[0].size, 50.0)
+  expect is_within(factors.recipes[0].amounts[0], 2.0, 1e-4)
+  expect is_within(factors.recipes[1].amounts[0], 3.0, 1e-4)
+  expect is_within(factors.parts[0].size, 50.0, 1e-4)
   expect unmixed(cells, [9.01, 1.0]) fails :barely_measured(0)
 }
 
@@ -495,18 +493,19 @@ test "tails can be trusted by setting the unmeasured weights to zero" {
   cells: Cells = [[none, 2.0, 2.0, 2.0]]
   expect unmixed(cells, [1000.0, 1.0, 1.0, 1.0]) fails :barely_measured(0)
   factors = unmixed(cells, [0.0, 1.0, 1.0, 1.0])
-  expect is_about(factors.recipes[0].amounts[0], 2.0) and is_about(factors.parts[0].size, 6.0)
+  expect is_within(factors.recipes[0].amounts[0], 2.0, 1e-4)
+    and is_within(factors.parts[0].size, 6.0, 1e-4)
 }
 
 test "one zero makes a column measured, even though a trial hides it" {
   factors = unmixed([[0.0, 0.0, 0.0, 0.0], [none, 2.0, 2.0, 2.0]], [1000.0, 1.0, 1.0, 1.0])
-  expect factors.recipes[0].amounts == [0.0] and is_about(factors.recipes[1].amounts[0], 2.0)
-  expect is_about(factors.parts[0].size, 2006.0)
+  expect factors.recipes[0].amounts == [0.0] and is_within(factors.recipes[1].amounts[0], 2.0, 1e-4)
+  expect is_within(factors.parts[0].size, 2006.0, 1e-4)
 }
 
 test "a pattern whose total is too large for a float is judged like any other" {
   cells: Cells = [[none, none, 4.0]]
-  expect is_about(unmixed(cells, [1e308, 1e308, 1e308]).parts[0].size, 12.0)
+  expect is_within(unmixed(cells, [1e308, 1e308, 1e308]).parts[0].size, 12.0, 1e-4)
   expect unmixed(cells, [1e308, 1e308, 1e306]) fails :barely_measured(0)
 }
 
@@ -649,20 +648,8 @@ fn everywhere(cells: Cells, uncertainty: F64) -> Uncertainties {
   cells.map(row => row.map(_ => uncertainty))
 }
 
-// Each number is within 0.1%, and none only matches none.
-fn are_close(found: [F64?], wanted: [F64?]) -> Bool {
-  found.size == wanted.size
-    and List
-      .filled_by(found.size, at => {
-        number = wanted[at] else return found[at] is none
-        found[at] is some(each) and (each - number).abs() <= 1e-3 * number.abs()
-      })
-      .all(is_close => is_close)
-}
-
-fn WeightedFactors.levels(self) -> List<F64?> {
-  @factors.recipes.map(recipe => some(recipe.amounts[0]))
-}
+// Each row's amount of the largest part.
+fn levels(factors: Factors) -> List<F64?> { factors.recipes.map(recipe => some(recipe.amounts[0])) }
 
 fn WeightedFactors.outlier_cells(self) -> List<(Size, Size)> {
   @quality.outliers.map(outlier => (outlier.row, outlier.column))
@@ -671,60 +658,71 @@ fn WeightedFactors.outlier_cells(self) -> List<(Size, Size)> {
 test "each cell counts by its uncertainty, on any scale" {
   scale = each(1.0, 1e200, 1e-200)
   found = leveled([[10.0 * scale, 20.0 * scale]], [[scale, 3.0 * scale]])
-  expect are_close(found.levels(), [11.0 * scale])
-  expect is_about(found.factors.parts[0].size, 22.0 * scale)
+  expect are_within(levels(found.factors), [11.0 * scale], 1e-3)
+  expect is_within(found.factors.parts[0].size, 22.0 * scale, 1e-4)
 
   // The first cell's estimate is 10 too high, which counts as the cap of 20 / 3.
   expect found.factors.trials[0].error == 0.6
-  expect are_close(found.quality.residuals[0], [-1.0, 3.0])
-  expect are_close(found.quality.row_misfits, [2.236])
-  expect are_close(found.quality.column_misfits, [1.0, 3.0])
+  expect are_within(found.quality.residuals[0], [-1.0, 3.0], 1e-3)
+  expect are_within(found.quality.row_misfits, [2.236], 1e-3)
+  expect are_within(found.quality.column_misfits, [1.0, 3.0], 1e-3)
   expect found.quality.outliers.is_empty()
 }
 
 test "without uncertainties, the cells count alike and the limit does nothing" {
   options = Options { max_new_parts: 0, outlier_limit: each(some(4.0), some(0.1), none) }
   factors = factored([[10.0, 20.0]], patterns([[1.0, 1.0]]), options)
-  expect is_about(factors.recipes[0].amounts[0], 15.0) and factors.trials[0].error == 0.66667
+  expect is_within(factors.recipes[0].amounts[0], 15.0, 1e-4) and factors.trials[0].error == 0.66667
 }
 
 const spiked: Cells = [[10.0, 10.0, 10.0, 10.0, 100.0]]
 
 test "a spike pulls no harder than a cell at the limit, and is listed" {
   found = leveled(spiked, everywhere(spiked, 1.0))
-  expect are_close(found.levels(), [11.0])
-  expect are_close([found.factors.trials[0].error], [0.68095])
+  expect are_within(levels(found.factors), [11.0], 1e-3)
+  expect are_within([found.factors.trials[0].error], [0.68095], 1e-3)
   [outlier] = found.quality.outliers else panic("there's one outlier")
   expect outlier.row == 0 and outlier.row_label == "r0"
   expect outlier.column == 4 and outlier.column_label == "c4"
-  expect outlier.value == 100.0 and are_close([outlier.estimate, outlier.residual], [11.0, 89.0])
+  expect outlier.value == 100.0
+    and are_within([outlier.estimate, outlier.residual], [11.0, 89.0], 1e-3)
 }
 
 test "the outlier limit can be changed or turned off" {
   wider = leveled(spiked, everywhere(spiked, 1.0), 8.0)
-  expect are_close(wider.levels(), [12.0])
-  expect are_close(wider.quality.outliers.map(outlier => some(outlier.residual)), [88.0])
+  expect are_within(levels(wider.factors), [12.0], 1e-3)
+  expect are_within(wider.quality.outliers.map(outlier => some(outlier.residual)), [88.0], 1e-3)
 
   off = leveled(spiked, everywhere(spiked, 1.0), none)
-  expect are_close(off.levels(), [28.0]) and are_close(off.quality.row_misfits, [36.0])
+  expect are_within(levels(off.factors), [28.0], 1e-3)
+    and are_within(off.quality.row_misfits, [36.0], 1e-3)
   expect off.quality.outliers.is_empty()
 }
 
 test "outliers on both sides are listed, furthest first" {
   cells: Cells = spiked + [[200.0, 200.0, 0.0, 200.0, 200.0]] + spiked
   found = leveled(cells, everywhere(cells, 1.0))
-  expect are_close(found.levels(), [11.0, 199.0, 11.0])
+  expect are_within(levels(found.factors), [11.0, 199.0, 11.0], 1e-3)
   expect found.outlier_cells() == [(1, 2), (0, 4), (2, 4)]
-  expect are_close(found.quality.outliers.map(each => some(each.residual)), [-199.0, 89.0, 89.0])
-  expect are_close([found.quality.row_misfits[1], found.quality.column_misfits[4]], [89.0, 72.67])
+  expect are_within(
+    found.quality.outliers.map(each => some(each.residual)),
+    [-199.0, 89.0, 89.0],
+    1e-3,
+  )
+  expect are_within(
+    [found.quality.row_misfits[1], found.quality.column_misfits[4]],
+    [89.0, 72.67],
+    1e-3,
+  )
 }
 
 test "a missing cell has no residual, and its uncertainty is ignored" {
   cells: Cells = [[10.0, none, 20.0], [none, none, none]]
   found = leveled(cells, [[1.0, F64.nan(), 3.0], [0.0, -1.0, 5.0]])
-  expect are_close(found.levels(), [11.0, 0.0]) and is_about(found.factors.parts[0].size, 33.0)
+  expect are_within(levels(found.factors), [11.0, 0.0], 1e-3)
+    and is_within(found.factors.parts[0].size, 33.0, 1e-4)
   expect found.factors.trials[0].error == 0.6
-  expect are_close(found.quality.residuals[0], [-1.0, none, 3.0])
+  expect are_within(found.quality.residuals[0], [-1.0, none, 3.0], 1e-3)
   expect found.quality.row_misfits[1] is none and found.quality.column_misfits[1] is none
   expect found == leveled(cells, [[1.0, 1e-300, 3.0], [1e-300, 1e-300, 1e-300]])
 }
@@ -772,7 +770,8 @@ test "a very uncertain cell under a known peak doesn't let noise pass for a huge
   expect amounts_of(found.factors, "peak").all(amount => amount < 5.0)
 }
 
-// What the ticket says that a row costs, if each of its cells is estimated as `level`.
+// What a row costs if each of its cells is estimated as `level`, by README.md's rule with a limit
+// of 4. It's written apart from `cost_of`, so that one slip can't change both.
 fn cost_at(level: F64, values: [F64], uncertainties: [F64]) -> F64 {
   math.sum_of_pairs(values, uncertainties, (value, uncertainty) => {
     size = ((value - level) / uncertainty).abs()
@@ -824,7 +823,8 @@ test "a cell that's pinned to its value leaves the rest of its row to settle the
   tiny = each(1e-9, 1e-200)
   for row in 0..each(1, 2) { given[row][0] = tiny }
   known = patterns([[1.0, 1.0, 0.0, 1.0, 2.0], [1.0, 0.0, 1.0, 2.0, 1.0]])
-  expect are_close(weighted(cells, given, known, Options { max_new_parts: 0 }).levels(), [2.0, 4.0])
+  found = weighted(cells, given, known, Options { max_new_parts: 0 })
+  expect are_within(levels(found.factors), [2.0, 4.0], 1e-3)
 }
 
 test "a very precise column doesn't outweigh cells that are barely above their noise" {
@@ -832,7 +832,8 @@ test "a very precise column doesn't outweigh cells that are barely above their n
   given: Uncertainties = List.filled(2, [each(1e-5, 1e-9), 0.1, 0.1])
   known = patterns([[1.0, 1.0, 0.0], [1.0, 0.0, 1.0]])
   found = weighted(cells, given, known, Options { max_new_parts: 0 })
-  expect is_near(rebuilt(found.factors, 0, 1), 0.1) and is_near(rebuilt(found.factors, 0, 2), 0.4)
+  expect is_within(rebuilt(found.factors, 0, 1), 0.1, 0.01)
+    and is_within(rebuilt(found.factors, 0, 2), 0.4, 0.01)
 }
 
 test "a very precise table is fitted as closely as it allows, even with a spike" {
@@ -907,7 +908,8 @@ test "however sharp a known peak is, junk in very uncertain cells gives no wild 
 test "a very uncertain column counts as measured" {
   peak = patterns([[1000.0, 1.0, 1.0]])
   found = weighted([[5.0, 2.0, 2.0]], [[1e30, 1.0, 1.0]], peak, Options { max_new_parts: 0 })
-  expect are_close(found.levels(), [2.0]) and found.quality.residuals[0][0] is not none
+  expect are_within(levels(found.factors), [2.0], 1e-3)
+    and found.quality.residuals[0][0] is not none
 }
 
 // This stops building if `Factors` gains a field, or `find_parts` a way to fail.
@@ -958,55 +960,52 @@ fn leveled_with_share(cells: Cells, share: F64, limit: Limit? = 4.0) -> ShareFac
   with_share(cells, share, flat, Options { max_new_parts: 0, outlier_limit: limit })
 }
 
-fn ShareFactors.levels(self) -> List<F64?> {
-  @factors.recipes.map(recipe => some(recipe.amounts[0]))
-}
-
 test "a column's uncertainty is the share times its mean, on any scale" {
   scale = each(1.0, 1e200, 1e-200)
   found = leveled_with_share([[10.0 * scale, 20.0 * scale], [10.0 * scale, 40.0 * scale]], 0.5)
-  expect are_close(found.column_uncertainties, [5.0 * scale, 15.0 * scale])
-  expect are_close(found.levels(), [11.0 * scale, 13.0 * scale])
-  expect is_about(found.factors.parts[0].size, 48.0 * scale)
-  expect are_close(found.quality.residuals[0], [-0.2, 0.6])
-  expect are_close(found.quality.residuals[1], [-0.6, 1.8])
+  expect are_within(found.column_uncertainties, [5.0 * scale, 15.0 * scale], 1e-3)
+  expect are_within(levels(found.factors), [11.0 * scale, 13.0 * scale], 1e-3)
+  expect is_within(found.factors.parts[0].size, 48.0 * scale, 1e-4)
+  expect are_within(found.quality.residuals[0], [-0.2, 0.6], 1e-3)
+  expect are_within(found.quality.residuals[1], [-0.6, 1.8], 1e-3)
   expect found.quality.outliers.is_empty()
 }
 
 test "the outlier limit works with a share, and can be turned off" {
   cells: Cells = [[10.0, 20.0], [10.0, 40.0]]
   found = leveled_with_share(cells, 0.1)
-  expect are_close(found.column_uncertainties, [1.0, 3.0])
-  expect are_close(found.levels(), [11.0, 11.333])
+  expect are_within(found.column_uncertainties, [1.0, 3.0], 1e-3)
+  expect are_within(levels(found.factors), [11.0, 11.333], 1e-3)
   [outlier] = found.quality.outliers else panic("there's one outlier")
   expect outlier.row == 1 and outlier.column == 1 and outlier.value == 40.0
-  expect are_close([outlier.estimate, outlier.residual], [11.333, 9.556])
+  expect are_within([outlier.estimate, outlier.residual], [11.333, 9.556], 1e-3)
 
   off = leveled_with_share(cells, 0.1, none)
-  expect are_close(off.levels(), [11.0, 13.0]) and off.quality.outliers.is_empty()
+  expect are_within(levels(off.factors), [11.0, 13.0], 1e-3) and off.quality.outliers.is_empty()
 }
 
 test "a column with no measured cell has no uncertainty" {
   found = leveled_with_share([[10.0, none, 20.0], [none, none, none], [10.0, none, 40.0]], 0.5)
   expect found.column_uncertainties == [5.0, none, 15.0]
-  expect are_close(found.levels(), [11.0, 0.0, 13.0])
-    and is_about(found.factors.parts[0].size, 72.0)
+  expect are_within(levels(found.factors), [11.0, 0.0, 13.0], 1e-3)
+    and is_within(found.factors.parts[0].size, 72.0, 1e-4)
 }
 
 test "a zero counts in its column's mean" {
   found = leveled_with_share([[0.0, 30.0], [20.0, 30.0]], 0.5)
-  expect found.column_uncertainties == [5.0, 15.0] and are_close(found.levels(), [3.0, 21.0])
+  expect found.column_uncertainties == [5.0, 15.0]
+    and are_within(levels(found.factors), [3.0, 21.0], 1e-3)
 }
 
 test "a column of zeros takes the smallest of the other uncertainties" {
   found = leveled_with_share([[10.0, 0.0, 20.0], [10.0, 0.0, 40.0]], 0.5)
   expect found.column_uncertainties == [5.0, 5.0, 15.0]
-  expect are_close(found.levels(), [5.789, 6.842])
+  expect are_within(levels(found.factors), [5.789, 6.842], 1e-3)
 }
 
 test "a table of zeros has uncertainties of 1" {
   found = leveled_with_share([[0.0, 0.0], [0.0, 0.0]], 0.5)
-  expect found.column_uncertainties == [1.0, 1.0] and found.levels() == [0.0, 0.0]
+  expect found.column_uncertainties == [1.0, 1.0] and levels(found.factors) == [0.0, 0.0]
   expect found.quality.residuals == [[0.0, 0.0], [0.0, 0.0]]
 }
 
@@ -1034,7 +1033,7 @@ test "a share may be over 1, unless an uncertainty would overflow" {
 // The trial that hides the zero sees a mean of 1e300, and the whole table has half of that.
 test "an uncertainty that overflows only in a trial isn't refused" {
   found = leveled_with_share([[1e300, 1e299], [0.0, 1e299]], 3e8)
-  expect are_close(found.column_uncertainties, [1.5e308, 3e307])
+  expect are_within(found.column_uncertainties, [1.5e308, 3e307], 1e-3)
   expect found.factors.trials[0].error
     == leveled_with_share([[10.0, 1.0], [0.0, 1.0]], 3e8).factors.trials[0].error
 }
@@ -1109,8 +1108,6 @@ fn tenths(values: [List<F64>]) -> Uncertainties {
   values.map(row => row.map(value => value / 10.0))
 }
 
-fn is_near(found: F64, wanted: F64) -> Bool { (found - wanted).abs() <= 0.01 * wanted }
-
 fn three_blocks(floor: F64) -> List<List<F64>> {
   grid(12, 9, (i, j) => {
     floor + if i / 4 == j / 3 { F64(100 * (1 + i % 4) * (1 + j % 3)) } else { 0.0 }
@@ -1121,14 +1118,14 @@ test "counts keep their parts when their uncertainties are their square roots" {
   counts = three_blocks(0.0)
   options = Options { outlier_limit: each(some(4.0), none) }
   found = weighted(all_measured(counts), square_roots(counts), [], options, each(1..=10))
-  expect found.factors.parts.map(part => is_near(part.size, 6000.0)) == [true, true, true]
+  expect found.factors.parts.map(part => is_within(part.size, 6000.0, 0.01)) == [true, true, true]
   expect found.quality.outliers.is_empty()
 }
 
 test "counts with no zeros keep their total too" {
   counts = three_blocks(1.0)
   found = weighted(all_measured(counts), square_roots(counts), seed: each(1..=10))
-  expect is_near(math.sum_of(found.factors.parts, part => part.size), 18108.0)
+  expect is_within(math.sum_of(found.factors.parts, part => part.size), 18108.0, 0.01)
 }
 
 // Row 0 has 1,010 in column 4, on a floor of about 10.
@@ -1146,8 +1143,8 @@ fn lone_peak(height: Size, uncertainty: F64, seed: Int = 1) -> WeightedFactors {
 
 test "a clearly measured peak gets its full amount, however many rows lack it" {
   found = lone_peak(each(10, 40, 300), 101.0, each(1..=10))
-  expect is_near(amounts_of(found.factors, "peak")[0], 1000.0)
-  expect is_near(amounts_of(found.factors, "floor")[0], 9.74)
+  expect is_within(amounts_of(found.factors, "peak")[0], 1000.0, 0.01)
+  expect is_within(amounts_of(found.factors, "floor")[0], 9.74, 0.01)
   expect found.quality.outliers.is_empty()
 }
 
@@ -1235,8 +1232,10 @@ test "columns in much smaller units, with two cells missing, are still one part"
   own = weighted(cells, List.filled(6, [0.35, 0.35, 300.0, 320.0]), seed: seed)
   expect shared.quality.outliers.is_empty() and own.quality.outliers.is_empty()
   for factors in [shared.factors, own.factors] {
-    expect factors.parts.map(part => is_near(part.size, 42042.0)) == [true]
-    for row, recipe in factors.recipes { expect is_near(recipe.amounts[0], 2002.0 * F64(row + 1)) }
+    expect factors.parts.map(part => is_within(part.size, 42042.0, 0.01)) == [true]
+    for row, recipe in factors.recipes {
+      expect is_within(recipe.amounts[0], 2002.0 * F64(row + 1), 0.01)
+    }
   }
 }
 
@@ -1244,8 +1243,8 @@ test "a column in hundredths doesn't split one part, even if one of its cells is
   var cells = all_measured(grid(6, 4, (i, j) => F64(i + 1) * [0.01, 1.0, 2.0, 3.0][j]))
   if each(false, true) { cells[5][0] = none }
   factors = with_share(cells, 0.5, seed: each(1..=10)).factors
-  expect factors.parts.map(part => is_near(part.size, 126.21)) == [true]
-  expect factors.trials[0].error < 0.001 and is_near(rebuilt(factors, 5, 0), 0.06)
+  expect factors.parts.map(part => is_within(part.size, 126.21, 0.01)) == [true]
+  expect factors.trials[0].error < 0.001 and is_within(rebuilt(factors, 5, 0), 0.06, 0.01)
 }
 
 // All that a call with uncertainties is given. Without `given`, it's a share of a tenth.

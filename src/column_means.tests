@@ -32,7 +32,8 @@ fn whole(number: F64) -> Integer {
   (Integer.from_float(digits.ldexp(53)) else panic("it's finite")).shl(exponent + 1074).shr(53)
 }
 
-// The ticket's rule, in exact arithmetic.
+// README.md's rule for a share, in exact arithmetic: it's that share of the column's mean, or if
+// that's zero, the smallest of the others that isn't, or else 1.
 fn exact_uncertainties(cells: Cells, share: F64) -> List<F64?> {
   var found = List<F64?>.filled(cells[0].size, none), smallest: F64? = none
   for column in 0..found.size {

@@ -1,6 +1,4 @@
-fn two_columns(rows: List<List<F64?>>) -> Table {
-  Table { columns: ["a", "b"], rows: rows.map(cells => Row { label: "row", cells }) }
-}
+import ./samples { two_columns }
 
 test "zeros, missing cells and blank rows are accepted" {
   expect two_columns([[0.0, none], [none, none], [-0.0, F64.max_value()]]).check() succeeds

@@ -1,8 +1,7 @@
 import math
 import random
 import ./least_squares { positive_part }
-
-fn ones(height: Size, width: Size) -> Matrix { Matrix.filled_by(height, width, (_, _) => 1.0) }
+import ./samples { ones }
 
 test "a missing cell isn't taken for a zero" {
   lines = [

@@ -1,9 +1,10 @@
 import random
+import ./samples { is_within }
 import ./uncertainty { Uncertainties }
 
-fn is_about(found: F64, wanted: F64) -> Bool { (found - wanted).abs() <= 1e-12 * wanted }
-
-fn ones(height: Size, width: Size) -> Cells { List.filled(height, List.filled(width, some(1.0))) }
+fn cells_of_one(height: Size, width: Size) -> Cells {
+  List.filled(height, List.filled(width, some(1.0)))
+}
 
 test "a precision is one over the uncertainty's square, on any scale" {
   scale = each(1.0, 1e-200, 1e200)
@@ -14,7 +15,7 @@ test "a precision is one over the uncertainty's square, on any scale" {
     Noise { uncertainties: [[scale, F64.nan(), 3.0 * scale]] },
     20.0 * scale,
   ).own[0]
-  expect is_about(own[0], 4.0) and own[1] == 0.0 and is_about(own[2], 4.0 / 9.0)
+  expect is_within(own[0], 4.0, 1e-12) and own[1] == 0.0 and is_within(own[2], 4.0 / 9.0, 1e-12)
 }
 
 test "if rows and columns have their own units, even a missing cell has its usual precision" {
@@ -28,7 +29,7 @@ test "if rows and columns have their own units, even a missing cell has its usua
   for row in 0..5 {
     for column in 0..5 {
       wanted = precisions.own[0][0] * (given[0][0] / given[row][column]).powi(2)
-      expect is_about(precisions.usual.at(row, column), wanted)
+      expect is_within(precisions.usual.at(row, column), wanted, 1e-12)
       expect precisions.transposed().usual.at(column, row) == precisions.usual.at(row, column)
     }
   }
@@ -43,10 +44,10 @@ test "very uncertain cells are vague, even if they're most of a row or a column"
     [0.1, huge, 0.1, 0.1],
   ]
 
-  precisions = Precisions.new(ones(4, 4), 4, Noise { uncertainties: given }, 1.0)
+  precisions = Precisions.new(cells_of_one(4, 4), 4, Noise { uncertainties: given }, 1.0)
   for row, line in given {
     for column, uncertainty in line {
-      expect is_about(precisions.usual.at(row, column), 1.0)
+      expect is_within(precisions.usual.at(row, column), 1.0, 1e-12)
       expect precisions.is_vague(row, column) == (uncertainty == huge)
     }
   }
@@ -54,7 +55,7 @@ test "very uncertain cells are vague, even if they're most of a row or a column"
 
 test "one very precise cell doesn't make the others vague" {
   precisions =
-    Precisions.new(ones(2, 2), 2, Noise { uncertainties: [[1e-9, 0.1], [0.1, 0.1]] }, 1.0)
+    Precisions.new(cells_of_one(2, 2), 2, Noise { uncertainties: [[1e-9, 0.1], [0.1, 0.1]] }, 1.0)
   expect not precisions.is_vague(each(0, 1), each(0, 1))
 }
 
@@ -64,5 +65,5 @@ test "a cell is clearly measured from four and a half times its uncertainty, and
   given: Uncertainties = [[100.0, 1.0, 1.0], [1.0, 1.0, 1.0], [1.0, 1.0, 1.0]]
   precisions = Precisions.new(cells, 3, Noise { uncertainties: given }, value)
   expect precisions.is_clear[0][0] == is_clear and precisions.is_vague(0, 0) != is_clear
-  expect is_about(precisions.ridge.at(0, 0), precisions.own[0][0]) == is_clear
+  expect is_within(precisions.ridge.at(0, 0), precisions.own[0][0], 1e-12) == is_clear
 }

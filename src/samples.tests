@@ -1,8 +1,33 @@
-// Tables whose parts are planted, for the other tests.
+// Tables and comparisons that the tests of several modules share.
 import math
 import random
 import ./fitting { Cells }
+import ./input { Row, Table }
+import ./matrix { Matrix }
 
+// The tolerance is a share of the number that's wanted.
+pub fn is_within(found: F64, wanted: F64, tolerance: F64) -> Bool {
+  (found - wanted).abs() <= tolerance * wanted.abs()
+}
+
+// Each number is within the tolerance of the one at its place, and none only matches none.
+pub fn are_within(found: [F64?], wanted: [F64?], tolerance: F64) -> Bool {
+  if found.size != wanted.size { return false }
+  matches = List.filled_by(found.size, at => {
+    number = wanted[at] else return found[at] is none
+    found[at] is some(each) and is_within(each, number, tolerance)
+  })
+
+  not matches.has(false)
+}
+
+pub fn ones(height: Size, width: Size) -> Matrix { Matrix.filled_by(height, width, (_, _) => 1.0) }
+
+pub fn two_columns(rows: Cells) -> Table {
+  Table { columns: ["a", "b"], rows: rows.map(cells => Row { label: "row", cells }) }
+}
+
+// A table whose parts are known beforehand.
 pub data Planted { patterns: List<List<F64>>, amounts: List<List<F64>> }
 
 // Each part has a row and a column to itself, so that there's only one way to factor the table.

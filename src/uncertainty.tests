@@ -1,8 +1,4 @@
-import ./input { Row }
-
-fn two_columns(rows: List<List<F64?>>) -> Table {
-  Table { columns: ["a", "b"], rows: rows.map(cells => Row { label: "row", cells }) }
-}
+import ./samples { two_columns }
 
 test "any finite uncertainty above zero is accepted, and a missing cell's is ignored" {
   ignored = each(0.0, -1.0, F64.nan(), F64.infinity())

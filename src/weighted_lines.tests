@@ -1,8 +1,7 @@
 import random
 import ./least_squares { positive_part }
 import ./precision { Crossed }
-
-fn ones(height: Size, width: Size) -> Matrix { Matrix.filled_by(height, width, (_, _) => 1.0) }
+import ./samples { ones }
 
 // The usual precisions are all 1.
 fn precisions_of(own: List<List<F64>>, limit: F64 = F64.infinity()) -> Precisions {
