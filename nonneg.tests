@@ -1,31 +1,9 @@
 import math
-import ./src/fitting { Cells }
 import ./src/samples { Planted, are_within, is_within }
-
-fn labeled(cells: Cells) -> Table {
-  Table {
-    columns: List.filled_by(cells[0].size, column => "c{column}"),
-    rows: List.filled_by(cells.size, row => Row { label: "r{row}", cells: cells[row] }),
-  }
-}
-
-fn factored(
-  cells: Cells,
-  known: [Pattern] = [],
-  options: Options = Options { max_new_parts: 3 },
-) -> Factors {
-  var rng = random.new(1)
-  find_parts(labeled(cells), known, edit rng, options)
-}
-
-fn rebuilt(factors: Factors, row: Size, column: Size) -> F64 {
-  math.dot(factors.recipes[row].amounts, factors.parts.map(part => part.pattern[column]))
-}
-
-// The largest difference between two patterns, once each adds up to 1.
-fn distance(a: [F64], b: [F64]) -> F64 {
-  gaps = List.filled_by(a.size, at => (a[at] / a.sum() - b[at] / b.sum()).abs())
-  gaps.max() else 0.0
+import ./tests/helpers {
+  all_measured, amounts_of, distance, everywhere, factored, floor_and_peak, grid, labeled, leveled,
+  leveled_with_share, levels, outlier_cells, patterns, rebuilt, under_a_peak, unmixed, weighted,
+  with_share,
 }
 
 test "the planted parts are found, and the recipes rebuild even the missing cells" {
@@ -124,11 +102,6 @@ test "noise isn't taken for a huge amount of a known pattern whose peak is missi
   factors = factored(cells, known, Options { max_new_parts: 0 })
   expect rebuilt(factors, 3, 2) < 3.0
   expect factors.parts[0].known_name == "floor" and factors.trials[0].error < 0.2
-}
-
-fn amounts_of(factors: Factors, name: Str) -> List<F64> {
-  at = factors.parts.find_where(part => part.known_name == name) else panic("it's a part")
-  factors.recipes.map(recipe => recipe.amounts[at])
 }
 
 test "a missing peak gets the same amount, whether it's listed before the floor or after" {
@@ -452,14 +425,6 @@ test "a known pattern whose peak no row measures is refused" {
   expect factored(first_column_blank, [peak], Options {}) fails :barely_measured(0)
 }
 
-fn patterns(all: List<List<F64>>) -> List<Pattern> {
-  all.map(weights => Pattern { name: "k", weights })
-}
-
-fn unmixed(cells: Cells, weights: List<F64>) -> Factors {
-  factored(cells, patterns([weights]), Options { max_new_parts: 0 })
-}
-
 test "the first barely measured pattern is named, unless there's another reason to refuse" {
   three = patterns([[0.0, 0.0, 0.0], [1.0, 1.0, 1.0], [1.0, 0.0, 0.0]])
   expect factored(
@@ -627,34 +592,6 @@ fn expect_rules(factors: Factors, cells: Cells, known: [Pattern]) {
   }
 }
 
-fn weighted(
-  cells: Cells,
-  uncertainties: Uncertainties,
-  known: [Pattern] = [],
-  options: Options = Options {},
-  seed: Int = 1,
-) -> WeightedFactors {
-  var rng = random.new(seed)
-  find_weighted_parts(labeled(cells), uncertainties, known, edit rng, options)
-}
-
-// There are no new parts, and the one known pattern is all ones.
-fn leveled(cells: Cells, uncertainties: Uncertainties, limit: Limit? = 4.0) -> WeightedFactors {
-  flat = patterns([List.filled(cells[0].size, 1.0)])
-  weighted(cells, uncertainties, flat, Options { max_new_parts: 0, outlier_limit: limit })
-}
-
-fn everywhere(cells: Cells, uncertainty: F64) -> Uncertainties {
-  cells.map(row => row.map(_ => uncertainty))
-}
-
-// Each row's amount of the largest part.
-fn levels(factors: Factors) -> List<F64?> { factors.recipes.map(recipe => some(recipe.amounts[0])) }
-
-fn WeightedFactors.outlier_cells(self) -> List<(Size, Size)> {
-  @quality.outliers.map(outlier => (outlier.row, outlier.column))
-}
-
 test "each cell counts by its uncertainty, on any scale" {
   scale = each(1.0, 1e200, 1e-200)
   found = leveled([[10.0 * scale, 20.0 * scale]], [[scale, 3.0 * scale]])
@@ -703,7 +640,7 @@ test "outliers on both sides are listed, furthest first" {
   cells: Cells = spiked + [[200.0, 200.0, 0.0, 200.0, 200.0]] + spiked
   found = leveled(cells, everywhere(cells, 1.0))
   expect are_within(levels(found.factors), [11.0, 199.0, 11.0], 1e-3)
-  expect found.outlier_cells() == [(1, 2), (0, 4), (2, 4)]
+  expect outlier_cells(found) == [(1, 2), (0, 4), (2, 4)]
   expect are_within(
     found.quality.outliers.map(each => some(each.residual)),
     [-199.0, 89.0, 89.0],
@@ -749,18 +686,6 @@ test "bad uncertainties come after a barely measured pattern, and before too lar
 test "a residual that would overflow is refused" {
   expect leveled([[0.0, 1e300]], [[1e-300, 1e-300]]) fails :too_large
 }
-
-const under_a_peak: Cells = [
-  [1.1, 0.9, 2.0, 1.0, 0.9],
-  [2.0, 2.1, 2.5, 1.8, 2.1],
-  [1.4, 1.5, 3.0, 1.6, 1.6],
-  [1.0, 1.1, 2.0, 1.1, 1.0],
-]
-
-const floor_and_peak = [
-  Pattern { name: "floor", weights: [1.0, 1.0, 1.0, 1.0, 1.0] },
-  Pattern { name: "peak", weights: [0.0, 0.0001, 1.0, 0.0001, 0.0] },
-]
 
 test "a very uncertain cell under a known peak doesn't let noise pass for a huge amount" {
   var given = everywhere(under_a_peak, 0.1)
@@ -847,7 +772,7 @@ test "a very precise table is fitted as closely as it allows, even with a spike"
   cells[7][7] = planted.value(7, 7) + 0.5
   three = Options { min_new_parts: 3, max_new_parts: 3, folds: 2 }
   found = weighted(cells, everywhere(cells, 1e-10), [], three)
-  expect found.factors.is_settled and found.outlier_cells()[0] == (7, 7)
+  expect found.factors.is_settled and outlier_cells(found)[0] == (7, 7)
   for outlier in found.quality.outliers {
     expect (outlier.estimate - planted.value(outlier.row, outlier.column)).abs() < 1e-5
   }
@@ -883,7 +808,7 @@ test "the rules hold on awkward little tables with awkward uncertainties" (seed:
     }
   }
 
-  expect found.outlier_cells().sorted() == beyond
+  expect outlier_cells(found).sorted() == beyond
   expect found.quality.outliers.map(outlier => -outlier.residual.abs()).is_sorted()
   expect weighted(cells, ignored, known, options) == found
 }
@@ -942,22 +867,6 @@ test "a program that names all that comes with its own uncertainties still build
   }
 
   expect count == 1
-}
-
-fn with_share(
-  cells: Cells,
-  share: F64,
-  known: [Pattern] = [],
-  options: Options = Options {},
-  seed: Int = 1,
-) -> ShareFactors {
-  var rng = random.new(seed)
-  find_parts_with_share(labeled(cells), share, known, edit rng, options)
-}
-
-fn leveled_with_share(cells: Cells, share: F64, limit: Limit? = 4.0) -> ShareFactors {
-  flat = patterns([List.filled(cells[0].size, 1.0)])
-  with_share(cells, share, flat, Options { max_new_parts: 0, outlier_limit: limit })
 }
 
 test "a column's uncertainty is the share times its mean, on any scale" {
@@ -1038,13 +947,14 @@ test "an uncertainty that overflows only in a trial isn't refused" {
     == leveled_with_share([[10.0, 1.0], [0.0, 1.0]], 3e8).factors.trials[0].error
 }
 
-// This goes by the parts that the search finds, before they're assessed.
-fn has_overflowing_residual(
+// This goes by the parts that the search finds, before they're assessed. It's here because
+// the files in tests/ can't call `search`.
+pub fn has_overflowing_residual(
   cells: Cells,
   share: Share,
   known: [Pattern],
   options: Options,
-) -> Bool {
+) -> Bool fails input.Problem {
   var rng = random.new(1)
   factors = search(labeled(cells), Source.share(share), known, edit rng, options)
   for column, listed in column_means.uncertainties(cells, cells[0].size, share) {
@@ -1093,12 +1003,6 @@ test "with a share, the rules hold and the fit is that of the uncertainties that
   expect own.factors == Factors { ..found.factors, trials: own.factors.trials }
   expect own.quality == found.quality
 }
-
-fn grid(height: Size, width: Size, cell: fn(Size, Size) -> F64) -> List<List<F64>> {
-  List.filled_by(height, row => List.filled_by(width, column => cell(row, column)))
-}
-
-fn all_measured(values: [List<F64>]) -> Cells { values.map(row => row.map(value => some(value))) }
 
 fn square_roots(counts: [List<F64>]) -> Uncertainties {
   counts.map(row => row.map(count => if count > 0.0 { count.sqrt() } else { 1.0 }))
@@ -1336,7 +1240,7 @@ fn spiked_pair(height: F64, seed: Int) -> WeightedFactors {
 
 test "one spike doesn't cost a real part, or make outliers of sound cells" {
   found = spiked_pair(999.0, each(1..=10))
-  expect found.factors.parts.size >= 2 and found.outlier_cells().all(cell => cell == (3, 4))
+  expect found.factors.parts.size >= 2 and outlier_cells(found).all(cell => cell == (3, 4))
 }
 
 test "however tall a spike is, and wherever it is, the sound cells are still rebuilt" {
@@ -1354,7 +1258,7 @@ test "however tall a spike is, and wherever it is, the sound cells are still reb
   expect found.factors.parts.size >= count
 
   // The spike still pulls like a cell at the limit, which can take a noisy cell over it.
-  expect found.outlier_cells().count(cell => cell != spike) <= 2
+  expect outlier_cells(found).count(cell => cell != spike) <= 2
 }
 
 test "a tall part that few rows have is still found, though its misses are capped" {
