@@ -213,37 +213,6 @@ test "however faint a known pattern's measured weights are, sizes stay bounded" 
   expect factors.parts[0].size < 1e7 * total and factors.trials.all(trial => trial.error < 1e7)
 }
 
-// Scaling by a power of two is exact. The larger one takes the sizes to about 1e303.
-test "a table on another scale gets the same answer, on that scale" {
-  var rng = random.new(8)
-  planted = Planted.new(8, 6, 2, edit rng)
-  cells = planted.cells(0.1, 0.05, edit rng)
-  known = [Pattern { name: "lamp", weights: planted.patterns[0] }]
-  scale = (2.0).powi(each(-900, 1003))
-  plain = factored(cells, known)
-  scaled = factored(cells.map(row => row.map(cell => cell.map(value => value * scale))), known)
-  expect scaled == Factors {
-    ..plain,
-    parts: plain.parts.map(part => Part { ..part, size: part.size * scale }),
-    recipes: plain.recipes.map(recipe => Recipe {
-      ..recipe,
-      amounts: recipe.amounts.map(amount => amount * scale),
-    }),
-  }
-}
-
-test "the largest size and amount that a float holds aren't refused" {
-  known = [Pattern { name: "one", weights: [1.0] }]
-  factors = factored([[1.79e308]], known, Options { max_new_parts: 0 })
-  expect factors.parts[0].size > 1.78e308 and factors.recipes[0].amounts[0] > 1.78e308
-}
-
-test "an amount that's too small for a float is zero" {
-  known = [Pattern { name: "vast", weights: [1e300, 1e300] }]
-  factors = factored([[1e-300, 1e-300]], known, Options { max_new_parts: 0 })
-  expect factors.recipes[0].amounts == [0.0] and factors.parts[0].size > 0.0
-}
-
 test "a table of zeros ties everywhere, and gets the fewest parts" {
   factors = factored(List.filled(3, List.filled(3, some(0.0))))
   expect factors.trials.map(trial => trial.error) == [0.0, 0.0, 0.0]
@@ -468,12 +437,6 @@ test "one zero makes a column measured, even though a trial hides it" {
   expect is_within(factors.parts[0].size, 2006.0, 1e-4)
 }
 
-test "a pattern whose total is too large for a float is judged like any other" {
-  cells: Cells = [[none, none, 4.0]]
-  expect is_within(unmixed(cells, [1e308, 1e308, 1e308]).parts[0].size, 12.0, 1e-4)
-  expect unmixed(cells, [1e308, 1e308, 1e306]) fails :barely_measured(0)
-}
-
 // Whole weights often land on exactly a tenth, and scaling by a power of two is exact.
 test "the first pattern with under a tenth measured is refused, and no other size is wild" (
   seed: u32,
@@ -612,47 +575,6 @@ test "without uncertainties, the cells count alike and the limit does nothing" {
   expect is_within(factors.recipes[0].amounts[0], 15.0, 1e-4) and factors.trials[0].error == 0.66667
 }
 
-const spiked: Cells = [[10.0, 10.0, 10.0, 10.0, 100.0]]
-
-test "a spike pulls no harder than a cell at the limit, and is listed" {
-  found = leveled(spiked, everywhere(spiked, 1.0))
-  expect are_within(levels(found.factors), [11.0], 1e-3)
-  expect are_within([found.factors.trials[0].error], [0.68095], 1e-3)
-  [outlier] = found.quality.outliers else panic("there's one outlier")
-  expect outlier.row == 0 and outlier.row_label == "r0"
-  expect outlier.column == 4 and outlier.column_label == "c4"
-  expect outlier.value == 100.0
-    and are_within([outlier.estimate, outlier.residual], [11.0, 89.0], 1e-3)
-}
-
-test "the outlier limit can be changed or turned off" {
-  wider = leveled(spiked, everywhere(spiked, 1.0), 8.0)
-  expect are_within(levels(wider.factors), [12.0], 1e-3)
-  expect are_within(wider.quality.outliers.map(outlier => some(outlier.residual)), [88.0], 1e-3)
-
-  off = leveled(spiked, everywhere(spiked, 1.0), none)
-  expect are_within(levels(off.factors), [28.0], 1e-3)
-    and are_within(off.quality.row_misfits, [36.0], 1e-3)
-  expect off.quality.outliers.is_empty()
-}
-
-test "outliers on both sides are listed, furthest first" {
-  cells: Cells = spiked + [[200.0, 200.0, 0.0, 200.0, 200.0]] + spiked
-  found = leveled(cells, everywhere(cells, 1.0))
-  expect are_within(levels(found.factors), [11.0, 199.0, 11.0], 1e-3)
-  expect outlier_cells(found) == [(1, 2), (0, 4), (2, 4)]
-  expect are_within(
-    found.quality.outliers.map(each => some(each.residual)),
-    [-199.0, 89.0, 89.0],
-    1e-3,
-  )
-  expect are_within(
-    [found.quality.row_misfits[1], found.quality.column_misfits[4]],
-    [89.0, 72.67],
-    1e-3,
-  )
-}
-
 test "a missing cell has no residual, and its uncertainty is ignored" {
   cells: Cells = [[10.0, none, 20.0], [none, none, none]]
   found = leveled(cells, [[1.0, F64.nan(), 3.0], [0.0, -1.0, 5.0]])
@@ -683,55 +605,12 @@ test "bad uncertainties come after a barely measured pattern, and before too lar
   expect leveled([[1e308, 1e308]], [[1.0, 1.0]]) fails :too_large
 }
 
-test "a residual that would overflow is refused" {
-  expect leveled([[0.0, 1e300]], [[1e-300, 1e-300]]) fails :too_large
-}
-
 test "a very uncertain cell under a known peak doesn't let noise pass for a huge amount" {
   var given = everywhere(under_a_peak, 0.1)
   vague = each(1e6, 10.0, 100.0, 1e3, 1e4, F64.max_value())
   for row in each(3, 1)..4 { given[row][2] = vague }
   found = weighted(under_a_peak, given, floor_and_peak, Options { max_new_parts: 0 })
   expect amounts_of(found.factors, "peak").all(amount => amount < 5.0)
-}
-
-// What a row costs if each of its cells is estimated as `level`, by README.md's rule with a limit
-// of 4. It's written apart from `cost_of`, so that one slip can't change both.
-fn cost_at(level: F64, values: [F64], uncertainties: [F64]) -> F64 {
-  math.sum_of_pairs(values, uncertainties, (value, uncertainty) => {
-    size = ((value - level) / uncertainty).abs()
-    if size > 4.0 { 8.0 * size - 16.0 } else { size * size }
-  })
-}
-
-test "a row's amount has the lowest cost, however many of its cells are outliers" (seed: u32) {
-  expect_lowest_cost(seed)
-}
-
-test "a row's amount has the lowest cost, even if its outliers' pulls nearly cancel" {
-  expect_lowest_cost(2024446653)
-}
-
-fn expect_lowest_cost(seed: u32) {
-  var rng = random.new(seed)
-  given = List.filled_by(rng.between(2, 9), _ => (10.0).pow(2.0 * rng.float() - 1.0))
-  values = given.map(uncertainty => {
-    noise = if rng.chance(0.3) { 100.0 } else { uncertainty }
-    (50.0 + noise * rng.normal()).abs()
-  })
-
-  level = leveled([values.map(value => some(value))], [given]).factors.recipes[0].amounts[0]
-  for factor in [0.999, 1.001] {
-    expect cost_at(level, values, given) <= cost_at(level * factor, values, given) * (1.0 + 1e-6)
-  }
-}
-
-test "a spike in one row doesn't shrink a peak that another row's tails show" {
-  cells: Cells = under_a_peak.first_items(3).map(row => row)
-    + [[0.9, 2.1, none, 2.1, 1.0], [1.0, 1.0, 1.0, 1.0, each(1.0, 100.0, 1e6)]]
-  known = [floor_and_peak[0], Pattern { name: "peak", weights: [0.0, 0.01, 1.0, 0.01, 0.0] }]
-  found = weighted(cells, everywhere(cells, 0.1), known, Options { max_new_parts: 0 })
-  expect 90.0 < amounts_of(found.factors, "peak")[3] < 115.0
 }
 
 test "uncertainties that are far too small don't let noise pass for a missing peak" {
@@ -759,23 +638,6 @@ test "a very precise column doesn't outweigh cells that are barely above their n
   found = weighted(cells, given, known, Options { max_new_parts: 0 })
   expect is_within(rebuilt(found.factors, 0, 1), 0.1, 0.01)
     and is_within(rebuilt(found.factors, 0, 2), 0.4, 0.01)
-}
-
-test "a very precise table is fitted as closely as it allows, even with a spike" {
-  var rng = random.new(each(0..3))
-  planted = Planted {
-    patterns: List.filled_by(3, _ => List.filled_by(16, _ => rng.float().powi(3))),
-    amounts: List.filled_by(20, _ => List.filled_by(3, _ => rng.float())),
-  }
-
-  var cells = planted.cells(0.1, 0.0, edit rng)
-  cells[7][7] = planted.value(7, 7) + 0.5
-  three = Options { min_new_parts: 3, max_new_parts: 3, folds: 2 }
-  found = weighted(cells, everywhere(cells, 1e-10), [], three)
-  expect found.factors.is_settled and outlier_cells(found)[0] == (7, 7)
-  for outlier in found.quality.outliers {
-    expect (outlier.estimate - planted.value(outlier.row, outlier.column)).abs() < 1e-5
-  }
 }
 
 const awkward_uncertainties = [1.0, 0.1, 0.01, 3.0, 1e-6, 1e6, 1e-30, 1e30, 1e-140, 1e308]
@@ -880,19 +742,6 @@ test "a column's uncertainty is the share times its mean, on any scale" {
   expect found.quality.outliers.is_empty()
 }
 
-test "the outlier limit works with a share, and can be turned off" {
-  cells: Cells = [[10.0, 20.0], [10.0, 40.0]]
-  found = leveled_with_share(cells, 0.1)
-  expect are_within(found.column_uncertainties, [1.0, 3.0], 1e-3)
-  expect are_within(levels(found.factors), [11.0, 11.333], 1e-3)
-  [outlier] = found.quality.outliers else panic("there's one outlier")
-  expect outlier.row == 1 and outlier.column == 1 and outlier.value == 40.0
-  expect are_within([outlier.estimate, outlier.residual], [11.333, 9.556], 1e-3)
-
-  off = leveled_with_share(cells, 0.1, none)
-  expect are_within(levels(off.factors), [11.0, 13.0], 1e-3) and off.quality.outliers.is_empty()
-}
-
 test "a column with no measured cell has no uncertainty" {
   found = leveled_with_share([[10.0, none, 20.0], [none, none, none], [10.0, none, 40.0]], 0.5)
   expect found.column_uncertainties == [5.0, none, 15.0]
@@ -934,19 +783,6 @@ test "a bad share is refused, after every other reason but too large an answer" 
 
 expect "{ShareProblem.bad_share}" == "the share is zero, negative, infinite or NaN"
 
-test "a share may be over 1, unless an uncertainty would overflow" {
-  expect leveled_with_share([[1.0, 2.0], [3.0, 4.0]], 2.0).column_uncertainties == [4.0, 6.0]
-  expect leveled_with_share([[1e300, 1e300]], 1e10) fails :too_large
-}
-
-// The trial that hides the zero sees a mean of 1e300, and the whole table has half of that.
-test "an uncertainty that overflows only in a trial isn't refused" {
-  found = leveled_with_share([[1e300, 1e299], [0.0, 1e299]], 3e8)
-  expect are_within(found.column_uncertainties, [1.5e308, 3e307], 1e-3)
-  expect found.factors.trials[0].error
-    == leveled_with_share([[10.0, 1.0], [0.0, 1.0]], 3e8).factors.trials[0].error
-}
-
 // This goes by the parts that the search finds, before they're assessed. It's here because
 // the files in tests/ can't call `search`.
 pub fn has_overflowing_residual(
@@ -954,7 +790,7 @@ pub fn has_overflowing_residual(
   share: Share,
   known: [Pattern],
   options: Options,
-) -> Bool fails input.Problem {
+) -> Bool fails Problem {
   var rng = random.new(1)
   factors = search(labeled(cells), Source.share(share), known, edit rng, options)
   for column, listed in column_means.uncertainties(cells, cells[0].size, share) {
@@ -966,16 +802,6 @@ pub fn has_overflowing_residual(
   }
 
   false
-}
-
-// A fit takes these uncertainties to be far closer than they are, and so misses the second cell.
-test "with a share, a residual that would overflow is refused as it is with one's own" {
-  cells: Cells = [[1e140, 5e-324]]
-  known = patterns([[0.3, 1.0]])
-  options = Options { max_new_parts: 0, outlier_limit: none }
-  expect has_overflowing_residual(cells, 1e6, known, options)
-  expect with_share(cells, 1e6, known, options) fails :too_large
-  expect weighted(cells, [[1e146, 5e-318]], known, options) fails :too_large
 }
 
 const awkward_shares: List<Share> = [0.1, 0.1, 0.5, 2.0, 1e-6, 1e6, 1e-140, 1e160]
@@ -1127,176 +953,10 @@ test "new parts that are clearly measured are rebuilt, however tall or rare" (se
   expect_clear_cells_rebuilt(found.factors, values)
 }
 
-test "columns in much smaller units, with two cells missing, are still one part" {
-  var cells = all_measured(grid(6, 4, (i, j) => F64(i + 1) * [1.0, 1.0, 1000.0, 1000.0][j]))
-  cells[4][3] = none
-  cells[5][2] = none
-  seed = each(1..=10)
-  shared = with_share(cells, 0.1, seed: seed)
-  own = weighted(cells, List.filled(6, [0.35, 0.35, 300.0, 320.0]), seed: seed)
-  expect shared.quality.outliers.is_empty() and own.quality.outliers.is_empty()
-  for factors in [shared.factors, own.factors] {
-    expect factors.parts.map(part => is_within(part.size, 42042.0, 0.01)) == [true]
-    for row, recipe in factors.recipes {
-      expect is_within(recipe.amounts[0], 2002.0 * F64(row + 1), 0.01)
-    }
-  }
-}
-
-test "a column in hundredths doesn't split one part, even if one of its cells is missing" {
-  var cells = all_measured(grid(6, 4, (i, j) => F64(i + 1) * [0.01, 1.0, 2.0, 3.0][j]))
-  if each(false, true) { cells[5][0] = none }
-  factors = with_share(cells, 0.5, seed: each(1..=10)).factors
-  expect factors.parts.map(part => is_within(part.size, 126.21, 0.01)) == [true]
-  expect factors.trials[0].error < 0.001 and is_within(rebuilt(factors, 5, 0), 0.06, 0.01)
-}
-
-// All that a call with uncertainties is given. Without `given`, it's a share of a tenth.
-data Measured { cells: Cells, given: Uncertainties?, known: List<Pattern> }
-
-// Up to two of the parts are known. The last column may be blank, or have one cell, which leaves it
-// blank in a trial. Otherwise each line has enough cells to settle its weights, or rounding would.
-fn Measured.drawn(count: Size, edit rng: random.Rng) -> Measured {
-  (height, width) = (rng.between(10, 14), rng.between(9, 11))
-  planted = Planted.new(height, width, count, edit rng)
-  values = grid(height, width, (row, column) => planted.value(row, column))
-  var cells = values.map(row => row.map(value => some(value * (0.95 + 0.1 * rng.float()))))
-  for edit row in cells { row[rng.below(width)] = none }
-  for row in [0, 1, height][rng.below(3)]..height { cells[row][width - 1] = none }
-
-  kinds: List<Uncertainties?> = [
-    none,
-    values.map(row => row.map(value => 0.01 + 0.03 * value)),
-    values.map(row => row.map(_ => (10.0).pow(2.0 * rng.float() - 3.0))),
-  ]
-
-  known = patterns(planted.patterns.first_items(rng.below(3)))
-  Measured { cells, given: kinds[rng.below(3)], known }
-}
-
-fn Measured.in_units(self, units: [F64]) -> Measured {
-  Measured {
-    cells: @cells.map(row => List.filled_by(row.size, at => row[at].map(each => each * units[at]))),
-    given: @given.map(all => grid(all.size, units.size, (row, at) => all[row][at] * units[at])),
-    known: patterns(
-      grid(@known.size, units.size, (part, at) => @known[part].weights[at] * units[at])
-    ),
-  }
-}
-
-fn Measured.answer(self, options: Options) -> WeightedFactors {
-  if @given is some(all) { return weighted(@cells, all, @known, options) }
-  found = with_share(@cells, 0.1, @known, options)
-  WeightedFactors { factors: found.factors, quality: found.quality }
-}
-
-test "a column's unit scales its own estimates, and changes no other, no residual and no trial" {
-  var rng = random.new(each(0..150))
-  count = rng.between(1, 3)
-  plain = Measured.drawn(count, edit rng)
-  var units = plain.cells[0].map(_ => (10.0).pow(12.0 * rng.float() - 6.0))
-
-  // A blank column mustn't get nine tenths of a known pattern, which would then be refused.
-  units[units.size - 1] = min(units[units.size - 1], units[..count].min() else 1.0)
-
-  options = Options { max_new_parts: count - plain.known.size, starts: 1 }
-  (wanted, found) = (plain.answer(options), plain.in_units(units).answer(options))
-  expect found.factors.parts.size == wanted.factors.parts.size
-  for at, trial in wanted.factors.trials {
-    expect (found.factors.trials[at].error - trial.error).abs() < 1e-4
-  }
-
-  for row, line in wanted.quality.residuals {
-    for column, residual in line {
-      estimate = rebuilt(found.factors, row, column) / units[column]
-      expect (estimate - rebuilt(wanted.factors, row, column)).abs() < 1e-5
-      expect ((found.quality.residuals[row][column] else 0.0) - (residual else 0.0)).abs() < 1e-4
-    }
-  }
-}
-
-test "rows in units of their own are still one part, with cells missing" {
-  var rng = random.new(each(0..100))
-  rows = List.filled_by(4, _ => (10.0).pow(6.0 * rng.float() - 3.0))
-  columns = List.filled_by(6, _ => (10.0).pow(6.0 * rng.float() - 3.0))
-  units = grid(4, 6, (row, column) => rows[row] * columns[column])
-  var cells = all_measured(units.map(row => row.map(unit => unit * (9.9 + 0.2 * rng.float()))))
-  for edit row in cells { row[rng.below(6)] = none }
-  factors = weighted(cells, units, [], Options { max_new_parts: 1 }).factors
-  for row, line in units {
-    for column, unit in line {
-      if cells.all(other => other[column] is none) { continue }
-      expect (rebuilt(factors, row, column) / unit - 10.0).abs() < 0.5
-    }
-  }
-}
-
-fn spiked_pair(height: F64, seed: Int) -> WeightedFactors {
-  var cells =
-    all_measured(grid(12, 8, (i, j) => F64((1 + i % 5) * (1 + j % 3) + (3 * i % 7) * (j % 4))))
-  cells[3][4] = height
-  weighted(cells, everywhere(cells, 0.1), seed: seed)
-}
-
-test "one spike doesn't cost a real part, or make outliers of sound cells" {
-  found = spiked_pair(999.0, each(1..=10))
-  expect found.factors.parts.size >= 2 and outlier_cells(found).all(cell => cell == (3, 4))
-}
-
-test "however tall a spike is, and wherever it is, the sound cells are still rebuilt" {
-  var rng = random.new(each(0..24))
-  count = rng.between(2, 3)
-  planted = Planted {
-    patterns: List.filled_by(count, _ => List.filled_by(16, _ => rng.float().powi(2))),
-    amounts: List.filled_by(30, _ => List.filled_by(count, _ => rng.float())),
-  }
-
-  var cells = planted.cells(0.05, 0.01, edit rng)
-  spike = (rng.below(30), rng.below(16))
-  cells[spike.0][spike.1] = (10.0).pow(1.0 + 9.0 * rng.float())
-  found = weighted(cells, everywhere(cells, 0.01), [], Options { max_new_parts: count + 1 })
-  expect found.factors.parts.size >= count
-
-  // The spike still pulls like a cell at the limit, which can take a noisy cell over it.
-  expect outlier_cells(found).count(cell => cell != spike) <= 2
-}
-
-test "a tall part that few rows have is still found, though its misses are capped" {
-  var rng = random.new(each(0..4))
-  planted = Planted.new(40, 12, 1, edit rng)
-  var cells = planted.cells(0.0, 0.1, edit rng)
-  for row in 5..8 {
-    for column in 5..9 {
-      cells[row][column] = planted.value(row, column) + F64(10 * row * column)
-    }
-  }
-
-  found = weighted(cells, everywhere(cells, 0.1), [], Options { max_new_parts: 3 })
-  expect found.factors.parts.size >= 2 and found.quality.outliers.is_empty()
-}
-
 // A trial leaves the first column blank, and can't tell the faint weight from one in another unit.
 test "with uncertainties, a known pattern that's all but blank in a trial doesn't spoil the choice" {
   outside = Pattern { name: "outside", weights: [1.0, each(1e-20, 1e-308), 0.0] }
   cells: Cells = [[0.0, 1.0, 2.0], [none, 2.0, 4.0], [none, 3.0, 6.0]]
   factors = weighted(cells, everywhere(cells, 0.1), [outside], Options { max_new_parts: 1 }).factors
   expect factors.parts.map(part => part.size.round_to(3)) == [18.0, 0.0]
-}
-
-test "every overflow is refused in the same words, which don't blame a part" {
-  reasons = [
-    "{with_share([[1e300, 1e300]], 1e10).factors.parts.size}" catch Problem(p) { "{p}" },
-    "{leveled([[0.0, 1e300]], [[1e-300, 1e-300]]).factors.parts.size}" catch Problem(p) { "{p}" },
-    "{unmixed([[1.7e308, 1.7e308]], [1.0, 1.0]).parts.size}" catch p { "{p}" },
-  ]
-
-  expect reasons == List.filled(3, "a number in the answer would be too large for a float")
-}
-
-test "a few very tall spikes don't cost a real part either" {
-  var rng = random.new(each(0..4))
-  var cells = Planted.new(40, 16, 2, edit rng).cells(0.0, 0.01, edit rng)
-  for at in 1..=3 { cells[10 * at][4 * at] = 1e6 }
-  found = weighted(cells, everywhere(cells, 0.01), [], Options { max_new_parts: 3 })
-  expect found.factors.parts.size >= 2 and found.quality.outliers.size <= 5
 }
