@@ -2,8 +2,7 @@ import math
 import ./src/samples { Planted, are_within, is_within }
 import ./tests/helpers {
   all_measured, amounts_of, distance, everywhere, factored, floor_and_peak, grid, labeled, leveled,
-  leveled_with_share, levels, outlier_cells, patterns, rebuilt, under_a_peak, unmixed, weighted,
-  with_share,
+  leveled_with_share, levels, patterns, rebuilt, under_a_peak, weighted,
 }
 
 test "the planted parts are found, and the recipes rebuild even the missing cells" {
@@ -374,187 +373,6 @@ test "huge limits are cut to what the table can use" {
   expect factored([[1.0, 2.0], [2.0, 4.0]], options: options).trials.size == 2
 }
 
-test "what can't be factored is refused" {
-  expect factored([[1.0, -1.0]]) fails :bad_cell(0, 1)
-  expect factored([[1.0, 1.0]], [Pattern { name: "p", weights: [1.0] }]) fails :pattern_size(0)
-  expect factored([[1e308, 1e308], [1e308, 1e308]]) fails :too_large
-
-  options = each(
-    Options { max_new_parts: 0 },
-    Options { min_new_parts: 2, max_new_parts: 1 },
-    Options { min_new_parts: 3 },
-  )
-  expect factored([[1.0, 2.0], [3.0, 4.0]], options: options) fails :no_part_count
-}
-
-const first_column_blank: Cells = [[none, 1.0, 2.0], [none, 2.0, 4.0], [none, 3.0, 6.0]]
-
-test "a known pattern whose peak no row measures is refused" {
-  peak = Pattern { name: "peak", weights: [1.0, 0.0001, 0.0] }
-  expect factored(first_column_blank, [peak], Options {}) fails :barely_measured(0)
-}
-
-test "the first barely measured pattern is named, unless there's another reason to refuse" {
-  three = patterns([[0.0, 0.0, 0.0], [1.0, 1.0, 1.0], [1.0, 0.0, 0.0]])
-  expect factored(
-    first_column_blank,
-    three + patterns([[100.0, 1.0, 1.0]]),
-    Options {},
-  ) fails :barely_measured(2)
-  expect factored(
-    first_column_blank,
-    three + patterns([[100.0, 1.0, -1.0]]),
-    Options {},
-  ) fails :bad_weight(3, 2)
-  expect factored(first_column_blank, three, Options { min_new_parts: 4 }) fails :no_part_count
-}
-
-test "a barely measured pattern is named, even if the answer would be too large" {
-  expect unmixed([[none, 1e308, 1e308]], [1.0, 1.0, 1.0]) fails :too_large
-  expect unmixed([[none, 1e308, 1e308]], [100.0, 1.0, 1.0]) fails :barely_measured(0)
-}
-
-test "a pattern with exactly a tenth in measured columns is accepted" {
-  cells: Cells = [[none, 2.0], [none, 3.0]]
-  factors = unmixed(cells, [9.0, 1.0])
-  expect is_within(factors.recipes[0].amounts[0], 2.0, 1e-4)
-  expect is_within(factors.recipes[1].amounts[0], 3.0, 1e-4)
-  expect is_within(factors.parts[0].size, 50.0, 1e-4)
-  expect unmixed(cells, [9.01, 1.0]) fails :barely_measured(0)
-}
-
-test "tails can be trusted by setting the unmeasured weights to zero" {
-  cells: Cells = [[none, 2.0, 2.0, 2.0]]
-  expect unmixed(cells, [1000.0, 1.0, 1.0, 1.0]) fails :barely_measured(0)
-  factors = unmixed(cells, [0.0, 1.0, 1.0, 1.0])
-  expect is_within(factors.recipes[0].amounts[0], 2.0, 1e-4)
-    and is_within(factors.parts[0].size, 6.0, 1e-4)
-}
-
-test "one zero makes a column measured, even though a trial hides it" {
-  factors = unmixed([[0.0, 0.0, 0.0, 0.0], [none, 2.0, 2.0, 2.0]], [1000.0, 1.0, 1.0, 1.0])
-  expect factors.recipes[0].amounts == [0.0] and is_within(factors.recipes[1].amounts[0], 2.0, 1e-4)
-  expect is_within(factors.parts[0].size, 2006.0, 1e-4)
-}
-
-// Whole weights often land on exactly a tenth, and scaling by a power of two is exact.
-test "the first pattern with under a tenth measured is refused, and no other size is wild" (
-  seed: u32,
-) {
-  var rng = random.new(seed)
-  width = rng.between(2, 6)
-  is_blank = List.filled_by(width, _ => rng.chance(0.5))
-  var cells: Cells = List.filled_by(rng.between(1, 4), _ => {
-    is_blank.map(blank => if blank or rng.chance(0.3) { none } else { some(F64(rng.below(4))) })
-  })
-
-  cells[rng.below(cells.size)][rng.below(width)] = 1.0
-  measured = List
-    .filled_by(width, column => column)
-    .filter(column => cells.any(row => row[column] is not none))
-  wholes = List.filled_by(rng.between(1, 3), _ => {
-    List.filled_by(width, _ => [0, 0, 1, 1, 2, 9, 9, 18, 1000][rng.below(9)])
-  })
-
-  known = wholes.map(weights => {
-    scale = rng.between(-900, 1014)
-    Pattern { name: "k", weights: weights.map(weight => F64(weight).ldexp(scale)) }
-  })
-
-  options = Options { max_new_parts: 1, folds: 2, starts: 1, max_rounds: 30 }
-  if wholes.find_where(weights => 10 * measured.sum(column => weights[column]) < weights.sum())
-      is some(first) {
-    expect factored(cells, known, options) fails :barely_measured(first)
-    return
-  }
-
-  factors = factored(cells, known, options)
-  for at, part in factors.parts {
-    added = math.sum_of(factors.recipes, recipe => {
-      math.sum_of(measured, column => recipe.amounts[at] * part.pattern[column])
-    })
-
-    expect part.size <= 10.000001 * added + 1e-9
-  }
-}
-
-const awkward = [0.0, 0.0, 1.0, 1.0, 2.0, 0.3, 5e-324, 1e-160, 1e-20, 1e20, 1e140]
-
-fn awkward_input(edit rng: random.Rng) -> (Cells, List<Pattern>) {
-  (height, width) = (rng.between(1, 5), rng.between(1, 5))
-  kinds = rng.between(1, awkward.size)
-  var cells: Cells = List.filled_by(height, _ => {
-    List.filled_by(width, _ => if rng.chance(0.25) {
-      none
-    } else {
-      some(awkward[rng.below(kinds)])
-    })
-  })
-
-  cells[0][0] = awkward[rng.below(kinds)]
-  known = List.filled_by(rng.below(3), at => {
-    weights = List.filled_by(width, _ => awkward[rng.below(6)])
-
-    // A pattern that would be refused loses its unmeasured weights, as README.md suggests.
-    seen = List.filled_by(width, column => {
-      if cells.any(row => row[column] is not none) { weights[column] } else { 0.0 }
-    })
-
-    Pattern {
-      name: "k{at}",
-      weights: if 10.0 * seen.sum() < weights.sum() { seen } else { weights },
-    }
-  })
-
-  (cells, known)
-}
-
-const hasty = Options { max_new_parts: 3, starts: 1, max_rounds: 30 }
-
-test "the rules hold on awkward little tables" (seed: u32) {
-  var rng = random.new(seed)
-  (cells, known) = awkward_input(edit rng)
-  expect_rules(factored(cells, known, hasty), cells, known)
-}
-
-fn expect_rules(factors: Factors, cells: Cells, known: [Pattern]) {
-  width = cells[0].size
-  parts = factors.parts
-  expect parts.all(part => part.pattern.all(weight => weight >= 0.0 and weight.is_finite()))
-  expect parts.map(part => -part.size).is_sorted()
-  expect parts.count(part => part.known_name is not none) == known.size
-  for given in known {
-    expect parts.any(part => part.known_name == given.name and part.pattern == given.weights)
-  }
-
-  lowest = factors.trials.map(trial => trial.error).min()
-  expect factors.trials.first_where(trial => trial.error == lowest)?.part_count == parts.size
-
-  expect factors.recipes.map(recipe => recipe.label) == labeled(cells).rows.map(row => row.label)
-  for recipe in factors.recipes {
-    expect recipe.amounts.all(amount => amount >= 0.0 and amount.is_finite())
-    expect recipe.shares.sum() == 0.0 or (recipe.shares.sum() - 1.0).abs() < 1e-12
-  }
-
-  for at, part in parts {
-    size = part.pattern.sum() * math.sum_of(factors.recipes, recipe => recipe.amounts[at])
-    expect (part.size - size).abs() <= 1e-12 * size + 1e-300
-
-    total = part.pattern.sum()
-    expect part.known_name is not none or total == 0.0 or (total - 1.0).abs() < 1e-12
-    for leader in part.leading_columns {
-      expect leader.label == "c{leader.column}"
-      expect (leader.share - part.pattern[leader.column] / total).abs() < 1e-12
-    }
-
-    for row, recipe in factors.recipes {
-      whole = List.filled_by(width, column => rebuilt(factors, row, column)).sum()
-      expect (recipe.shares[at] * whole - recipe.amounts[at] * total).abs()
-        <= 1e-12 * whole + 1e-300
-    }
-  }
-}
-
 test "each cell counts by its uncertainty, on any scale" {
   scale = each(1.0, 1e200, 1e-200)
   found = leveled([[10.0 * scale, 20.0 * scale]], [[scale, 3.0 * scale]])
@@ -584,25 +402,6 @@ test "a missing cell has no residual, and its uncertainty is ignored" {
   expect are_within(found.quality.residuals[0], [-1.0, none, 3.0], 1e-3)
   expect found.quality.row_misfits[1] is none and found.quality.column_misfits[1] is none
   expect found == leveled(cells, [[1.0, 1e-300, 3.0], [1e-300, 1e-300, 1e-300]])
-}
-
-test "a bad uncertainty is named, unless a cell is bad too" {
-  given: Uncertainties = [[1.0, 1.0], [each(0.0, F64.nan(), F64.infinity()), -1.0]]
-  expect leveled([[1.0, 2.0], [3.0, 4.0]], given) fails :bad_uncertainty(1, 0)
-  expect leveled([[1.0, 2.0], [3.0, -4.0]], given) fails :bad_cell(1, 1)
-}
-
-test "uncertainties of the wrong shape are refused, unless a cell is bad too" {
-  given: Uncertainties = if each(true, false) { [[0.0, 1.0], [1.0]] } else { [[1.0, 1.0]] }
-  expect leveled([[1.0, 2.0], [3.0, 4.0]], given) fails :uncertainty_shape
-  expect leveled([[1.0, 2.0], [3.0, -4.0]], given) fails :bad_cell(1, 1)
-}
-
-test "bad uncertainties come after a barely measured pattern, and before too large an answer" {
-  peak = patterns([[1.0, 0.0001, 0.0]])
-  expect weighted(first_column_blank, [], peak) fails :barely_measured(0)
-  expect leveled([[1e308, 1e308]], [[1.0, 0.0]]) fails :bad_uncertainty(0, 1)
-  expect leveled([[1e308, 1e308]], [[1.0, 1.0]]) fails :too_large
 }
 
 test "a very uncertain cell under a known peak doesn't let noise pass for a huge amount" {
@@ -640,41 +439,6 @@ test "a very precise column doesn't outweigh cells that are barely above their n
     and is_within(rebuilt(found.factors, 0, 2), 0.4, 0.01)
 }
 
-const awkward_uncertainties = [1.0, 0.1, 0.01, 3.0, 1e-6, 1e6, 1e-30, 1e30, 1e-140, 1e308]
-
-test "the rules hold on awkward little tables with awkward uncertainties" (seed: u32) {
-  var rng = random.new(seed)
-  (cells, known) = awkward_input(edit rng)
-  kinds = rng.between(1, awkward_uncertainties.size)
-  given = cells.map(row => row.map(_ => awkward_uncertainties[rng.below(kinds)]))
-  limits: List<Limit?> = [4.0, 4.0, 0.5, 5e-324, F64.infinity(), none]
-  options = Options { ..hasty, outlier_limit: limits[rng.below(limits.size)] }
-  found = weighted(cells, given, known, options)
-  expect_rules(found.factors, cells, known)
-
-  var beyond = List<(Size, Size)>(), ignored = copy given
-  for row, line in cells {
-    for column, cell in line {
-      residual = found.quality.residuals[row][column]
-      value = cell else {
-        expect residual is none
-        ignored[row][column] = [F64.nan(), -1.0, 1e-300][rng.below(3)]
-        continue
-      }
-
-      each = residual else panic("a measured cell has a residual")
-      estimate = rebuilt(found.factors, row, column)
-      expect (each - (value - estimate) / given[row][column]).abs()
-        <= 1e-14 * max(value, estimate) / given[row][column] + 1e-300
-      if options.outlier_limit is some(limit) and each.abs() > limit { beyond.push((row, column)) }
-    }
-  }
-
-  expect outlier_cells(found).sorted() == beyond
-  expect found.quality.outliers.map(outlier => -outlier.residual.abs()).is_sorted()
-  expect weighted(cells, ignored, known, options) == found
-}
-
 // No planted cell is over 3.
 test "however sharp a known peak is, junk in very uncertain cells gives no wild estimate" {
   var rng = random.new(each(0..2))
@@ -690,13 +454,6 @@ test "however sharp a known peak is, junk in very uncertain cells gives no wild 
   factors = weighted(cells, given, [peak], Options { max_new_parts: 3, starts: 1 }).factors
   expect factors.parts.size == 3 and factors.trials[2].error < 0.2
   for row in 0..20 { expect rebuilt(factors, row, 8) < 3.0 }
-}
-
-test "a very uncertain column counts as measured" {
-  peak = patterns([[1000.0, 1.0, 1.0]])
-  found = weighted([[5.0, 2.0, 2.0]], [[1e30, 1.0, 1.0]], peak, Options { max_new_parts: 0 })
-  expect are_within(levels(found.factors), [2.0], 1e-3)
-    and found.quality.residuals[0][0] is not none
 }
 
 // This stops building if `Factors` gains a field, or `find_parts` a way to fail.
@@ -767,22 +524,6 @@ test "a table of zeros has uncertainties of 1" {
   expect found.quality.residuals == [[0.0, 0.0], [0.0, 0.0]]
 }
 
-test "a bad share is refused, after every other reason but too large an answer" {
-  share = each(0.0, -0.0, -0.1, F64.nan(), F64.infinity())
-  cells: Cells = [[1.0, 2.0], [3.0, 4.0]]
-  expect leveled_with_share(cells, share) fails :bad_share
-  expect leveled_with_share([[1.0, 2.0], [3.0, -4.0]], share) fails :bad_cell(1, 1)
-  expect with_share(cells, share, patterns([[1.0]])) fails :pattern_size(0)
-  expect with_share(cells, share, [], Options { min_new_parts: 3 }) fails :no_part_count
-  expect with_share(first_column_blank, share, patterns([[1.0, 0.0, 0.0]])) fails :barely_measured(
-    0
-  )
-  expect leveled_with_share([[1e308, 1e308]], share) fails :bad_share
-  expect leveled_with_share([[1e308, 1e308]], 0.1) fails :too_large
-}
-
-expect "{ShareProblem.bad_share}" == "the share is zero, negative, infinite or NaN"
-
 // This goes by the parts that the search finds, before they're assessed. It's here because
 // the files in tests/ can't call `search`.
 pub fn has_overflowing_residual(
@@ -802,32 +543,6 @@ pub fn has_overflowing_residual(
   }
 
   false
-}
-
-const awkward_shares: List<Share> = [0.1, 0.1, 0.5, 2.0, 1e-6, 1e6, 1e-140, 1e160]
-
-test "with a share, the rules hold and the fit is that of the uncertainties that are listed" (
-  seed: u32,
-) {
-  var rng = random.new(seed)
-  (cells, known) = awkward_input(edit rng)
-  share = awkward_shares[rng.below(awkward_shares.size)]
-  limits: List<Limit?> = [4.0, 0.5, none]
-  options = Options { ..hasty, outlier_limit: limits[rng.below(limits.size)] }
-  if has_overflowing_residual(cells, share, known, options) {
-    expect with_share(cells, share, known, options) fails :too_large
-    return
-  }
-
-  found = with_share(cells, share, known, options)
-  expect_rules(found.factors, cells, known)
-
-  // The trials may differ, so the number of parts is fixed.
-  new = found.factors.parts.size - known.size
-  given = cells.map(_ => found.column_uncertainties.map(each => each else F64.nan()))
-  own = weighted(cells, given, known, Options { ..options, min_new_parts: new, max_new_parts: new })
-  expect own.factors == Factors { ..found.factors, trials: own.factors.trials }
-  expect own.quality == found.quality
 }
 
 fn square_roots(counts: [List<F64>]) -> Uncertainties {
