@@ -3,7 +3,9 @@ import math
 import nonneg { Factors, Options, Pattern, Uncertainties, WeightedFactors }
 import random
 import ../src/samples { is_within }
-import ./helpers { all_measured, amounts_of, grid, patterns, rebuilt, weighted }
+import ./helpers {
+  all_measured, amounts_of, everywhere, grid, outlier_cells, patterns, rebuilt, weighted,
+}
 
 fn square_roots(counts: [List<F64>]) -> Uncertainties {
   counts.map(row => row.map(count => if count > 0.0 { count.sqrt() } else { 1.0 }))
@@ -33,17 +35,22 @@ fn tenths(values: [List<F64>]) -> Uncertainties {
   values.map(row => row.map(value => value / 10.0))
 }
 
-// Row 0 has 1,010 in column 4, on a floor of about 10.
+const floor_and_lone_peak = [
+  Pattern { name: "floor", weights: List.filled(10, 1.0) },
+  Pattern { name: "peak", weights: List.filled_by(10, column => F64(Int(column == 4))) },
+]
+
+// Row 0 has `peak` in column 4, on a floor of about 10.
+fn lone_peak_values(height: Size, peak: F64) -> List<List<F64>> {
+  grid(height, 10, (i, j) => if i == 0 and j == 4 { peak } else { F64(9 + (i + j) % 3) })
+}
+
+// The peak's cell is 1,010 with this uncertainty, and each other cell is good to a tenth.
 fn lone_peak(height: Size, uncertainty: F64, seed: Int = 1) -> WeightedFactors {
-  values = grid(height, 10, (i, j) => if i == 0 and j == 4 { 1010.0 } else { F64(9 + (i + j) % 3) })
+  values = lone_peak_values(height, 1010.0)
   var given = tenths(values)
   given[0][4] = uncertainty
-  known = [
-    Pattern { name: "floor", weights: List.filled(10, 1.0) },
-    Pattern { name: "peak", weights: List.filled_by(10, column => F64(Int(column == 4))) },
-  ]
-
-  weighted(all_measured(values), given, known, Options { max_new_parts: 0 }, seed)
+  weighted(all_measured(values), given, floor_and_lone_peak, Options { max_new_parts: 0 }, seed)
 }
 
 test "a clearly measured peak gets its full amount, however many rows lack it" {
@@ -56,6 +63,19 @@ test "a clearly measured peak gets its full amount, however many rows lack it" {
 test "a peak that's at most twice its uncertainty is still taken for noise" {
   found = lone_peak(40, each(1000.0, 505.0), each(1..=10))
   expect amounts_of(found.factors, "peak")[0] < 5.0
+}
+
+test "a peak counts in full from four and a half times its uncertainty, and not just below" {
+  cells = all_measured(lone_peak_values(40, 900.0))
+  var given = everywhere(cells, 1.0)
+  given[0][4] = 200.0
+  clear = weighted(cells, given, floor_and_lone_peak, Options { max_new_parts: 0 })
+  expect is_within(amounts_of(clear.factors, "peak")[0], 890.11, 1e-3)
+  expect clear.quality.outliers.is_empty()
+
+  given[0][4] = 201.0
+  vague = weighted(cells, given, floor_and_lone_peak, Options { max_new_parts: 0 })
+  expect amounts_of(vague.factors, "peak")[0] < 5.0 and outlier_cells(vague) == [(0, 4)]
 }
 
 // Each uncertainty grows with its cell, by one drawn rule. A cell of 100 or more is at least ten

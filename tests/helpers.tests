@@ -43,7 +43,7 @@ pub const floor_and_peak = [
   Pattern { name: "peak", weights: [0.0, 0.0001, 1.0, 0.0001, 0.0] },
 ]
 
-// The next three make the package's three calls, with a seed of 1 unless they're given another.
+// These three make the package's three calls. The seed is 1, unless they're given another.
 pub fn factored(
   cells: Cells,
   known: [Pattern] = [],

@@ -5,7 +5,8 @@ import random
 import ../src/fitting { Cells }
 import ../src/samples { are_within, is_within }
 import ./helpers {
-  factored, leveled, leveled_with_share, levels, patterns, unmixed, weighted, with_share,
+  everywhere, factored, leveled, leveled_with_share, levels, patterns, unmixed, weighted,
+  with_share,
 }
 
 const first_column_blank: Cells = [[none, 1.0, 2.0], [none, 2.0, 4.0], [none, 3.0, 6.0]]
@@ -55,6 +56,28 @@ test "a pattern with exactly a tenth in measured columns is accepted" {
   expect is_within(factors.recipes[1].amounts[0], 3.0, 1e-4)
   expect is_within(factors.parts[0].size, 50.0, 1e-4)
   expect unmixed(cells, [9.01, 1.0]) fails :barely_measured(0)
+}
+
+// As floats, 0.1 is a little over a ninth of 0.9, and 0.3 a little under a ninth of 2.7.
+test "each call judges a tenth exactly, on the floats" {
+  cells: Cells = [[none, 2.0], [none, 3.0]]
+  (over, under) = (patterns([[0.9, 0.1]]), patterns([[2.7, 0.3]]))
+  options = Options { max_new_parts: 0 }
+  given = everywhere(cells, 1.0)
+  answers = [
+    factored(cells, over, options),
+    weighted(cells, given, over, options).factors,
+    with_share(cells, 0.1, over, options).factors,
+  ]
+
+  for factors in answers {
+    expect are_within(levels(factors), [20.0, 30.0], 1e-3)
+    expect is_within(factors.parts[0].size, 50.0, 1e-3)
+  }
+
+  expect factored(cells, under, options) fails :barely_measured(0)
+  expect weighted(cells, given, under, options) fails :barely_measured(0)
+  expect with_share(cells, 0.1, under, options) fails :barely_measured(0)
 }
 
 test "tails can be trusted by setting the unmeasured weights to zero" {

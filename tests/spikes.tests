@@ -3,7 +3,7 @@ import math
 import nonneg { Options, Pattern, WeightedFactors }
 import random
 import ../src/fitting { Cells }
-import ../src/samples { Planted, are_within }
+import ../src/samples { Planted, are_within, is_within }
 import ./helpers {
   all_measured, amounts_of, everywhere, floor_and_peak, grid, leveled, leveled_with_share, levels,
   outlier_cells, under_a_peak, weighted,
@@ -44,6 +44,30 @@ test "the outlier limit works with a share, and can be turned off" {
 
   off = leveled_with_share(cells, 0.1, none)
   expect are_within(levels(off.factors), [11.0, 13.0], 1e-3) and off.quality.outliers.is_empty()
+}
+
+test "a spike's miss in a trial is capped, unless the limit is off" {
+  cells: Cells = [[10.0, 10.0, 10.0, 10.0, 5000.0]]
+  found = leveled(cells, everywhere(cells, 1.0))
+  expect are_within(levels(found.factors), [11.0], 1e-3)
+  expect found.factors.trials[0].error == 0.95746
+  expect outlier_cells(found) == [(0, 4)]
+  expect is_within(found.quality.outliers[0].residual, 4989.0, 1e-3)
+
+  off = leveled(cells, everywhere(cells, 1.0), none)
+  expect are_within(levels(off.factors), [1008.0], 1e-3) and off.factors.trials[0].error == 1.98016
+}
+
+test "with a share, a miss in a trial is capped too, unless the limit is off" {
+  found = leveled_with_share([[10.0, 40.0]], 0.1)
+  expect are_within(found.column_uncertainties, [1.0, 4.0], 1e-3)
+  expect are_within(levels(found.factors), [11.0], 1e-3)
+  expect found.factors.trials[0].error == 0.875
+  [outlier] = found.quality.outliers else panic("there's one outlier")
+  expect outlier.column == 1 and is_within(outlier.residual, 7.25, 1e-3)
+
+  off = leveled_with_share([[10.0, 40.0]], 0.1, none)
+  expect are_within(levels(off.factors), [11.765], 1e-3) and off.factors.trials[0].error == 1.875
 }
 
 test "outliers on both sides are listed, furthest first" {

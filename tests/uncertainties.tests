@@ -1,8 +1,10 @@
 // Each cell counts by the uncertainty that it's given.
-import nonneg { Options, Uncertainties }
+import nonneg { Options, Pattern, Uncertainties, WeightedFactors }
 import ../src/fitting { Cells }
 import ../src/samples { are_within, is_within }
-import ./helpers { everywhere, factored, leveled, levels, patterns, rebuilt, weighted }
+import ./helpers {
+  amounts_of, everywhere, factored, leveled, levels, patterns, rebuilt, weighted, with_share,
+}
 
 test "each cell counts by its uncertainty, on any scale" {
   scale = each(1.0, 1e200, 1e-200)
@@ -52,4 +54,45 @@ test "a very precise column doesn't outweigh cells that are barely above their n
   found = weighted(cells, given, known, Options { max_new_parts: 0 })
   expect is_within(rebuilt(found.factors, 0, 1), 0.1, 0.01)
     and is_within(rebuilt(found.factors, 0, 2), 0.4, 0.01)
+}
+
+const with_blank_lines: Cells = [
+  [1.0, none, 2.0, 3.0],
+  [2.0, none, 4.0, 6.0],
+  [none, none, none, none],
+  [3.0, none, 6.0, 9.0],
+]
+
+// Every uncertainty is a tenth, or else the share is.
+fn with_a_tenth(cells: Cells, known: [Pattern], is_share: Bool) -> WeightedFactors {
+  if not is_share { return weighted(cells, everywhere(cells, 0.1), known) }
+  found = with_share(cells, 0.1, known)
+  WeightedFactors { factors: found.factors, quality: found.quality }
+}
+
+fn expect_the_one_new_part(found: WeightedFactors) {
+  part = found.factors.parts[0]
+  expect part.known_name is none and is_within(part.size, 36.0, 1e-3)
+  expect are_within(
+    part.pattern.map(weight => some(weight)),
+    [1.0 / 6.0, 0.0, 1.0 / 3.0, 0.5],
+    1e-3,
+  )
+  expect are_within(levels(found.factors), [6.0, 12.0, 0.0, 18.0], 1e-3)
+  expect found.quality.outliers.is_empty()
+}
+
+test "with uncertainties or a share, a blank row and a blank column get zeros" {
+  found = with_a_tenth(with_blank_lines, [], each(false, true))
+  expect found.factors.parts.size == 1
+  expect_the_one_new_part(found)
+}
+
+test "with uncertainties or a share, a known pattern of zeros leaves the new part alone" {
+  found = with_a_tenth(with_blank_lines, patterns([[0.0, 0.0, 0.0, 0.0]]), each(false, true))
+  expect_the_one_new_part(found)
+  [_, zeros] = found.factors.parts else panic("there are two parts")
+  expect zeros.known_name == "k" and zeros.size == 0.0
+  expect amounts_of(found.factors, "k") == [0.0, 0.0, 0.0, 0.0]
+  expect found.factors.trials.first_items(2).map(trial => trial.error) == [1.0, 0.0]
 }

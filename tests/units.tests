@@ -48,6 +48,20 @@ test "a column in hundredths doesn't split one part, even if one of its cells is
   expect factors.trials[0].error < 0.001 and is_within(rebuilt(factors, 5, 0), 0.06, 0.01)
 }
 
+test "a column with one cell is estimated in its own unit, though a trial leaves it blank" {
+  unit = each(1.0, 1e9)
+  var cells = all_measured(grid(6, 5, (i, j) => F64(1 + i + (1 + 2 * i % 3) * [0, 0, 1, 2, 3][j])))
+  for row in 1..6 { cells[row][0] = none }
+  cells[0][0] = unit
+
+  known = patterns([[unit, 1.0, 1.0, 1.0, 1.0]])
+  factors = with_share(cells, 0.1, known, Options { max_new_parts: 1 }).factors
+  expect factors.trials.map(trial => trial.error) == [0.46569, 0.0]
+  for row in 0..6 {
+    expect is_within(rebuilt(factors, row, 0), F64(row + 1) * unit, 1e-3)
+  }
+}
+
 // All that a call with uncertainties is given. Without `given`, it's a share of a tenth.
 data Measured { cells: Cells, given: Uncertainties?, known: List<Pattern> }
 
