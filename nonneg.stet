@@ -4,9 +4,10 @@
 pub module
 
 import random
+import ./src/cells { Cells }
 import ./src/column_means { Share }
 import ./src/coverage
-import ./src/fitting { Cells, Fit }
+import ./src/fitting { Fit }
 import ./src/holdout { Folds, Plan }
 import ./src/input { are_quantities }
 import ./src/quality

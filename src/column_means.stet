@@ -1,6 +1,6 @@
 // Works out each column's uncertainty, as a share of the mean of its measured cells.
 import math
-import ./fitting { Cells }
+import ./cells { Cells }
 
 pub type Share = F64 where 0.0 < it < F64.infinity()
 

@@ -9,6 +9,7 @@
 // cost takes the place of its square in the error.
 import math
 import random
+import ./cells { Cells, Unit, in_own_unit, unit_of_cells }
 import ./guesswork { Guesswork }
 import ./input { Pattern }
 import ./least_squares { Weight, positive_part }
@@ -40,13 +41,7 @@ const tightening = 100.0
 // With uncertainties, one start in this many begins its parts from rows, and the rest from columns.
 const row_starts = 3
 
-// A table's rows, without their labels.
-pub type Cells = List<List<F64?>>
-
 pub type Positive = Int where it >= 1
-
-// The number that a table or a pattern is divided by, so that no square overflows or vanishes.
-pub type Unit = F64 where it > 0.0
 
 // This can't be NaN, since no other start could then be found to cost less.
 pub type Cost = F64 where not it.is_nan()
@@ -88,15 +83,6 @@ pub data Fit {
   // What the outlier limit was multiplied by. It's 1 once the fit has settled.
   looseness: F64 = 1.0,
   is_settled: Bool = false,
-}
-
-// The largest of the numbers, or 1 if they're all zero.
-pub fn unit_of(numbers: [F64]) -> Unit {
-  if numbers.max() is some(largest) and largest > 0.0 { largest } else { 1.0 }
-}
-
-pub fn unit_of_cells(cells: Cells) -> Unit {
-  unit_of(cells.filter_map(row => row.filter_map(cell => cell).max()))
 }
 
 pub fn Target.new(cells: Cells, width: Size, known: [Pattern], noise: Noise? = none) -> Target {
@@ -179,14 +165,6 @@ spec fn Target.holds_known(self, patterns: Matrix) -> Bool {
 }
 
 fn has_length(line: Line) -> Bool { line.squared_length > 0.0 }
-
-fn in_own_unit(numbers: [F64]) -> List<Weight> {
-  claim result.size == numbers.size
-    and every at, number in numbers { result[at] == positive_part(number / unit_of(numbers)) }
-
-  unit = unit_of(numbers)
-  numbers.map(number => positive_part(number / unit))
-}
 
 // Refinement can end in a local minimum, so this keeps the best fit from several starts. `count`
 // includes the known parts.

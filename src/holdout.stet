@@ -3,7 +3,8 @@
 import math
 import parallel
 import random
-import ./fitting { Cells, Fit, Positive, Target, unit_of_cells }
+import ./cells { Cells, unit_of_cells }
+import ./fitting { Fit, Positive, Target }
 import ./input { Pattern }
 import ./spikes
 import ./uncertainty { Limit, Noise, Source, Uncertainties }

@@ -11,7 +11,7 @@
 // Each column may be in a unit of its own. So two columns' values or uncertainties are never
 // compared until each is weighed, except to keep within what floats can do.
 import math
-import ./fitting { Cells, Unit }
+import ./cells { Cells, Unit }
 import ./lines { Line }
 import ./uncertainty { Noise }
 

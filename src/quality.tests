@@ -1,4 +1,4 @@
-import ./fitting { Cells }
+import ./cells { Cells }
 import ./input { Row }
 
 // Two parts estimate every row as [10, 20, 30].

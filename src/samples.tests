@@ -1,7 +1,7 @@
 // Tables and comparisons that the tests of several modules share.
 import math
 import random
-import ./fitting { Cells }
+import ./cells { Cells }
 import ./input { Row, Table }
 import ./matrix { Matrix }
 

@@ -1,6 +1,6 @@
 // The uncertainties that a caller may give, and the reasons that they can be refused.
+import ./cells { Cells }
 import ./column_means { Share }
-import ./fitting { Cells }
 import ./input { Table }
 
 // Each cell's standard deviation, by row and column, in the cell's own units.

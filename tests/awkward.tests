@@ -2,8 +2,8 @@
 import math
 import nonneg { Factors, Limit, Options, Pattern, has_overflowing_residual }
 import random
+import ../src/cells { Cells }
 import ../src/column_means { Share }
-import ../src/fitting { Cells }
 import ./helpers { factored, labeled, outlier_cells, rebuilt, weighted, with_share }
 
 const awkward = [0.0, 0.0, 1.0, 1.0, 2.0, 0.3, 5e-324, 1e-160, 1e-20, 1e20, 1e140]

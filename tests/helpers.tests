@@ -6,7 +6,7 @@ import nonneg {
   find_parts, find_parts_with_share, find_weighted_parts,
 }
 import random
-import ../src/fitting { Cells }
+import ../src/cells { Cells }
 
 pub fn labeled(cells: Cells) -> Table {
   Table {

@@ -2,7 +2,7 @@
 import math
 import nonneg { Options, Pattern }
 import random
-import ../src/fitting { Cells }
+import ../src/cells { Cells }
 import ../src/samples { Planted }
 import ./helpers { amounts_of, distance, everywhere, factored, weighted }
 

@@ -1,7 +1,7 @@
 // A known peak that's missing or very uncertain is guessed from its tails, and not from noise.
 import nonneg { Options, Pattern }
 import random
-import ../src/fitting { Cells }
+import ../src/cells { Cells }
 import ../src/samples { Planted, is_within }
 import ./helpers {
   amounts_of, everywhere, factored, floor_and_peak, rebuilt, under_a_peak, weighted,

@@ -1,7 +1,7 @@
 // What each option of the search changes. The outlier limit is in spikes.tests.
 import nonneg { Factors, Options, Pattern }
 import random
-import ../src/fitting { Cells }
+import ../src/cells { Cells }
 import ../src/samples { Planted }
 import ./helpers { factored, rebuilt }
 

@@ -1,6 +1,6 @@
 // Numbers at the limits of a float, and when an answer is refused as too large.
 import nonneg { Options, Pattern, Problem, has_overflowing_residual }
-import ../src/fitting { Cells }
+import ../src/cells { Cells }
 import ../src/samples { are_within, is_within }
 import ./helpers { factored, leveled, leveled_with_share, patterns, unmixed, weighted, with_share }
 

@@ -2,7 +2,7 @@
 import math
 import nonneg { Options, Pattern, ShareProblem, Uncertainties }
 import random
-import ../src/fitting { Cells }
+import ../src/cells { Cells }
 import ../src/samples { are_within, is_within }
 import ./helpers {
   everywhere, factored, leveled, leveled_with_share, levels, patterns, unmixed, weighted,

@@ -2,7 +2,7 @@
 import math
 import nonneg { Options, Pattern, WeightedFactors }
 import random
-import ../src/fitting { Cells }
+import ../src/cells { Cells }
 import ../src/samples { Planted, are_within, is_within }
 import ./helpers {
   all_measured, amounts_of, everywhere, floor_and_peak, grid, leveled, leveled_with_share, levels,

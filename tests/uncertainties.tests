@@ -1,6 +1,6 @@
 // Each cell counts by the uncertainty that it's given.
 import nonneg { Options, Pattern, Uncertainties, WeightedFactors }
-import ../src/fitting { Cells }
+import ../src/cells { Cells }
 import ../src/samples { are_within, is_within }
 import ./helpers {
   amounts_of, everywhere, factored, leveled, levels, patterns, rebuilt, weighted, with_share,

@@ -1,7 +1,7 @@
 // The unit of a table, a column or a row changes only its own estimates.
 import nonneg { Factors, Options, Part, Pattern, Recipe, Uncertainties, WeightedFactors }
 import random
-import ../src/fitting { Cells }
+import ../src/cells { Cells }
 import ../src/samples { Planted, is_within }
 import ./helpers { all_measured, factored, grid, patterns, rebuilt, weighted, with_share }
 
