@@ -277,7 +277,7 @@ answer or a refusal:
 - A fold's trial fits are the same, bit for bit, whatever its hidden cells hold, even if they're
   missing instead. A missing cell has no value that could reach a fit.
 - The trial fits and the final one are all given your known patterns, `starts` and `max_rounds`, and
-  the same seed. Each keeps the start that ended at the lowest cost.
+  the same seed. Each keeps the start that ended with the lowest score.
 - The parts and `is_settled` are those of the final fit, described with your `leading_columns`.
 - The parts are in order of their `size`, and ties go to the known ones as they were given. Every
   row has a recipe under its label, whose amounts are in the order of the parts.

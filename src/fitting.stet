@@ -16,7 +16,7 @@ import ./least_squares { Weight, positive_part }
 import ./lines { Line, least_ridge }
 import ./matrix { Matrix }
 import ./precision { Precisions, cost_of }
-import ./spikes { Split }
+import ./spikes
 import ./uncertainty { Noise }
 import ./weighted_lines { Accuracy }
 
@@ -74,7 +74,9 @@ pub data Fit {
   patterns: Matrix,
   // The product of the factors is the table divided by this.
   unit: Unit,
+  // What refinement lowers, as it stood at the end of the last round.
   cost: Cost,
+  // The ridge with which another round would lower that cost.
   next_ridge: F64,
   // What the parts and the guesses add to the cost, before it's multiplied by `noise_share`.
   penalty: F64 = 0.0,
@@ -177,19 +179,23 @@ pub fn Target.best_fit(
 ) -> Fit {
   claim @is_fitted_by(result, count) and @holds_known(result.patterns)
 
-  // It's the fit from one of the starts, and no other start ends at a lower cost.
+  // It's the fit from one of the starts, and no other start ends with a lower score.
   claim any index in 0..starts {
-    identical(result, @credited(@attempt(count, seed, index, max_rounds)))
+    kept = @attempt(count, seed, index, max_rounds)
+    identical(result, @credited(kept)) and every other in 0..starts {
+      @score(kept) <= @score(@attempt(count, seed, other, max_rounds))
+    }
   }
 
-  claim every index in 0..starts { result.cost <= @attempt(count, seed, index, max_rounds).cost }
-
-  var best = @attempt(count, seed, 0, max_rounds)
+  var best = @attempt(count, seed, 0, max_rounds), lowest = @score(best)
   for index in 1..starts {
     invariant any done in 0..index { identical(best, @attempt(count, seed, done, max_rounds)) }
+    invariant lowest == @score(best)
+    invariant every done in 0..index { lowest <= @score(@attempt(count, seed, done, max_rounds)) }
 
     fit = @attempt(count, seed, index, max_rounds)
-    if fit.cost < best.cost { best = fit }
+    score = @score(fit)
+    if score < lowest { (best, lowest) = (fit, score) }
   }
 
   @credited(best)
@@ -199,18 +205,17 @@ pub fn Target.best_fit(
 fn Target.attempt(self, count: Size, seed: u64, index: Int, max_rounds: Positive) -> Fit {
   claim @is_fitted_by(result, count) and @holds_known(result.patterns)
 
-  fit = @refined(@start(count, seed, index), max_rounds)
-  Fit { ..fit, cost: @cost_without_spike(fit) }
+  @refined(@start(count, seed, index), max_rounds)
 }
 
-// Starts are compared with their worst cell counted only as far as the limit. Otherwise one that
-// gave up a real part to fit a spike would always win.
-fn Target.cost_without_spike(self, fit: Fit) -> Cost {
+// What starts are compared by. It's the fit's cost, with its worst cell counted only as far as the
+// limit. Otherwise a start that gave up a real part to fit a spike would always win.
+fn Target.score(self, fit: Fit) -> Cost {
   weighing = @weighing else return fit.cost
-  limit = fit.looseness * weighing.rows.limit
   by_row = List.filled_by(@rows.size, row => @costs(weighing, fit, row))
-  Split { largest, rest } = spikes.split(by_row.flat_map(costs => costs))
-  kept = (rest + min(largest, limit * limit) + @least_error) / (rest + largest + @least_error)
+  costs = spikes.split(by_row.flat_map(row => row))
+  tamed = costs.total_without_spike(fit.looseness * weighing.rows.limit)
+  kept = (tamed + @least_error) / (costs.total() + @least_error)
   Cost.of(fit.cost + kept.ln()) else F64.infinity()
 }
 
@@ -256,9 +261,11 @@ fn Target.credit(self, known: Size, new: Size, edit fit: Fit) {
   }
 }
 
-// Each new pattern starts from what the earlier ones leave of one row. The worse they fit a row,
-// the likelier it is to be picked, as in k-means++. If they fit every row, the pattern stays all
-// zeros.
+// The fit that refinement begins from. The new parts are added one at a time, and for each a row is
+// picked. The worse the earlier parts fit a row, the likelier it is to be picked, as in k-means++.
+// The pattern then starts from what they leave of that row. With uncertainties, most starts go on
+// to pick one of the row's columns, and start the pattern from that instead. If the earlier parts
+// fit every row, the pattern stays all zeros.
 fn Target.start(self, count: Size, seed: u64, index: Int) -> Fit {
   claim @is_fitted_by(result, count) and @holds_known(result.patterns)
 
@@ -292,8 +299,7 @@ fn Target.chances(self, fit: Fit, errors: [F64]) -> List<F64> {
   weighing = @weighing else return errors.map(positive_part)
   limit = fit.looseness * weighing.rows.limit
   List.filled_by(@rows.size, row => {
-    costs = spikes.split(@costs(weighing, fit, row))
-    positive_part(costs.rest + min(costs.largest, limit * limit))
+    positive_part(spikes.split(@costs(weighing, fit, row)).total_without_spike(limit))
   })
 }
 
@@ -403,6 +409,9 @@ fn Target.round(
   count = patterns.width
   ridges = List.filled_by(count, part => if part < @known.size { 0.0 } else { ridge })
   price = F64(count) / F64(@longer_side) / @sum_of_squares
+
+  // The ridge is the last round's `next_ridge`, which is the price times that round's squared error
+  // apart from spikes. The charges grow with the same error. In a start, both are zero.
   last_error = ridge / price
   charges = List.filled_by(@guesswork.size, part => {
     @guesswork[part].charges(amounts.column(part), last_error)

@@ -237,8 +237,10 @@ test "equal uncertainties give the fit that none give" {
   cells = Planted.new(12, 10, 3, edit rng).cells(0.1, 0.05, edit rng)
   noise = Noise { uncertainties: List.filled(12, List.filled(10, each(1e-300, 0.05, 1e300))) }
   plain = Target.new(cells, 10, []).best_fit(3, 1, 1, 500)
-  weighted = Target.new(cells, 10, [], noise).best_fit(3, 1, 1, 500)
+  target = Target.new(cells, 10, [], noise)
+  weighted = target.best_fit(3, 1, 1, 500)
   expect (weighted.cost - plain.cost).abs() < 1e-6
+  expect (target.score(weighted) - plain.cost).abs() < 1e-6
   expect_same_estimates(weighted, plain, (_, _) => 1.0)
 }
 
