@@ -7,7 +7,8 @@ import random
 import ./src/cells { Cells }
 import ./src/column_means { Share }
 import ./src/coverage
-import ./src/fitting { Fit }
+import ./src/fit { Fit }
+import ./src/fitting
 import ./src/holdout { Folds, Plan }
 import ./src/input { are_quantities }
 import ./src/quality
@@ -269,7 +270,7 @@ fn search(
 
   count = holdout.best_trial(trials).part_count
 
-  fit = plan.target(cells).best_fit(count, plan.seed, plan.starts, plan.max_rounds)
+  fit = plan.fits(cells, [count])[0]
   entries = report.entries(fit, table.columns, known, options.leading_columns)
   Factors {
     parts: entries.map(entry => entry.part),

@@ -1,4 +1,16 @@
+import ./cells { Cells }
+import ./plain_grid { PlainGrid }
 import ./samples { Planted }
+import ./uncertainty { Noise }
+import ./weighted_grid { WeightedGrid }
+
+fn plain_target(cells: Cells, known: [Pattern] = []) -> Target<PlainGrid> {
+  Target.new(PlainGrid.new(cells, cells[0].size), known)
+}
+
+fn weighted_target(cells: Cells, noise: Noise) -> Target<WeightedGrid> {
+  Target.new(WeightedGrid.new(cells, cells[0].size, noise), [])
+}
 
 fn worst_miss(fit: Fit, planted: Planted, scale: F64 = 1.0) -> F64 {
   var worst = 0.0
@@ -15,7 +27,7 @@ fn worst_miss(fit: Fit, planted: Planted, scale: F64 = 1.0) -> F64 {
 test "a sum of three parts is rebuilt, even where its cells are missing" {
   var rng = random.new(each(0..5))
   planted = Planted.new(20, 16, 3, edit rng)
-  fit = Target.new(planted.cells(0.15, 0.0, edit rng), 16, []).best_fit(3, 1, 2, 500)
+  fit = plain_target(planted.cells(0.15, 0.0, edit rng)).best_fit(3, 1, 2, 500)
   expect fit.is_settled and worst_miss(fit, planted) < 1e-5
 }
 
@@ -27,7 +39,7 @@ test "one part rebuilds a table of one part, whichever cells are missing" (seed:
   }
 
   cells = planted.cells(rng.float(), 0.0, edit rng)
-  fit = Target.new(cells, cells[0].size, []).best_fit(1, rng.next(), 1, 500)
+  fit = plain_target(cells).best_fit(1, rng.next(), 1, 500)
   for row, line in cells {
     for column, cell in line {
       value = cell else continue
@@ -49,7 +61,7 @@ test "small parts on a known floor are rebuilt, however high it is" {
 
   var cells = planted.cells(0.0, 0.0, edit rng)
   for edit line in cells { line[2 + rng.below(14)] = none }
-  expect worst_miss(Target.new(cells, 16, [floor]).best_fit(3, 1, 1, 500), planted) < 0.01
+  expect worst_miss(plain_target(cells, [floor]).best_fit(3, 1, 1, 500), planted) < 0.01
 }
 
 test "a table is fitted as well on any scale" {
@@ -57,20 +69,20 @@ test "a table is fitted as well on any scale" {
   scale = each(1e-300, 1e300)
   planted = Planted.new(10, 8, 2, edit rng)
   cells = planted.cells(0.0, 0.0, edit rng).map(row => row.map(cell => cell.map(v => v * scale)))
-  expect worst_miss(Target.new(cells, 8, []).best_fit(2, 1, 2, 500), planted, scale) < 1e-5
+  expect worst_miss(plain_target(cells).best_fit(2, 1, 2, 500), planted, scale) < 1e-5
 }
 
 test "a known pattern is held still, even if it fits badly" {
   var rng = random.new(2)
   cells = Planted.new(10, 4, 2, edit rng).cells(0.1, 0.05, edit rng)
   known = [Pattern { name: "ramp", weights: [0.0, 2.0, 4.0, 8.0] }]
-  fit = Target.new(cells, 4, known).best_fit(each(1, 3), 1, 2, 500)
+  fit = plain_target(cells, known).best_fit(each(1, 3), 1, 2, 500)
   expect List.filled_by(4, column => F64(fit.patterns.row(column)[0])) == [0.0, 0.25, 0.5, 1.0]
 }
 
 test "more rounds never make a fit worse, and one that's cut short says so" {
   var rng = random.new(3), last = F64.infinity()
-  target = Target.new(Planted.new(15, 12, 4, edit rng).cells(0.2, 0.1, edit rng), 12, [])
+  target = plain_target(Planted.new(15, 12, 4, edit rng).cells(0.2, 0.1, edit rng))
   for rounds in 1..30 {
     fit = target.best_fit(4, 1, 1, rounds)
     expect fit.cost <= last
@@ -81,13 +93,13 @@ test "more rounds never make a fit worse, and one that's cut short says so" {
 
 test "more starts never make a fit worse, and some make it better" {
   var rng = random.new(each(0..3))
-  target = Target.new(Planted.new(12, 10, 6, edit rng).cells(0.2, 0.1, edit rng), 10, [])
+  target = plain_target(Planted.new(12, 10, 6, edit rng).cells(0.2, 0.1, edit rng))
   costs = List.filled_by(16, more => target.best_fit(3, 1, 1 + more, 3).cost)
   expect costs.reversed().is_sorted() and costs[15] < costs[0]
 }
 
 test "a table of zeros is fitted by zeros" {
-  fit = Target.new([[0.0, none], [0.0, 0.0]], 2, []).best_fit(2, 1, 1, 500)
+  fit = plain_target([[0.0, none], [0.0, 0.0]]).best_fit(2, 1, 1, 500)
   expect fit.is_settled and fit.estimate(0, 0) == 0.0 and fit.estimate(0, 1) == 0.0
 }
 
@@ -103,7 +115,7 @@ fn sparse_counts(edit rng: random.Rng) -> Cells {
 
 test "spare parts don't put enormous counts in the missing cells of a sparse table" {
   var rng = random.new(each(0..4))
-  fit = Target.new(sparse_counts(edit rng), 15, []).best_fit(4, 1, 1, 500)
+  fit = plain_target(sparse_counts(edit rng)).best_fit(4, 1, 1, 500)
   for row in 0..20 {
     for column in 0..15 { expect fit.estimate(row, column) < 5.0 }
   }
@@ -121,7 +133,7 @@ test "a known pattern gets all the credit that it can, and the fit stays exact" 
       at => peak.get(at).map(weight => floor + height * weight),
     )
   )
-  fit = Target.new(cells, 7, [Pattern { name: "floor", weights: List.filled(7, 1.0) }])
+  fit = plain_target(cells, [Pattern { name: "floor", weights: List.filled(7, 1.0) }])
     .best_fit(2, 1, 1, 500)
   for row, (floor, height) in mixes {
     expect (fit.amounts.row(row)[0] * fit.unit - floor).abs() < 1e-5
@@ -134,7 +146,7 @@ test "a known pattern gets all the credit that it can, and the fit stays exact" 
 test "rounding that makes a squared error negative doesn't spoil the cost" {
   cells: Cells = [[1.0, 0.0, 1e5], [0.0, 1e3, 0.0], [1.0, 1e3, 0.3], [1e5, none, none]]
   known = [Pattern { name: "peak", weights: [0.3, 1e3, 0.0] }]
-  fit = Target.new(cells, 3, known).best_fit(2, 1, 3, 100)
+  fit = plain_target(cells, known).best_fit(2, 1, 3, 100)
   expect fit.cost.is_finite() and fit.next_ridge > 0.0
 }
 
@@ -150,7 +162,7 @@ test "each known pattern gets that credit from each new one" {
     [1.0, 3.0, 2.0, 2.0],
     [5.0, 4.0, 8.0, 9.0],
   ]
-  fit = Target.new([[1.0, 1.0, 1.0, 1.0]], 4, known).credited(Fit {
+  fit = plain_target([[1.0, 1.0, 1.0, 1.0]], known).credited(Fit {
     amounts: Matrix.filled_by(1, 4, (_, _) => 1.0),
     patterns: Matrix.filled_by(4, 4, (column, part) => parts[part][column]),
     unit: 1.0,
@@ -165,7 +177,7 @@ test "each known pattern gets that credit from each new one" {
 
 test "a known pattern's amounts aren't shrunk by the ridge, however badly it fits" {
   flat = Pattern { name: "flat", weights: [1.0, 1.0, 1.0] }
-  target = Target.new([[9.0, 0.0, 0.0], [1.0, none, 7.0]], 3, [flat])
+  target = plain_target([[9.0, 0.0, 0.0], [1.0, none, 7.0]], [flat])
   best = target.best_fit(1, 1, 1, 500)
 
   // Refinement would throw away a round that shrank them, so this looks at one such round too.
@@ -175,8 +187,8 @@ test "a known pattern's amounts aren't shrunk by the ridge, however badly it fit
   }
 }
 
-fn noisy_target(edit rng: random.Rng) -> Target {
-  Target.new(Planted.new(12, 10, 5, edit rng).cells(0.1, 0.1, edit rng), 10, [])
+fn noisy_target(edit rng: random.Rng) -> Target<PlainGrid> {
+  plain_target(Planted.new(12, 10, 5, edit rng).cells(0.1, 0.1, edit rng))
 }
 
 test "another seed gives another start" {
@@ -206,7 +218,7 @@ test "a settled fit has next to nothing to gain from another round" {
 test "a fit's cost is the logarithm of its squared error, plus the price of its parts" {
   var rng = random.new(each(0..4))
   cells = Planted.new(12, 10, 5, edit rng).cells(0.1, 0.1, edit rng)
-  fit = Target.new(cells, 10, []).best_fit(3, 1, 1, each(1, 500))
+  fit = plain_target(cells).best_fit(3, 1, 1, each(1, 500))
   var error = 0.0, squares = 0.0, bulk = 0.0
   for row, line in cells {
     for column, cell in line {
@@ -236,11 +248,11 @@ test "equal uncertainties give the fit that none give" {
   var rng = random.new(each(0..4))
   cells = Planted.new(12, 10, 3, edit rng).cells(0.1, 0.05, edit rng)
   noise = Noise { uncertainties: List.filled(12, List.filled(10, each(1e-300, 0.05, 1e300))) }
-  plain = Target.new(cells, 10, []).best_fit(3, 1, 1, 500)
-  target = Target.new(cells, 10, [], noise)
+  plain = plain_target(cells).best_fit(3, 1, 1, 500)
+  target = weighted_target(cells, noise)
   weighted = target.best_fit(3, 1, 1, 500)
   expect (weighted.cost - plain.cost).abs() < 1e-6
-  expect (target.score(weighted) - plain.cost).abs() < 1e-6
+  expect (target.grid.score(weighted) - plain.cost).abs() < 1e-6
   expect_same_estimates(weighted, plain, (_, _) => 1.0)
 }
 
@@ -254,8 +266,8 @@ test "the units of the rows and the columns don't change a fit, if the uncertain
     List.filled_by(10, column => cells[row][column].map(value => value * units[row][column]))
   })
 
-  plain = Target.new(cells, 10, []).best_fit(3, 1, 1, 500)
-  weighted = Target.new(scaled, 10, [], Noise { uncertainties: units }).best_fit(3, 1, 1, 500)
+  plain = plain_target(cells).best_fit(3, 1, 1, 500)
+  weighted = weighted_target(scaled, Noise { uncertainties: units }).best_fit(3, 1, 1, 500)
   expect_same_estimates(weighted, plain, (row, column) => units[row][column])
 }
 
@@ -268,12 +280,8 @@ test "very uncertain cells give the fit that missing ones give, whatever they ho
     uncertainties: cells.map(row => row.map(cell => if cell is none { 1e9 } else { 1.0 })),
   }
 
-  plain = Target.new(cells, 15, []).best_fit(4, 1, 1, 500)
-  expect_same_estimates(
-    Target.new(filled, 15, [], noise).best_fit(4, 1, 1, 500),
-    plain,
-    (_, _) => 1.0,
-  )
+  plain = plain_target(cells).best_fit(4, 1, 1, 500)
+  expect_same_estimates(weighted_target(filled, noise).best_fit(4, 1, 1, 500), plain, (_, _) => 1.0)
 }
 
 test "a spike doesn't take the place of a part at the start, however tall it is" {
@@ -282,7 +290,7 @@ test "a spike doesn't take the place of a part at the start, however tall it is"
   var cells = planted.cells(0.0, 0.01, edit rng)
   cells[9][9] = each(300.0, 1e9)
   noise = Noise { uncertainties: List.filled(30, List.filled(16, 0.01)), outlier_limit: 4.0 }
-  expect worst_miss(Target.new(cells, 16, [], noise).best_fit(3, 1, 3, 500), planted) < 0.1
+  expect worst_miss(weighted_target(cells, noise).best_fit(3, 1, 3, 500), planted) < 0.1
 }
 
 test "two peaks that share some rows aren't joined, though the zeros are far more precise" {
@@ -300,5 +308,5 @@ test "two peaks that share some rows aren't joined, though the zeros are far mor
     outlier_limit: 4.0,
   }
 
-  expect worst_miss(Target.new(cells, 12, [], noise).best_fit(3, rng.next(), 3, 500), planted) < 1.0
+  expect worst_miss(weighted_target(cells, noise).best_fit(3, rng.next(), 3, 500), planted) < 1.0
 }

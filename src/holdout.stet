@@ -4,10 +4,14 @@ import math
 import parallel
 import random
 import ./cells { Cells, unit_of_cells }
-import ./fitting { Fit, Positive, Target }
+import ./fit { Fit }
+import ./fitting { Positive, Target }
+import ./grid { Grid }
 import ./input { Pattern }
+import ./plain_grid { PlainGrid }
 import ./spikes
 import ./uncertainty { Limit, Noise, Source, Uncertainties }
+import ./weighted_grid { WeightedGrid }
 
 // Refinement stops before it's exact, so the digits past these would break ties by accident.
 const error_places = 5
@@ -37,12 +41,17 @@ pub data Plan {
 // These three say plainly what a plan's fits and errors are. Only claims and tests call them, so
 // that a slip in the code can't change them too.
 pub fn Plan.fit(self, cells: Cells, count: Size) -> Fit {
-  noise = @source.map(source => Noise {
-    uncertainties: source.of_measured(cells, @width),
-    outlier_limit: @outlier_limit,
-  })
+  if @source is some(source) {
+    noise = Noise {
+      uncertainties: source.of_measured(cells, @width),
+      outlier_limit: @outlier_limit,
+    }
 
-  Target.new(cells, @width, @known, noise).best_fit(count, @seed, @starts, @max_rounds)
+    Target.new(WeightedGrid.new(cells, @width, noise), @known)
+      .best_fit(count, @seed, @starts, @max_rounds)
+  } else {
+    Target.new(PlainGrid.new(cells, @width), @known).best_fit(count, @seed, @starts, @max_rounds)
+  }
 }
 
 fn Plan.miss(self, cells: Cells, folds: Folds, fold: Size, count: Size) -> Miss {
@@ -150,24 +159,33 @@ fn trial_fits(cells: Cells, folds: Folds, fold: Size, plan: Plan, counts: [Size]
     identical(fit, plan.fit(hide(cells, folds, fold), counts[at]))
   }
 
-  fits_of(hide(cells, folds, fold), plan, counts)
+  plan.fits(hide(cells, folds, fold), counts)
 }
 
-// A cell that's missing here may be a hidden one, so the uncertainties are those of the rest.
-pub fn Plan.target(self, cells: Cells) -> Target {
-  noise =
-    @uncertainties(cells).map(all => Noise { uncertainties: all, outlier_limit: @outlier_limit })
+// Fits each number of parts in `counts` to these cells. One that's missing here may be a hidden
+// one, so the uncertainties are those of the rest.
+pub fn Plan.fits(self, cells: Cells, counts: [Size]) -> List<Fit> {
+  claim result.size == counts.size
+  claim every at, fit in result { identical(fit, @fit(cells, counts[at])) }
+  claim every at, fit in result { fit.has_shape(cells.size, @width, counts[at]) }
 
-  Target.new(cells, @width, @known, noise)
+  if @noise(cells) is some(noise) {
+    @fits_to(Target.new(WeightedGrid.new(cells, @width, noise), @known), counts)
+  } else {
+    @fits_to(Target.new(PlainGrid.new(cells, @width), @known), counts)
+  }
+}
+
+fn Plan.noise(self, cells: Cells) -> Noise? {
+  @uncertainties(cells).map(uncertainties => Noise { uncertainties, outlier_limit: @outlier_limit })
 }
 
 fn Plan.uncertainties(self, cells: Cells) -> Uncertainties? {
   @source.map(source => source.of_measured(cells, @width))
 }
 
-fn fits_of(cells: Cells, plan: Plan, counts: [Size]) -> List<Fit> {
-  target = plan.target(cells)
-  parallel.map(counts, count => target.best_fit(count, plan.seed, plan.starts, plan.max_rounds))
+fn Plan.fits_to<G: Grid + Owned>(self, target: Target<G>, counts: [Size]) -> List<Fit> {
+  parallel.map(counts, count => target.best_fit(count, @seed, @starts, @max_rounds))
 }
 
 // Two tables that differ only in one fold's cells get the same trial fits for that fold.

@@ -1,6 +1,6 @@
 // Turns a fit into labeled parts and recipes, in the table's own units.
 import ./cells { unit_of }
-import ./fitting { Fit }
+import ./fit { Fit }
 import ./input { Pattern, Problem, Table, are_quantities }
 
 // `share` is the column's share of its pattern's total.
