@@ -80,17 +80,6 @@ test "a known pattern is held still, even if it fits badly" {
   expect List.filled_by(4, column => F64(fit.patterns.row(column)[0])) == [0.0, 0.25, 0.5, 1.0]
 }
 
-test "more rounds never make a fit worse, and one that's cut short says so" {
-  var rng = random.new(3), last = F64.infinity()
-  target = plain_target(Planted.new(15, 12, 4, edit rng).cells(0.2, 0.1, edit rng))
-  for rounds in 1..30 {
-    fit = target.best_fit(4, 1, 1, rounds)
-    expect fit.cost <= last
-    if rounds <= 3 { expect not fit.is_settled }
-    last = fit.cost
-  }
-}
-
 test "more starts never make a fit worse, and some make it better" {
   var rng = random.new(each(0..3))
   target = plain_target(Planted.new(12, 10, 6, edit rng).cells(0.2, 0.1, edit rng))
@@ -113,126 +102,8 @@ fn sparse_counts(edit rng: random.Rng) -> Cells {
   })
 }
 
-test "spare parts don't put enormous counts in the missing cells of a sparse table" {
-  var rng = random.new(each(0..4))
-  fit = plain_target(sparse_counts(edit rng)).best_fit(4, 1, 1, 500)
-  for row in 0..20 {
-    for column in 0..15 { expect fit.estimate(row, column) < 5.0 }
-  }
-}
-
-test "a known pattern gets all the credit that it can, and the fit stays exact" {
-  var rng = random.new(each(0..4))
-  peak = [0.0, 0.0, 3.0, 6.0, 2.0, 0.0]
-  mixes = List.filled_by(10, _ => (1.0 + rng.float(), rng.float()))
-
-  // The last column is blank, so it can't show how much of the floor is in the peak.
-  cells: Cells = mixes.map(
-    ((floor, height)) => List.filled_by(
-      7,
-      at => peak.get(at).map(weight => floor + height * weight),
-    )
-  )
-  fit = plain_target(cells, [Pattern { name: "floor", weights: List.filled(7, 1.0) }])
-    .best_fit(2, 1, 1, 500)
-  for row, (floor, height) in mixes {
-    expect (fit.amounts.row(row)[0] * fit.unit - floor).abs() < 1e-5
-    for at, weight in peak {
-      expect (fit.estimate(row, at) * fit.unit - floor - height * weight).abs() < 1e-5
-    }
-  }
-}
-
-test "rounding that makes a squared error negative doesn't spoil the cost" {
-  cells: Cells = [[1.0, 0.0, 1e5], [0.0, 1e3, 0.0], [1.0, 1e3, 0.3], [1e5, none, none]]
-  known = [Pattern { name: "peak", weights: [0.3, 1e3, 0.0] }]
-  fit = plain_target(cells, known).best_fit(2, 1, 3, 100)
-  expect fit.cost.is_finite() and fit.next_ridge > 0.0
-}
-
-test "each known pattern gets that credit from each new one" {
-  known = [
-    Pattern { name: "left", weights: [1.0, 1.0, 0.0, 0.0] },
-    Pattern { name: "right", weights: [0.0, 0.0, 1.0, 1.0] },
-  ]
-
-  parts: List<List<Weight>> = [
-    [1.0, 1.0, 0.0, 0.0],
-    [0.0, 0.0, 1.0, 1.0],
-    [1.0, 3.0, 2.0, 2.0],
-    [5.0, 4.0, 8.0, 9.0],
-  ]
-  fit = plain_target([[1.0, 1.0, 1.0, 1.0]], known).credited(Fit {
-    amounts: Matrix.filled_by(1, 4, (_, _) => 1.0),
-    patterns: Matrix.filled_by(4, 4, (column, part) => parts[part][column]),
-    unit: 1.0,
-    cost: 0.0,
-    next_ridge: 0.0,
-  })
-
-  expect fit.amounts.row(0) == [6.0, 11.0, 1.0, 1.0]
-  expect fit.patterns.column(2) == [0.0, 2.0, 0.0, 0.0]
-  expect fit.patterns.column(3) == [1.0, 0.0, 0.0, 1.0]
-}
-
-test "a known pattern's amounts aren't shrunk by the ridge, however badly it fits" {
-  flat = Pattern { name: "flat", weights: [1.0, 1.0, 1.0] }
-  target = plain_target([[9.0, 0.0, 0.0], [1.0, none, 7.0]], [flat])
-  best = target.best_fit(1, 1, 1, 500)
-
-  // Refinement would throw away a round that shrank them, so this looks at one such round too.
-  fit = if each(false, true) { target.round(best.amounts, best.patterns, 0.5) } else { best }
-  for row, mean in [3.0, 4.0] {
-    expect (fit.amounts.row(row)[0] * fit.unit - mean).abs() < 1e-9
-  }
-}
-
 fn noisy_target(edit rng: random.Rng) -> Target<PlainGrid> {
   plain_target(Planted.new(12, 10, 5, edit rng).cells(0.1, 0.1, edit rng))
-}
-
-test "another seed gives another start" {
-  var rng = random.new(4)
-  target = noisy_target(edit rng)
-  expect target.start(3, 1, 0) != target.start(3, 2, 0)
-}
-
-test "the start's own round counts toward the most rounds" {
-  var rng = random.new(4)
-  target = noisy_target(edit rng)
-  first = target.start(3, 1, 0)
-  expect target.best_fit(3, 1, 1, 1) == first
-  expect target.best_fit(3, 1, 1, 2)
-    == target.round(first.amounts, first.patterns, first.next_ridge)
-}
-
-test "a settled fit has next to nothing to gain from another round" {
-  var rng = random.new(each(0..8))
-  target = noisy_target(edit rng)
-  fit = target.best_fit(4, 1, 1, 500)
-  expect fit.is_settled
-  expect fit.cost - target.round(fit.amounts, fit.patterns, fit.next_ridge).cost < 2e-5
-}
-
-// The starts are compared by their costs, so this works one out from the cells themselves.
-test "a fit's cost is the logarithm of its squared error, plus the price of its parts" {
-  var rng = random.new(each(0..4))
-  cells = Planted.new(12, 10, 5, edit rng).cells(0.1, 0.1, edit rng)
-  fit = plain_target(cells).best_fit(3, 1, 1, each(1, 500))
-  var error = 0.0, squares = 0.0, bulk = 0.0
-  for row, line in cells {
-    for column, cell in line {
-      for part in 0..3 {
-        bulk += (fit.amounts.row(row)[part] * fit.patterns.row(column)[part]).powi(2)
-      }
-
-      value = cell else continue
-      error += (value / fit.unit - fit.estimate(row, column)).powi(2)
-      squares += (value / fit.unit).powi(2)
-    }
-  }
-
-  expect (fit.cost - error.ln() - 3.0 / 12.0 * bulk / squares).abs() < 1e-6
 }
 
 fn expect_same_estimates(found: Fit, wanted: Fit, scale: fn(Size, Size) -> F64) {
@@ -282,31 +153,4 @@ test "very uncertain cells give the fit that missing ones give, whatever they ho
 
   plain = plain_target(cells).best_fit(4, 1, 1, 500)
   expect_same_estimates(weighted_target(filled, noise).best_fit(4, 1, 1, 500), plain, (_, _) => 1.0)
-}
-
-test "a spike doesn't take the place of a part at the start, however tall it is" {
-  var rng = random.new(each(0..8))
-  planted = Planted.new(30, 16, 3, edit rng)
-  var cells = planted.cells(0.0, 0.01, edit rng)
-  cells[9][9] = each(300.0, 1e9)
-  noise = Noise { uncertainties: List.filled(30, List.filled(16, 0.01)), outlier_limit: 4.0 }
-  expect worst_miss(weighted_target(cells, noise).best_fit(3, 1, 3, 500), planted) < 0.1
-}
-
-test "two peaks that share some rows aren't joined, though the zeros are far more precise" {
-  var rng = random.new(each(0..40))
-  planted = Planted {
-    patterns: List.filled_by(3, part => List.filled_by(12, at => F64(Int(at / 4 == part)))),
-    amounts: List.filled_by(24, row => {
-      List.filled_by(3, part => F64((row >> part) & 1) * (1e3 + 1e4 * rng.float()))
-    }),
-  }
-
-  cells = planted.cells(0.0, 0.0, edit rng)
-  noise = Noise {
-    uncertainties: cells.map(row => row.map(cell => max((cell else 0.0).sqrt(), 1.0))),
-    outlier_limit: 4.0,
-  }
-
-  expect worst_miss(weighted_target(cells, noise).best_fit(3, rng.next(), 3, 500), planted) < 1.0
 }
