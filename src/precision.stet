@@ -7,35 +7,17 @@
 //
 // A large cell is often far more uncertain than usual, as a count is. If it's clearly measured, no
 // safeguard may hold that against it.
-//
-// Each column may be in a unit of its own. So two columns' values or uncertainties are never
-// compared until each is weighed, except to keep within what floats can do.
 import math
 import ./cells { Cells, Unit }
 import ./lines { Line }
+import ./survey { Survey, much_worse }
 import ./uncertainty { Noise }
 
-// A cell is fitted as if its uncertainty were within this factor of the table's usual one, so that
-// no product of precisions overflows or vanishes.
-const widest_ratio = 1e40
-
-// For the same reason, the outlier limit is at least this, beside the largest cell.
+// The outlier limit is at least this, beside the largest cell, so that its square doesn't vanish.
 const least_limit = 1e-100
-
-// A cell is pinned if its uncertainty is this many times less than its value, and than what's usual
-// in its row or its column.
-const pinned = 1e6
-
-// An uncertainty that's over this many times another is of a different order. It's a little over
-// ten, so that rounding doesn't decide for 1 and 10.
-const much_worse = 10.001
 
 // In the least ridge, no line's squares count for more than this many times another's.
 const widest_least_ratio = 1e8
-
-// A cell is clearly measured if it's at least this many times its uncertainty. It isn't a whole
-// number, so that rounding doesn't decide for a count of 25, or for an uncertainty of a fifth.
-const clear_ratio = 4.5
 
 // A precision for every cell, which is its line's factor times that of its position in the line.
 pub data Crossed { by_line: List<F64>, by_position: List<F64> }
@@ -64,38 +46,11 @@ pub data Precisions {
   limit: F64 = F64.infinity(),
 }
 
-data Reading { value: F64, uncertainty: F64 }
-
-fn Reading.is_clear(self) -> Bool { @value / @uncertainty >= clear_ratio }
-
-fn Reading.over(self, factor: F64) -> Reading {
-  Reading { value: @value / factor, uncertainty: @uncertainty / factor }
-}
-
 // The precisions of the rows. They're scaled so that no cell's square counts for more than 1,
 // unless it's more precise than usual.
 pub fn Precisions.new(cells: Cells, width: Size, noise: Noise, unit: Unit) -> Precisions {
-  given = noise.uncertainties
-  raw = List.filled_by(cells.size, row => List.filled_by(width, column => {
-    cells[row][column].map(value => Reading { value, uncertainty: given[row][column] })
-  }))
-
-  common = usual_uncertainty(raw.flat_map(line => line.filter_map(reading => reading)))
-  var readings = raw.map(line => line.map(cell => cell.map(reading => Reading {
-    value: reading.value / common,
-    uncertainty: (reading.uncertainty / common).clamp(1.0 / widest_ratio, widest_ratio),
-  })))
-
-  soften(edit readings, width)
-
-  // This is Tukey's median polish. The second pass undoes the bias that missing cells give the
-  // first.
-  var by_row = first_row_factors(readings)
-  var by_column = column_factors(readings, width, by_row)
-  for _ in 0..2 {
-    by_row = readings.map(line => line_factor(line, by_column))
-    by_column = column_factors(readings, width, by_row)
-  }
+  Survey { common, readings, is_clear, by_row, by_column } =
+    Survey.new(cells, width, noise.uncertainties)
 
   var largest = 0.0
   for row, line in readings {
@@ -121,7 +76,7 @@ pub fn Precisions.new(cells: Cells, width: Size, noise: Noise, unit: Unit) -> Pr
     own: readings.map(line => line.map(cell => {
       if cell is some(reading) { precision_of(reading.uncertainty * scale) } else { 0.0 }
     })),
-    is_clear: raw.map(line => line.map(cell => cell is some(reading) and reading.is_clear())),
+    is_clear,
     usual,
     ridge: usual,
     least: usual,
@@ -178,83 +133,7 @@ fn leveled(factors: [F64], squares: [F64]) -> List<F64> {
   })
 }
 
-// Rounding would lose the rest of a line beside a cell that's pinned to its value. Such a cell is
-// still fitted far more closely than they are.
-fn soften(edit readings: List<List<Reading?>>, width: Size) {
-  usual_of_columns =
-    List.filled_by(width, at => { usual_uncertainty(readings.filter_map(line => line[at])) })
-
-  for edit line in readings {
-    usual_of_row = usual_uncertainty(line.filter_map(cell => cell))
-    for column, edit cell in line {
-      if edit cell is some(reading) {
-        least = min(reading.value, max(usual_of_row, usual_of_columns[column])) / pinned
-        reading.uncertainty = max(reading.uncertainty, least)
-      }
-    }
-  }
-}
-
 fn precision_of(uncertainty: F64) -> F64 { 1.0 / (uncertainty * uncertainty) }
-
-// A row's median would depend on the columns' units, and a column's on the rows'. So each row is
-// first compared, column by column, with a clearly measured cell of a row that has its factor. A
-// row that can't be compared starts at 1.
-fn first_row_factors(readings: [List<Reading?>]) -> List<F64> {
-  clear = readings.map(line => line.map(cell => {
-    if cell is some(reading) and reading.is_clear() { some(reading.uncertainty) } else { none }
-  }))
-
-  fullest = clear.max_by(line => line.count(cell => cell is not none)) else return []
-  var by_row = List.filled(clear.size, 1.0), by_column = copy fullest
-
-  // A row may only share columns with a later one.
-  for _ in 0..2 {
-    for row, line in readings {
-      shared = List
-        .filled_by(line.size, at => some((try line[at]).over(try by_column[at])))
-        .filter_map(reading => reading)
-      if shared.is_empty() { continue }
-      by_row[row] = usual_uncertainty(shared)
-      for at, edit factor in by_column {
-        if factor is none {
-          factor = clear[row][at].map(uncertainty => uncertainty / by_row[row])
-        }
-      }
-    }
-  }
-
-  by_row
-}
-
-fn column_factors(readings: [List<Reading?>], width: Size, by_row: [F64]) -> List<F64> {
-  List.filled_by(width, at => line_factor(readings.map(line => line[at]), by_row))
-}
-
-// A line's usual uncertainty, once each cell is divided by the factor of the line that crosses it.
-fn line_factor(line: [Reading?], across: [F64]) -> F64 {
-  var readings = List<Reading>()
-  for at, cell in line {
-    reading = cell else continue
-    readings.push(reading.over(across[at]))
-  }
-
-  usual_uncertainty(readings)
-}
-
-// The median uncertainty, or 1 if there's none. It leaves out readings that say nothing, since they
-// may be most of a line. Those are much worse than the best, and couldn't show even the largest
-// value that's sure to be there.
-fn usual_uncertainty(readings: [Reading]) -> F64 {
-  best = readings.map(reading => reading.uncertainty).min() else return 1.0
-  var worst = much_worse * best
-  for reading in readings {
-    worst = max(worst, reading.value - 3.0 * reading.uncertainty)
-  }
-
-  kept = readings.map(reading => reading.uncertainty).filter(each => each <= worst).sorted()
-  kept[kept.size / 2]
-}
 
 pub fn Precisions.transposed(self) -> Precisions {
   width = @usual.by_position.size
