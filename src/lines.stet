@@ -4,9 +4,10 @@ import math
 import ./least_squares { Equations }
 import ./matrix { Matrix }
 
-// Every part has at least this ridge. It settles the weights that a line's measured cells leave
-// open, and only bends a fit where nearly all of a part lies in the line's missing cells.
-pub const least_ridge = 1e-12
+// Every part has this ridge, on top of any other. It settles the weights that a line's measured
+// cells leave open, and only bends a fit where nearly all of a part lies in the line's missing
+// cells.
+pub const base_ridge = 1e-12
 
 pub type Line {
   // A missing cell is 0 here, so that it adds nothing to a dot product.
@@ -61,7 +62,7 @@ pub simd fn refit(
   whole =
     List.filled_by(count, p => List.filled_by(count, q => math.dot(vectors.row(p), vectors.row(q))))
 
-  ridge_costs = List.filled_by(count, p => (ridges[p] + least_ridge) * whole[p][p])
+  ridge_costs = List.filled_by(count, p => (ridges[p] + base_ridge) * whole[p][p])
   var costs = copy ridge_costs
   var equations = Equations.new(count), errors = List<F64>()
   var picked = List.filled(count, List.filled(other.height, 0.0))

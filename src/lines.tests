@@ -50,7 +50,7 @@ test "the weights are the best for the measured cells, however many are missing"
   expect_best_weights(seed)
 }
 
-test "a weight that's large enough to feel the least ridge is still the best" {
+test "a weight that's large enough to feel the base ridge is still the best" {
   expect_best_weights(1962266340)
 }
 
@@ -63,7 +63,7 @@ fn expect_best_weights(seed: u32) {
   var weights = ones(1, 4)
   errors = refit([Line.new(cells, 1.0)], other, [0.0; 4], 0, edit weights)
 
-  // The least ridge pulls each weight toward zero.
+  // The base ridge pulls each weight toward zero.
   var slopes = List.filled_by(4, p => -1e-12 * other.squared_length(p) * weights.row(0)[p])
   var error = 0.0
   for at, cell in cells {

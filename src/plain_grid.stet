@@ -6,7 +6,7 @@ import ./fit { Cost, Fit }
 import ./grid { Grid, Lines, Totals }
 import ./guesswork { Guesswork }
 import ./least_squares { Weight, positive_part }
-import ./lines { Line, least_ridge }
+import ./lines { Line, base_ridge }
 import ./matrix { Matrix }
 
 pub type PlainGrid { lines: Lines, totals: Totals }
@@ -29,7 +29,7 @@ pub PlainGrid is Grid {
 
   fn guesswork(self, pattern: [Weight]) -> Guesswork { Guesswork.new(@lines.rows, pattern) }
 
-  fn faint_length(self, pattern: [Weight]) -> F64 { least_ridge * math.dot(pattern, pattern) }
+  fn faint_length(self, pattern: [Weight]) -> F64 { base_ridge * math.dot(pattern, pattern) }
 
   fn first_looseness(self) -> F64 { 1.0 }
 

@@ -2,11 +2,15 @@
 // precision.
 //
 // The safeguards against wild amounts also have to weigh what a fit puts in missing cells, and in
-// cells that are too uncertain to hold it down. So every cell has a usual precision too, which is a
-// factor for its row times one for its column. Only measured cells go into those.
+// cells that are too uncertain to hold it down. So they go by crossed precisions, which every cell
+// has, measured or not. There are three, since each would do harm in the next one's job:
 //
-// A large cell is often far more uncertain than usual, as a count is. If it's clearly measured, no
-// safeguard may hold that against it.
+// - `usual` is what's usual for a cell's row and column. It tells which cells are vague, and how
+//   much of a known pattern a row is guessing.
+// - `for_ridge` is lower in a column with a large cell that's far more uncertain than usual, as a
+//   count is. At the usual precision, the new parts' ridge would erase that cell.
+// - `for_base_ridge` is lower again in a very precise line. The base ridge doesn't fade as a fit
+//   gets closer, so there it could outweigh all of the other lines.
 import math
 import ./cells { Cells, Unit }
 import ./lines { Line }
@@ -14,10 +18,10 @@ import ./survey { Survey, much_worse }
 import ./uncertainty { Noise }
 
 // The outlier limit is at least this, beside the largest cell, so that its square doesn't vanish.
-const least_limit = 1e-100
+const tightest_limit = 1e-100
 
-// In the least ridge, no line's squares count for more than this many times another's.
-const widest_least_ratio = 1e8
+// In the base ridge, no line's squares count for more than this many times another's.
+const widest_spread = 1e8
 
 // A precision for every cell, which is its line's factor times that of its position in the line.
 pub data Crossed { by_line: List<F64>, by_position: List<F64> }
@@ -38,102 +42,126 @@ pub data Precisions {
   // For each line, which of its cells are clearly measured.
   is_clear: List<List<Bool>>,
   usual: Crossed,
-  // What a ridge goes by. It's never above the precision of a cell that shows something.
-  ridge: Crossed,
-  // What the least ridge goes by. It's lower still in a very precise line.
-  least: Crossed,
+  // This is never above the precision of a cell that shows something.
+  for_ridge: Crossed,
+  for_base_ridge: Crossed,
   // The outlier limit, for a miss times the root of its precision. It's infinite if it's off.
   limit: F64 = F64.infinity(),
 }
 
-// The precisions of the rows. They're scaled so that no cell's square counts for more than 1,
-// unless it's more precise than usual.
+// The precisions of the rows, for cells that are divided by `unit`.
 pub fn Precisions.new(cells: Cells, width: Size, noise: Noise, unit: Unit) -> Precisions {
-  Survey { common, readings, is_clear, by_row, by_column } =
-    Survey.new(cells, width, noise.uncertainties)
+  survey = Survey.new(cells, width, noise.uncertainties)
+  scale = scale_for(survey, cells, unit)
+  own = own_precisions(survey, scale)
+  usual = usual_precisions(survey, scale)
 
+  // What a miss of one uncertainty comes to, times the root of its cell's precision.
+  one_residual = survey.common / unit / scale
+  limit = noise.outlier_limit.map(each => max(one_residual * each, tightest_limit))
+
+  // The ridges give way to the cells that show something, which are neither zero nor vague.
+  shown: Cells = List.filled_by(cells.size, row => List.filled_by(width, column => {
+    value = try cells[row][column]
+    vague = is_vague(survey.is_clear[row][column], own[row][column], usual.at(row, column))
+    if value > 0.0 and not vague { some(value / unit) } else { none }
+  }))
+
+  for_ridge = ridge_precisions(usual, shown, own)
+  for_base_ridge = base_ridge_precisions(usual, for_ridge, shown, own, one_residual.powi(2))
+  Precisions {
+    own,
+    is_clear: survey.is_clear,
+    usual,
+    for_ridge,
+    for_base_ridge,
+    limit: limit else F64.infinity(),
+  }
+}
+
+// What the survey's uncertainties are multiplied by, so that no cell's square counts for more than
+// 1 unless it's more precise than usual.
+fn scale_for(survey: Survey, cells: Cells, unit: Unit) -> F64 {
   var largest = 0.0
-  for row, line in readings {
+  for row, line in survey.readings {
     for column, cell in line {
       reading = cell else continue
-      uncertainty = max(reading.uncertainty, by_row[row] * by_column[column])
+      uncertainty = max(reading.uncertainty, survey.by_row[row] * survey.by_column[column])
       largest = max(largest, (cells[row][column] else 0.0) / unit / uncertainty)
     }
   }
 
-  scale = if largest > 0.0 { largest } else { 1.0 }
-  one_residual = common / unit / scale
-  limit = noise.outlier_limit.map(each => max(one_residual * each, least_limit))
-  usual = Crossed {
-    by_line: by_row.map(factor => precision_of(factor * scale)),
-    // Nothing says what a blank column's unit is, so it counts for nothing.
-    by_position: List.filled_by(width, at => {
-      if cells.all(row => row[at] is none) { 0.0 } else { precision_of(by_column[at]) }
+  if largest > 0.0 { largest } else { 1.0 }
+}
+
+fn own_precisions(survey: Survey, scale: F64) -> List<List<F64>> {
+  survey.readings.map(line => line.map(cell => {
+    if cell is some(reading) { precision_of(reading.uncertainty * scale) } else { 0.0 }
+  }))
+}
+
+// Nothing says what a blank column's unit is, so it counts for nothing.
+fn usual_precisions(survey: Survey, scale: F64) -> Crossed {
+  Crossed {
+    by_line: survey.by_row.map(factor => precision_of(factor * scale)),
+    by_position: List.filled_by(survey.by_column.size, at => {
+      is_blank = survey.readings.all(line => line[at] is none)
+      if is_blank { 0.0 } else { precision_of(survey.by_column[at]) }
     }),
   }
-
-  var precisions = Precisions {
-    own: readings.map(line => line.map(cell => {
-      if cell is some(reading) { precision_of(reading.uncertainty * scale) } else { 0.0 }
-    })),
-    is_clear,
-    usual,
-    ridge: usual,
-    least: usual,
-    limit: limit else F64.infinity(),
-  }
-
-  precisions.ease_ridge(cells)
-  precisions.ease_least_ridge(cells, unit, one_residual.powi(2))
-  precisions
 }
 
-// At the usual precision, a ridge could outweigh a large count many times over, and erase it. A
-// missing cell may be as large as any in its column, so the whole column is eased.
-fn Precisions.ease_ridge(edit self, cells: Cells) {
-  for row, line in cells {
+fn precision_of(uncertainty: F64) -> F64 { 1.0 / (uncertainty * uncertainty) }
+
+// Lowers each column until none of its shown cells is above its own precision. A missing cell may
+// be as large as any in its column, so the whole column is eased.
+fn ridge_precisions(usual: Crossed, shown: Cells, own: [List<F64>]) -> Crossed {
+  var by_column = copy usual.by_position
+  for row, line in shown {
     for column, cell in line {
-      if not @shows(row, column, cell else 0.0) { continue }
-      most = @own[row][column] / @ridge.by_line[row]
-      @ridge.by_position[column] = min(@ridge.by_position[column], most)
+      if cell is none { continue }
+      by_column[column] = min(by_column[column], own[row][column] / usual.by_line[row])
     }
   }
+
+  Crossed { by_line: usual.by_line, by_position: by_column }
 }
 
-// A very precise line could make even the least ridge outweigh the others. With units that may
-// differ, a line is judged by the largest square of a cell that shows something. That's taken as no
-// less than `noise`, which is the square of a residual of 1.
-fn Precisions.ease_least_ridge(edit self, cells: Cells, unit: Unit, noise: F64) {
-  var of_rows = List.filled(cells.size, 0.0), of_columns = @ridge.by_position.map(_ => 0.0)
-  var by_row = copy @ridge.by_line
-  for row, line in cells {
+// Lowers the lines that would count for too much beside the others. With units that may differ, a
+// line is judged by the largest square of its shown cells, taken as no less than `residual_square`.
+fn base_ridge_precisions(
+  usual: Crossed,
+  for_ridge: Crossed,
+  shown: Cells,
+  own: [List<F64>],
+  residual_square: F64,
+) -> Crossed {
+  var row_squares = shown.map(_ => 0.0), column_squares = for_ridge.by_position.map(_ => 0.0)
+  var by_row = copy for_ridge.by_line
+  for row, line in shown {
     for column, cell in line {
       value = cell else continue
-      if not @shows(row, column, value) { continue }
-      square = max(@ridge.at(row, column) * (value / unit).powi(2), noise)
-      of_rows[row] = max(of_rows[row], square)
-      of_columns[column] = max(of_columns[column], square)
+      square = max(for_ridge.at(row, column) * value.powi(2), residual_square)
+      row_squares[row] = max(row_squares[row], square)
+      column_squares[column] = max(column_squares[column], square)
 
       // A row with a towering peak may be missing its middle, where no other row eases the column.
-      most = widest_least_ratio * @own[row][column] / @usual.by_position[column]
-      by_row[row] = min(by_row[row], most)
+      by_row[row] = min(by_row[row], widest_spread * own[row][column] / usual.by_position[column])
     }
   }
 
-  @least = Crossed {
-    by_line: leveled(by_row, of_rows),
-    by_position: leveled(@ridge.by_position, of_columns),
+  Crossed {
+    by_line: leveled(by_row, row_squares),
+    by_position: leveled(for_ridge.by_position, column_squares),
   }
 }
 
 fn leveled(factors: [F64], squares: [F64]) -> List<F64> {
-  most = widest_least_ratio * (squares.filter(square => square > 0.0).min() else 0.0)
+  most = widest_spread * (squares.filter(square => square > 0.0).min() else 0.0)
   List.filled_by(factors.size, at => {
     if squares[at] > most { factors[at] * (most / squares[at]) } else { factors[at] }
   })
 }
-
-fn precision_of(uncertainty: F64) -> F64 { 1.0 / (uncertainty * uncertainty) }
 
 pub fn Precisions.transposed(self) -> Precisions {
   width = @usual.by_position.size
@@ -141,8 +169,8 @@ pub fn Precisions.transposed(self) -> Precisions {
     own: List.filled_by(width, at => @own.map(line => line[at])),
     is_clear: List.filled_by(width, at => @is_clear.map(line => line[at])),
     usual: @usual.transposed(),
-    ridge: @ridge.transposed(),
-    least: @least.transposed(),
+    for_ridge: @for_ridge.transposed(),
+    for_base_ridge: @for_base_ridge.transposed(),
     limit: @limit,
   }
 }
@@ -152,15 +180,14 @@ pub fn Precisions.beside_usual(self, line: Size, at: Size) -> F64 {
   @own[line][at] / @usual.at(line, at)
 }
 
-// The cell is missing, or it's much more uncertain than is usual for its row and column, and isn't
-// clearly measured.
 pub fn Precisions.is_vague(self, line: Size, at: Size) -> Bool {
-  not @is_clear[line][at] and @own[line][at] * much_worse * much_worse <= @usual.at(line, at)
+  is_vague(@is_clear[line][at], @own[line][at], @usual.at(line, at))
 }
 
-// The cell, which holds this value, is neither zero nor vague.
-fn Precisions.shows(self, line: Size, at: Size, value: F64) -> Bool {
-  value > 0.0 and not @is_vague(line, at)
+// A cell is vague if it's missing, or if it's much more uncertain than is usual for its row and
+// column, and isn't clearly measured.
+fn is_vague(is_clear: Bool, own: F64, usual: F64) -> Bool {
+  not is_clear and own * much_worse * much_worse <= usual
 }
 
 // What a residual of this size costs. Beyond the limit, that only grows in a straight line.
@@ -181,12 +208,12 @@ pub fn Precisions.costs_of_zeros(self, lines: [Line], limit: F64) -> List<F64> {
   costs
 }
 
-// How many of the lines have a cell that shows something.
+// How many of the lines have a cell that's neither zero nor vague.
 pub fn Precisions.count_with_length(self, lines: [Line]) -> Size {
   var count = 0
   for line, each in lines {
     for at, value in each.values {
-      if @shows(line, at, value) {
+      if value > 0.0 and not @is_vague(line, at) {
         count += 1
         break
       }

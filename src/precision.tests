@@ -65,5 +65,5 @@ test "a cell is clearly measured from four and a half times its uncertainty, and
   given: Uncertainties = [[100.0, 1.0, 1.0], [1.0, 1.0, 1.0], [1.0, 1.0, 1.0]]
   precisions = Precisions.new(cells, 3, Noise { uncertainties: given }, value)
   expect precisions.is_clear[0][0] == is_clear and precisions.is_vague(0, 0) != is_clear
-  expect is_within(precisions.ridge.at(0, 0), precisions.own[0][0], 1e-12) == is_clear
+  expect is_within(precisions.for_ridge.at(0, 0), precisions.own[0][0], 1e-12) == is_clear
 }

@@ -143,8 +143,8 @@ pub WeightedGrid is Grid {
   }
 
   fn bulk(self, amounts: Matrix, patterns: Matrix, part: Size) -> F64 {
-    @by_column.ridge.squared_length(amounts.column(part))
-      * @by_row.ridge.squared_length(patterns.column(part))
+    @by_column.for_ridge.squared_length(amounts.column(part))
+      * @by_row.for_ridge.squared_length(patterns.column(part))
   }
 
   // The ridge, the charges and the tolerance all grow with the error, so through them one spike

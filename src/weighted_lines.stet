@@ -2,7 +2,7 @@
 // products of the parts, so this is slower than lines.stet, which shares them.
 import math
 import ./least_squares { Equations, Weight, positive_part }
-import ./lines { Line, least_ridge }
+import ./lines { Line, base_ridge }
 import ./matrix { Matrix }
 import ./precision { Precisions, cost_of }
 
@@ -39,9 +39,11 @@ pub simd fn refit(
   limit = looseness * precisions.limit
   vectors = other.transposed()
   ridge_costs =
-    List.filled_by(count, p => ridges[p] * precisions.ridge.squared_length(vectors.row(p)))
-  least_costs =
-    List.filled_by(count, p => least_ridge * precisions.least.squared_length(vectors.row(p)))
+    List.filled_by(count, p => ridges[p] * precisions.for_ridge.squared_length(vectors.row(p)))
+  base_costs = List.filled_by(
+    count,
+    p => base_ridge * precisions.for_base_ridge.squared_length(vectors.row(p)),
+  )
 
   var equations = Equations.new(count), errors = List<F64>(), before = List.filled(count, 0.0)
   var work = Work.new(other.height), prices = List.filled(count, 0.0)
@@ -54,8 +56,8 @@ pub simd fn refit(
     for _ in 0..most_passes {
       work.fill(edit equations, line, vectors)
       for p in 0..count {
-        cost = ridge_costs[p] * precisions.ridge.by_line[at]
-          + least_costs[p] / work.slack * precisions.least.by_line[at]
+        cost = ridge_costs[p] * precisions.for_ridge.by_line[at]
+          + base_costs[p] / work.slack * precisions.for_base_ridge.by_line[at]
         prices[p] = if p < charges.size { cost + charges[p][at] } else { cost }
         equations.gram[p][p] += prices[p]
         before[p] = weights.row(at)[p]

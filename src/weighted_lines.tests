@@ -10,16 +10,16 @@ fn precisions_of(own: List<List<F64>>, limit: F64 = F64.infinity()) -> Precision
     own,
     is_clear: own.map(line => line.map(_ => false)),
     usual,
-    ridge: usual,
-    least: usual,
+    for_ridge: usual,
+    for_base_ridge: usual,
     limit,
   }
 }
 
 test "a ridge goes by its own precisions, even of a missing cell, and isn't in the error" {
   var weights = ones(1, 1)
-  ridge = Crossed { by_line: [2.0], by_position: [0.5, 1.5] }
-  precisions = Precisions { ..precisions_of([[4.0, 0.0]]), ridge }
+  for_ridge = Crossed { by_line: [2.0], by_position: [0.5, 1.5] }
+  precisions = Precisions { ..precisions_of([[4.0, 0.0]]), for_ridge }
   errors = refit([Line.new([6.0, none], 1.0)], precisions, ones(2, 1), [0.5], 0, edit weights)
   expect (weights.row(0)[0] - 4.0).abs() < 1e-9 and (errors[0] - 16.0).abs() < 1e-9
 }
@@ -41,7 +41,7 @@ test "the weights are the best for the cells' precisions" (seed: u32) {
   var weights = ones(1, 4)
   errors = refit([Line.new(cells, 1.0)], precisions_of([own]), other, [0.0; 4], 0, edit weights)
 
-  // The least ridge pulls each weight toward zero.
+  // The base ridge pulls each weight toward zero.
   var slopes = List.filled_by(4, p => -1e-12 * other.squared_length(p) * weights.row(0)[p])
   var error = 0.0
   for at, cell in cells {

@@ -87,7 +87,7 @@ test "with uncertainties, a known pattern that's all but blank in a trial doesn'
   expect factors.parts.map(part => part.size.round_to(3)) == [18.0, 0.0]
 }
 
-// The least ridge lets a tail stand for a peak that's up to about a million times as tall. Only the
+// The base ridge lets a tail stand for a peak that's up to about a million times as tall. Only the
 // first row measures the rare columns, so each of them is blank in one trial.
 test "however faint a known pattern's measured weights are, sizes stay bounded" (seed: u32) {
   var rng = random.new(seed)
