@@ -305,7 +305,7 @@ And with uncertainties or a share:
   is the one that you'd get by giving those yourself.
 
 The rules on errors and on the final fit are proved by comparing the search with a plainer version,
-at the end of nonneg.stet and the top of src/holdout.stet. That this version always finishes is only
+at the end of nonneg.stet and in src/holdout_claims.stet. That this version always finishes is only
 tested. So is the arithmetic that the two share: preparing the cells and their uncertainties,
 refining one start, adding up its misses and describing a part.
 

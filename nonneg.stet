@@ -9,7 +9,8 @@ import ./src/column_means { Share }
 import ./src/coverage
 import ./src/fit { Fit }
 import ./src/fitting
-import ./src/holdout { Folds, Plan }
+import ./src/folds { deal, measured_in }
+import ./src/holdout { Plan }
 import ./src/input { are_quantities }
 import ./src/quality
 import ./src/report { Entry }
@@ -258,7 +259,7 @@ fn search(
 
   // With a fold for each measured cell, any further ones would be empty.
   fold_count = min(options.folds, cells.sum(row => row.count(cell => cell is not none)))
-  folds = holdout.deal(holdout.measured_in(cells), width, fold_count, edit rng)
+  folds = deal(measured_in(cells), width, fold_count, edit rng)
   trials = holdout.judge(cells, folds, fold_count, plan, part_counts)
   spec most = most_new_parts(table, options)
   prove every tried in known.size + options.min_new_parts..=known.size + most {
@@ -505,7 +506,7 @@ fn held_out_error(
   // The first random number was the plan's seed.
   var rng = copy start
   _ = rng.next()
-  folds = holdout.deal(holdout.measured_in(cells), plan.width, fold_count, edit rng)
+  folds = deal(measured_in(cells), plan.width, fold_count, edit rng)
   plan.error(cells, folds, fold_count, count)
 }
 

@@ -1,11 +1,13 @@
 // Judges each number of parts by cross-validation. The measured cells are dealt into folds, and
 // each fold in turn is hidden, and then estimated by a trial fit to the rest.
+part holdout_claims
+
 import math
 import parallel
-import random
 import ./cells { Cells, unit_of_cells }
 import ./fit { Fit }
 import ./fitting { Positive, Target }
+import ./folds { Folds, hide }
 import ./grid { Grid }
 import ./input { Pattern }
 import ./plain_grid { PlainGrid }
@@ -24,9 +26,6 @@ const low_ratio = 100.0
 // cell is divided by its uncertainty first, and a miss that's far beyond the limit is capped.
 pub data Trial { part_count: Size, error: F64 }
 
-// Each cell's fold, by row and column. A missing cell has none.
-pub type Folds = List<List<Size?>>
-
 // All that a fit is given, apart from the cells and the number of parts.
 pub data Plan {
   width: Size,
@@ -36,120 +35,6 @@ pub data Plan {
   max_rounds: Positive,
   source: Source? = none,
   outlier_limit: Limit? = none,
-}
-
-// These three say plainly what a plan's fits and errors are. Only claims and tests call them, so
-// that a slip in the code can't change them too.
-pub fn Plan.fit(self, cells: Cells, count: Size) -> Fit {
-  if @source is some(source) {
-    noise = Noise {
-      uncertainties: source.of_measured(cells, @width),
-      outlier_limit: @outlier_limit,
-    }
-
-    Target.new(WeightedGrid.new(cells, @width, noise), @known)
-      .best_fit(count, @seed, @starts, @max_rounds)
-  } else {
-    Target.new(PlainGrid.new(cells, @width), @known).best_fit(count, @seed, @starts, @max_rounds)
-  }
-}
-
-fn Plan.miss(self, cells: Cells, folds: Folds, fold: Size, count: Size) -> Miss {
-  total_miss(@fit(hide(cells, folds, fold), count), cells, folds, fold, Ruler.new(cells, self))
-}
-
-pub fn Plan.error(self, cells: Cells, folds: Folds, fold_count: Size, count: Size) -> F64 {
-  error_of(List.filled_by(fold_count, fold => @miss(cells, folds, fold, count)), cells, self)
-}
-
-// Which cells are measured. It's all that `deal` is told, so no value can affect the folds.
-pub fn measured_in(cells: Cells) -> List<List<Bool>> {
-  claim result.size == cells.size
-  claim every row, line in result {
-    line.size == cells[row].size
-      and every column, is_measured in line { is_measured == (cells[row][column] is not none) }
-  }
-
-  cells.map(row => row.map(cell => cell is not none))
-}
-
-// A cell goes to the fold that has the fewest from its row and column, so that no fold hides much
-// more of a line than it has to. Of those, an empty fold comes first, so that none is left empty
-// while another holds two cells.
-pub fn deal(
-  measured: [List<Bool>],
-  width: Size,
-  fold_count: Positive,
-  edit rng: random.Rng,
-) -> Folds {
-  proved require every line in measured { line.size == width }
-
-  // Every measured cell is in a fold that will be hidden, and no missing cell is in any.
-  claim result.size == measured.size
-  claim every row, line in result { is_dealt(line, measured[row], fold_count) }
-
-  var folds = List.filled(measured.size, List<Size?>.filled(width, none))
-  var in_column = List.filled(width, List.filled(fold_count, 0))
-  var columns = List.filled_by(width, column => column)
-  var order = List.filled_by(fold_count, fold => fold)
-  var is_used = List.filled(fold_count, false)
-  for row, line in measured {
-    invariant every done in 0..row { is_dealt(folds[done], measured[done], fold_count) }
-    invariant every later in row..folds.size {
-      folds[later].size == width and every own in folds[later] { own is none }
-    }
-
-    invariant every column in 0..width { columns.has(column) }
-
-    var in_row = List.filled(fold_count, 0)
-    rng.shuffle(edit columns)
-    spec earlier = folds
-    for at, column in columns {
-      invariant folds.size == earlier.size and folds[row].size == width
-
-      invariant every each, own in folds[row] {
-        if own is some(fold) { line[each] and fold < fold_count }
-      }
-
-      invariant every done in 0..at {
-        0 <= columns[done] < width
-          and if line[columns[done]] { folds[row][columns[done]] is not none }
-      }
-
-      if not line[column] { continue }
-      rng.shuffle(edit order)
-      fold = order.min_by(fold => (in_row[fold] + in_column[column][fold], is_used[fold]))
-        else panic("there's a fold")
-      folds[row][column] = fold
-      is_used[fold] = true
-      in_row[fold] += 1
-      in_column[column][fold] += 1
-    }
-  }
-
-  folds
-}
-
-spec fn is_dealt(folds: [Size?], measured: [Bool], fold_count: Int) -> Bool {
-  folds.size == measured.size and every column, own in folds {
-    if own is some(fold) { measured[column] and fold < fold_count } else { not measured[column] }
-  }
-}
-
-// A hidden cell becomes a missing one.
-fn hide(cells: Cells, folds: Folds, fold: Size) -> Cells {
-  claim result.size == cells.size
-  claim every row, line in result {
-    line.size == cells[row].size and every column, cell in line {
-      if folds[row][column] == fold { cell is none } else { identical(cell, cells[row][column]) }
-    }
-  }
-
-  List.filled_by(cells.size, row => {
-    List.filled_by(cells[row].size, column => {
-      if folds[row][column] == fold { none } else { cells[row][column] }
-    })
-  })
 }
 
 // Fits each number of parts in `counts` to the cells outside one fold.
@@ -186,73 +71,6 @@ fn Plan.uncertainties(self, cells: Cells) -> Uncertainties? {
 
 fn Plan.fits_to<G: Grid + Owned>(self, target: Target<G>, counts: [Size]) -> List<Fit> {
   parallel.map(counts, count => target.best_fit(count, @seed, @starts, @max_rounds))
-}
-
-// Two tables that differ only in one fold's cells get the same trial fits for that fold.
-pub proof fn hidden_cells_have_no_influence(
-  a: Cells,
-  b: Cells,
-  folds: Folds,
-  fold: Size,
-  plan: Plan,
-  counts: [Size],
-) {
-  require a.size == folds.size, b.size == folds.size
-  require every row, line in folds {
-    a[row].size == line.size
-      and b[row].size == line.size
-      and every column, own in line { own == fold or identical(a[row][column], b[row][column]) }
-  }
-
-  claim if trial_fits(a, folds, fold, plan, counts) returns x
-      and trial_fits(b, folds, fold, plan, counts) returns y {
-    identical(x, y)
-  }
-
-  // So do the fits that `Plan.error` is worked out from.
-  claim every count in counts {
-    if plan.fit(hide(a, folds, fold), count) returns x
-        and plan.fit(hide(b, folds, fold), count) returns y {
-      identical(x, y)
-    }
-  }
-
-  if hide(a, folds, fold) returns left and hide(b, folds, fold) returns right {
-    prove every row in 0..folds.size { identical(left[row], right[row]) }
-  }
-}
-
-// Nor do the uncertainties of one fold's cells, or of the missing ones, change its trial fits.
-pub proof fn hidden_uncertainties_have_no_influence(
-  cells: Cells,
-  folds: Folds,
-  fold: Size,
-  plan: Plan,
-  a: Uncertainties,
-  b: Uncertainties,
-  count: Size,
-) {
-  require cells.size == folds.size, a.size == folds.size, b.size == folds.size
-  require every row, line in folds {
-    (left, right) = (a[row], b[row])
-    cells[row].size == line.size
-      and left.size == line.size
-      and right.size == line.size
-      and every column, own in line {
-        own == fold or cells[row][column] is none or identical(left[column], right[column])
-      }
-  }
-
-  claim if Plan { ..plan, source: :given(a) }.fit(hide(cells, folds, fold), count) returns x
-      and Plan { ..plan, source: :given(b) }.fit(hide(cells, folds, fold), count) returns y {
-    identical(x, y)
-  }
-
-  if hide(cells, folds, fold) returns seen
-      and uncertainty.of_measured(a, seen) returns left
-      and uncertainty.of_measured(b, seen) returns right {
-    prove every row in 0..folds.size { identical(left[row], right[row]) }
-  }
 }
 
 // Puts the misses and the cells on one scale, where the largest cell is about 1.
