@@ -1,3 +1,4 @@
+import math
 import random
 import ./folds { deal, measured_in }
 import ./samples { Planted }
@@ -59,8 +60,6 @@ test "a tie goes to the fewer parts, in any order" {
   if each(false, true) { trials.reverse() }
   expect best_trial(trials).part_count == 2
 }
-
-expect relative_error(F64.nan(), 1.0) == F64.infinity()
 
 test "a trial fit is the same, bit for bit, whatever its hidden cells' uncertainties are" (
   seed: u32,

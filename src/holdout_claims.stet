@@ -17,12 +17,13 @@ pub fn Plan.fit(self, cells: Cells, count: Size) -> Fit {
   }
 }
 
-fn Plan.miss(self, cells: Cells, folds: Folds, fold: Size, count: Size) -> Miss {
-  total_miss(@fit(hide(cells, folds, fold), count), cells, folds, fold, Ruler.new(cells, self))
+fn Plan.tally(self, cells: Cells, folds: Folds, fold: Size, rule: ErrorRule, count: Size) -> Tally {
+  rule.tally(@fit(hide(cells, folds, fold), count), cells, folds, fold)
 }
 
 pub fn Plan.error(self, cells: Cells, folds: Folds, fold_count: Size, count: Size) -> F64 {
-  error_of(List.filled_by(fold_count, fold => @miss(cells, folds, fold, count)), cells, self)
+  rule = ErrorRule.new(cells, @noise(cells))
+  rule.error(List.filled_by(fold_count, fold => @tally(cells, folds, fold, rule, count)))
 }
 
 // Two tables that differ only in one fold's cells get the same trial fits for that fold.
