@@ -130,13 +130,13 @@ hall, blue: residual 89
 A cell's residual is its value less its estimate, divided by its uncertainty. In every fit it costs
 its residual squared. Beyond the limit it's an outlier, and costs 2 × limit × |residual| − limit², so
 it pulls no harder than a cell at the limit. A trial's `error` is the total of the hidden cells'
-absolute residuals, over the total of their sizes. A cell's size is its value over its uncertainty.
+absolute residuals, over the total of their signals. A cell's signal is its value over its uncertainty.
 
 So that a spike can't decide the number of parts, a miss in a trial is capped. The cap is the limit,
-or the mean size of the measured cells if that's more. That mean leaves out the largest hundredth of
-the sizes that are over the limit, rounded up. An estimate that's too high counts for at most the cap.
+or the mean signal of the measured cells if that's more. That mean leaves out the largest hundredth of
+the signals that are over the limit, rounded up. An estimate that's too high counts for at most the cap.
 One that's too low counts for at most 100 caps, and the rest of that miss is left out of the cell's
-size too. With the limit off, every miss counts in full.
+signal too. With the limit off, every miss counts in full.
 
 | In the result | What it holds |
 |-|-|

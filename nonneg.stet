@@ -104,7 +104,7 @@ pub fn find_weighted_parts(
   claim if succeeds {
     result.factors.answers(
       table,
-      Source.given(of_measured(table, uncertainties)),
+      Source.given(given_for_measured(table, uncertainties)),
       known,
       old rng,
       options,
@@ -135,7 +135,7 @@ pub fn find_weighted_parts(
 
   check(table, known, options)
   uncertainty.check(table, uncertainties)
-  measured = of_measured(table, uncertainties)
+  measured = given_for_measured(table, uncertainties)
   factors = search(table, Source.given(measured), known, edit rng, options)
   noise = Noise { uncertainties: measured, outlier_limit: options.outlier_limit }
   WeightedFactors { quality: quality.assess(table, noise, factors.parts, factors.recipes), factors }
@@ -198,8 +198,8 @@ pub fn find_parts_with_share(
   by_cell = uncertainty.of_columns(column_uncertainties, cells)
 
   // With nothing hidden, a fit works out the same uncertainties from the share.
-  prove if Source.share(valid_share).of_measured(cells, width) returns fitted
-      and Source.given(by_cell).of_measured(cells, width) returns own {
+  prove if Source.share(valid_share).uncertainties_for(cells, width) returns fitted
+      and Source.given(by_cell).uncertainties_for(cells, width) returns own {
     (every row in 0..cells.size { identical(fitted[row], own[row]) }) and identical(fitted, own)
   }
 
@@ -211,8 +211,8 @@ pub fn find_parts_with_share(
   }
 }
 
-fn of_measured(table: Table, uncertainties: Uncertainties) -> Uncertainties {
-  uncertainty.of_measured(uncertainties, table.rows.map(row => row.cells))
+fn given_for_measured(table: Table, uncertainties: Uncertainties) -> Uncertainties {
+  uncertainty.without_missing(uncertainties, table.rows.map(row => row.cells))
 }
 
 fn check(table: Table, known: [Pattern], options: Options) fails Problem {
@@ -545,7 +545,7 @@ pub proof fn missing_uncertainties_have_no_influence(
     identical(x, y)
   }
 
-  if of_measured(table, a) returns left and of_measured(table, b) returns right {
+  if given_for_measured(table, a) returns left and given_for_measured(table, b) returns right {
     prove every row in 0..table.rows.size { identical(left[row], right[row]) }
     prove identical(left, right)
   }

@@ -20,7 +20,7 @@ test "the errors and the parts are those that the claims describe" (seed: u32) {
   }
 
   drawn = table.rows.map(row => row.cells.map(_ => 0.01 + 0.1 * rng.float()))
-  sources: List<Source?> = [none, Source.given(of_measured(table, drawn)), Source.share(0.1)]
+  sources: List<Source?> = [none, Source.given(given_for_measured(table, drawn)), Source.share(0.1)]
   given = sources[rng.below(3)]
   start = copy rng
   factors = match given {

@@ -47,7 +47,7 @@ pub fn Plan.fits(self, cells: Cells, counts: [Size]) -> List<Fit> {
 
 fn Plan.noise(self, cells: Cells) -> Noise? {
   @source.map(source => Noise {
-    uncertainties: source.of_measured(cells, @width),
+    uncertainties: source.uncertainties_for(cells, @width),
     outlier_limit: @outlier_limit,
   })
 }

@@ -84,8 +84,8 @@ test "a trial fit is the same, bit for bit, whatever its hidden cells' uncertain
 // The others' weighted means are 24, 13.6 and 12. At one scale a cell over its uncertainty
 // overflows, and at another it vanishes.
 test "with uncertainties, the error is the hidden residuals' total over the cells'" {
-  (size, spread) = each((1.0, 1.0), (1e300, 1e-300), (1e-300, 1e300))
-  cells: Cells = [[10.0 * size, 20.0 * size, none, 28.0 * size]]
+  (scale, spread) = each((1.0, 1.0), (1e300, 1e-300), (1e-300, 1e300))
+  cells: Cells = [[10.0 * scale, 20.0 * scale, none, 28.0 * scale]]
   folds: Folds = [[0, 1, none, 2]]
   plan = Plan {
     ..plan_for(4, [Pattern { name: "flat", weights: [1.0, 1.0, 1.0, 1.0] }]),

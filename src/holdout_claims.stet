@@ -6,7 +6,7 @@ part of holdout
 pub fn Plan.fit(self, cells: Cells, count: Size) -> Fit {
   if @source is some(source) {
     noise = Noise {
-      uncertainties: source.of_measured(cells, @width),
+      uncertainties: source.uncertainties_for(cells, @width),
       outlier_limit: @outlier_limit,
     }
 
@@ -87,8 +87,8 @@ pub proof fn hidden_uncertainties_have_no_influence(
   }
 
   if hide(cells, folds, fold) returns seen
-      and uncertainty.of_measured(a, seen) returns left
-      and uncertainty.of_measured(b, seen) returns right {
+      and uncertainty.without_missing(a, seen) returns left
+      and uncertainty.without_missing(b, seen) returns right {
     prove every row in 0..folds.size { identical(left[row], right[row]) }
   }
 }

@@ -190,9 +190,10 @@ fn is_vague(is_clear: Bool, own: F64, usual: F64) -> Bool {
   not is_clear and own * much_worse * much_worse <= usual
 }
 
-// What a residual of this size costs. Beyond the limit, that only grows in a straight line.
-pub fn cost_of(size: F64, limit: F64) -> F64 {
-  if size > limit { limit * (2.0 * size - limit) } else { size * size }
+// What a residual that's this far from zero costs. Beyond the limit, that only grows in a straight
+// line.
+pub fn cost_of(distance: F64, limit: F64) -> F64 {
+  if distance > limit { limit * (2.0 * distance - limit) } else { distance * distance }
 }
 
 // What it would cost to estimate each cell as zero, if none were more precise than usual. With no

@@ -170,12 +170,12 @@ fn estimate(parts: [Part], recipe: Recipe, column: Size) -> F64 {
 }
 
 fn misfit(line: [F64?]) -> F64? {
-  sizes = line.filter_map(cell => cell.map(residual => residual.abs()))
-  largest = try sizes.max()
+  distances = line.filter_map(cell => cell.map(residual => residual.abs()))
+  largest = try distances.max()
   if largest == 0.0 { return 0.0 }
 
   // The residuals' own squares could overflow or vanish.
-  largest * (math.sum_of(sizes, size => (size / largest).powi(2)) / F64(sizes.size)).sqrt()
+  largest * (math.sum_of(distances, each => (each / largest).powi(2)) / F64(distances.size)).sqrt()
 }
 
 fn outliers(

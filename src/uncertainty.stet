@@ -13,7 +13,7 @@ pub type Limit = F64 where it > 0.0
 pub data Noise { uncertainties: Uncertainties, outlier_limit: Limit? = none }
 
 // Puts 1 in place of each missing cell's uncertainty, so that what was given there can't matter.
-pub fn of_measured(given: Uncertainties, cells: Cells) -> Uncertainties {
+pub fn without_missing(given: Uncertainties, cells: Cells) -> Uncertainties {
   claim result.size == cells.size
   claim every row, line in result {
     line.size == cells[row].size and every column, each in line {
@@ -32,10 +32,11 @@ pub fn of_measured(given: Uncertainties, cells: Cells) -> Uncertainties {
 // uncertainties, since those would carry the hidden cells into a trial fit.
 pub type Source = given(Uncertainties) | share(Share)
 
-// The uncertainties of these cells, in which no missing cell has any part.
-pub fn Source.of_measured(self, cells: Cells, width: Size) -> Uncertainties {
+// The uncertainties of these cells, as they were given or worked out from the share. No missing
+// cell has any part in them.
+pub fn Source.uncertainties_for(self, cells: Cells, width: Size) -> Uncertainties {
   match self {
-    :given(all) => of_measured(all, cells)
+    :given(all) => without_missing(all, cells)
     :share(share) => {
       // Hiding cells can raise a mean until its share overflows, and a trial can't refuse.
       columns = column_means.uncertainties(cells, width, share)

@@ -27,9 +27,9 @@ expect "{UncertaintyProblem.bad_uncertainty(3, 1)}"
 
 test "a share gives each measured cell its column's uncertainty" {
   cells: Cells = [[10.0, none, 20.0], [none, none, 40.0]]
-  expect Source.share(0.5).of_measured(cells, 3) == [[5.0, 1.0, 15.0], [1.0, 1.0, 15.0]]
+  expect Source.share(0.5).uncertainties_for(cells, 3) == [[5.0, 1.0, 15.0], [1.0, 1.0, 15.0]]
 }
 
 test "a trial's uncertainty that overflows counts as the largest float" {
-  expect Source.share(2.0).of_measured([[1e308, 3.0]], 2) == [[F64.max_value(), 6.0]]
+  expect Source.share(2.0).uncertainties_for([[1e308, 3.0]], 2) == [[F64.max_value(), 6.0]]
 }

@@ -91,8 +91,8 @@ test "outliers on both sides are listed, furthest first" {
 // of 4. It's written apart from `cost_of`, so that one slip can't change both.
 fn cost_at(level: F64, values: [F64], uncertainties: [F64]) -> F64 {
   math.sum_of_pairs(values, uncertainties, (value, uncertainty) => {
-    size = ((value - level) / uncertainty).abs()
-    if size > 4.0 { 8.0 * size - 16.0 } else { size * size }
+    distance = ((value - level) / uncertainty).abs()
+    if distance > 4.0 { 8.0 * distance - 16.0 } else { distance * distance }
   })
 }
 
