@@ -325,13 +325,13 @@ tested.
 - That a part's size is at most ten times what it adds to the measured columns.
 - That noise doesn't give a huge amount to a row that's missing a peak which other rows show.
 - That it doesn't where that peak is very uncertain either, and that no safeguard erases a clearly
-  measured cell. bench/counts.stet tries that on drawn spectra of counts.
+  measured cell. test/drawn/counts.stet tries that on drawn spectra of counts.
 - That a fit weighs each cell by its uncertainty, and that an outlier pulls no harder than a cell at
-  the limit. bench/uncertain.stet tries that on drawn tables in mixed units and with spikes.
+  the limit. test/drawn/uncertain.stet tries that on drawn tables in mixed units and with spikes.
 - That one spike doesn't cost a real part, if it's under about a trillion times its uncertainty.
 - That with uncertainties or a share, a column's unit changes only its own estimates.
 - That the share of a mean matches exact arithmetic on any scale, and that a trial is judged by the
-  whole table's uncertainties. bench/share.stet tries a share on drawn tables in mixed units.
+  whole table's uncertainties. test/drawn/share.stet tries a share on drawn tables in mixed units.
 - That the held-out errors, sizes, shares, leading columns and misfits are worked out as described,
   and that the shares are in the order of the parts.
 - That `:too_large` is only reported for a real overflow, and that no input causes a panic. Indexes

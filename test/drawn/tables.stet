@@ -1,4 +1,4 @@
-// Drawn tables, for the programs beside this one.
+// Drawn tables, for the checks beside this file.
 import math
 import nonneg { Row, Table }
 import random

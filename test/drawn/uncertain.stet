@@ -1,11 +1,16 @@
-// Draws tables with columns in mixed units, and spectra with spikes, and counts how often the
-// default options find the parts that were planted. Then it factors one large table.
+// Checks that with uncertainties, the default options find the planted parts in four kinds of drawn
+// table: columns in mixed units, spectra with spikes, a large table, and tables with one tall
+// spike.
 import math
 import nonneg { Uncertainties, WeightedFactors }
 import random
-import ./drawn { between, labeled, mixed_units }
+import ./check { Check }
+import ./tables { between, labeled, mixed_units }
 
-const draws = 20
+pub fn checks() -> List<Check> {
+  var rng = random.new(1)
+  check_units_and_spikes(edit rng) + [check_large(edit rng), check_tall_spike(edit rng)]
+}
 
 fn factored(cells: [List<F64?>], given: Uncertainties, edit rng: random.Rng) -> WeightedFactors {
   nonneg.find_weighted_parts(labeled(cells), given, [], edit rng)
@@ -49,23 +54,14 @@ fn finds_spikes(edit rng: random.Rng) -> Bool {
   found.factors.parts.size == 3 and first.sorted() == spikes.sorted()
 }
 
-// The spike outweighs a whole part, so it may get one of its own.
-fn survives_tall_spike(edit rng: random.Rng) -> Bool {
-  columns = List.filled_by(20, _ => List.filled_by(3, _ => 1.7 * rng.float().powi(2)))
-  exact = List.filled_by(60, _ => {
-    amounts = List.filled_by(3, _ => rng.float())
-    columns.map(weights => math.dot(amounts, weights))
-  })
-
-  given = exact.map(row => row.map(value => 0.02 + 0.03 * value))
-  var cells: List<List<F64?>> = List.filled_by(60, row => {
-    List.filled_by(20, at => some(max(exact[row][at] + given[row][at] * rng.normal(), 0.0)))
-  })
-
-  cells[rng.below(60)][rng.below(20)] = 300.0
-  found = factored(cells, given, edit rng)
-  3 <= found.factors.parts.size <= 4
-    and found.quality.outliers.count(outlier => outlier.value != 300.0) <= 2
+// The two kinds of table are drawn in turn.
+fn check_units_and_spikes(edit rng: random.Rng) -> List<Check> {
+  pairs = List.filled_by(20, _ => (finds_mixed_units(edit rng), finds_spikes(edit rng)))
+  (mixed, spiked) = (pairs.map(pair => pair.0), pairs.map(pair => pair.1))
+  [
+    Check { title: "tables in mixed units get their parts", outcomes: mixed, pass_mark: 18 },
+    Check { title: "spectra get their parts and their spikes", outcomes: spiked, pass_mark: 16 },
+  ]
 }
 
 // There are 60,000 cells, some a hundred times as noisy as others, and every tenth row has a spike.
@@ -87,24 +83,31 @@ fn finds_large(edit rng: random.Rng) -> Bool {
     and found.quality.column_misfits[30..].all(misfit => misfit is some(each) and 0.7 < each < 1.3)
 }
 
-fn main() -> u8 {
-  var rng = random.new(1), mixed = 0, spiked = 0
-  for _ in 0..draws {
-    if finds_mixed_units(edit rng) { mixed += 1 }
-    if finds_spikes(edit rng) { spiked += 1 }
-  }
+fn check_large(edit rng: random.Rng) -> Check {
+  outcomes: List<Bool> = [finds_large(edit rng)]
+  Check { title: "a large table gets its parts, spikes and misfits", outcomes, pass_mark: 1 }
+}
 
-  Console.print(
-    "of {draws} tables each, {mixed} in mixed units and {spiked} with spikes were right"
-  )
-  is_large_right = finds_large(edit rng)
-  Console.print("the large table was {if is_large_right { "right" } else { "wrong" }}")
+// The spike outweighs a whole part, so it may get one of its own.
+fn survives_tall_spike(edit rng: random.Rng) -> Bool {
+  columns = List.filled_by(20, _ => List.filled_by(3, _ => 1.7 * rng.float().powi(2)))
+  exact = List.filled_by(60, _ => {
+    amounts = List.filled_by(3, _ => rng.float())
+    columns.map(weights => math.dot(amounts, weights))
+  })
 
-  var kept = 0
-  for _ in 0..draws {
-    if survives_tall_spike(edit rng) { kept += 1 }
-  }
+  given = exact.map(row => row.map(value => 0.02 + 0.03 * value))
+  var cells: List<List<F64?>> = List.filled_by(60, row => {
+    List.filled_by(20, at => some(max(exact[row][at] + given[row][at] * rng.normal(), 0.0)))
+  })
 
-  Console.print("of {draws} tables with one tall spike, {kept} kept their parts")
-  if mixed >= 18 and spiked >= 16 and is_large_right and kept >= 18 { 0 } else { 1 }
+  cells[rng.below(60)][rng.below(20)] = 300.0
+  found = factored(cells, given, edit rng)
+  3 <= found.factors.parts.size <= 4
+    and found.quality.outliers.count(outlier => outlier.value != 300.0) <= 2
+}
+
+fn check_tall_spike(edit rng: random.Rng) -> Check {
+  outcomes = List.filled_by(20, _ => survives_tall_spike(edit rng))
+  Check { title: "tables with one tall spike keep their parts", outcomes, pass_mark: 18 }
 }

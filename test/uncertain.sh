@@ -1,7 +1,0 @@
-#!/bin/sh
-# A script in Stet isn't optimized, and this one would then take minutes.
-set -e
-folder=$(mktemp -d)
-trap 'rm -rf "$folder"' EXIT
-stet build bench/uncertain.stet -o "$folder/uncertain"
-"$folder/uncertain"
