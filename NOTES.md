@@ -30,8 +30,9 @@ These hold for all three calls, wherever they apply.
 - A known pattern of all zeros gets amounts of zero.
 - With as many folds as measured cells, or more, each cell is hidden on its own.
 - In a trial, a known pattern gets no credit from new parts if under a millionth of it is in the
-  columns that still have a cell. With uncertainties or a share, that's only if none of it is. A faint
-  tail can then stand for a huge hidden cell, and with the limit off that can decide the trials.
+  columns that still have a cell. With uncertainties or a share, that's only if none of it is. A
+  faint tail can then stand for a huge hidden cell, and with the limit off that can decide the
+  trials.
 - A row that's noisier all over isn't guessing at a known peak, so its amounts aren't shrunk.
 - A spike doesn't shrink other rows' guessed amounts much, unless over a quarter of the columns have
   one.
