@@ -546,6 +546,7 @@ pub proof fn missing_uncertainties_have_no_influence(
   }
 
   if given_for_measured(table, a) returns left and given_for_measured(table, b) returns right {
+    // Once the missing cells' are left out, the two sets are the same in every row.
     prove every row in 0..table.rows.size { identical(left[row], right[row]) }
     prove identical(left, right)
   }
