@@ -432,4 +432,4 @@ Tests check each of these, on tables that were written by hand or drawn at rando
 | src/grid.stet | It names all that a fit does differently with uncertainties. plain_grid.stet and weighted_grid.stet are its two cases. |
 | src/report.stet, src/quality.stet | They turn a fit into the answer. |
 | tests/ | These test whole calls, with a file for each subject. A module's own tests are beside it. |
-| test/ | These scripts check larger drawn tables, and only run with `--scripts`. |
+| test/, drawn/ | The scripts in test/ only run with `--scripts`. One of them runs the checks in drawn/, which try larger drawn tables. |
